@@ -1,0 +1,46 @@
+// What an editor suggests, and when two suggestions are about the same text.
+
+// The characters from `start` up to, but not including, `end`. Positions count Unicode code points
+// from 0. An empty span is the spot just before the character at `start`.
+pub data Span { start: Int, end: Int }
+
+// True if the spans share a character, if one is a spot strictly inside the other, or if they are
+// the same spot. Spans that merely touch don't overlap.
+pub fn Span.overlaps(self, other: Span) -> Bool {
+  (@start < other.end and other.start < @end) or self == other
+}
+
+// An editor's request to put `text` in place of the base text from `start` to `end`.
+pub data Suggestion { start: Int, end: Int, editor: Text, text: Text }
+
+// Sorting compares every field, so different suggestions never tie. The position has to come first.
+Suggestion is Ordered
+
+pub fn Suggestion.insert(editor: Str, at: Int, text: Str) -> Suggestion {
+  Suggestion { start: at, end: at, editor, text }
+}
+
+pub fn Suggestion.delete(editor: Str, start: Int, end: Int) -> Suggestion {
+  Suggestion { start, end, editor, text: "" }
+}
+
+pub fn Suggestion.replace(editor: Str, start: Int, end: Int, text: Str) -> Suggestion {
+  Suggestion { start, end, editor, text }
+}
+
+pub fn Suggestion.span(self) -> Span { Span { start: @start, end: @end } }
+
+// Why a suggestion can't be applied, whatever the other editors suggest.
+pub table Flaw | message: Str {
+  backwards    | "it ends before it starts"
+  outside_text | "it reaches outside the base text"
+  empty        | "it neither removes nor adds anything"
+}
+
+// Returns none if the suggestion makes sense for a base text of `base_length` characters.
+pub fn Suggestion.flaw(self, base_length: Int) -> Flaw? {
+  if @end < @start { return :backwards }
+  if @start < 0 or @end > base_length { return :outside_text }
+  if @start == @end and @text.is_empty() { return :empty }
+  none
+}
