@@ -1,0 +1,36 @@
+// Returns each group's start, end and number of members.
+fn outline(spans: [(Int, Int)]) -> List<(Int, Int, Int)> {
+  sorted = spans.map(((start, end)) => Suggestion.replace("Ann", start, end, "x")).sorted()
+  gather(sorted).map(group => (group.span.start, group.span.end, Int(group.members.size)))
+}
+
+test "no suggestions make no groups" { expect gather([]).is_empty() }
+
+test "a chain of overlaps is one group, though its ends are apart" {
+  expect outline([(0, 3), (2, 6), (5, 8)]) == [(0, 8, 3)]
+}
+
+test "a long passage holds its group open past a short one inside it" {
+  expect outline([(0, 9), (1, 2), (5, 5), (7, 8)]) == [(0, 9, 4)]
+}
+
+test "touching passages, and the spots at their edges, stay apart" {
+  expect outline([(2, 5), (5, 8), (2, 2), (5, 5), (8, 8)])
+    == [(2, 2, 1), (2, 5, 1), (5, 5, 1), (5, 8, 1), (8, 8, 1)]
+}
+
+test "insertions at one spot are a group without the passage that starts there" {
+  expect outline([(2, 2), (2, 4), (2, 2)]) == [(2, 2, 2), (2, 4, 1)]
+}
+
+fn group_of(wordings: [Str]) -> Group {
+  members = wordings.map(text => Suggestion.replace("Ann", 0, 2, text))
+  Group { span: Span { start: 0, end: 2 }, members }
+}
+
+test "a wording is agreed only if every member asks for it" {
+  expect group_of(["x"]).agreed_wording() == "x"
+  expect group_of(["", "", ""]).agreed_wording() == ""
+  expect group_of(["x", "x", "y"]).agreed_wording() is none
+  expect group_of(["", "x"]).agreed_wording() is none
+}
