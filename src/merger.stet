@@ -1,0 +1,97 @@
+// Merges several editors' suggestions into their shared base text. This is the library's entry
+// point, and it does no input or output.
+import ./groups { Group }
+import ./suggestions { Flaw, Span, Suggestion }
+
+pub type Verdict = applied | conflict
+
+// A part of the base text that one suggestion, or several overlapping ones, asked to change.
+pub data Passage {
+  verdict: Verdict,
+  in_base: Span,
+  in_merged: Span,  // The same passage, rebased past the edits that were applied before it.
+  base_wording: Text,
+  suggestions: List<Suggestion>,
+}
+
+// Returns the names of the editors who marked this passage, sorted, and each only once.
+pub fn Passage.editors(self) -> List<Text> {
+  var names = @suggestions.map(suggestion => suggestion.editor).sorted()
+  names.dedup()
+  names
+}
+
+// A suggestion that was refused for a flaw of its own.
+pub data Invalid { suggestion: Suggestion, flaw: Flaw }
+
+// Each suggestion is in one of the passages, which are in the order of the text, or is invalid.
+pub data Merge { text: Text, passages: List<Passage>, invalid: List<Invalid> }
+
+pub fn Merge.applied(self) -> List<Passage> {
+  @passages.filter(passage => passage.verdict == :applied)
+}
+
+pub fn Merge.conflicts(self) -> List<Passage> {
+  @passages.filter(passage => passage.verdict == :conflict)
+}
+
+// True if no suggestion was refused.
+pub fn Merge.is_clean(self) -> Bool {
+  @invalid.is_empty() and @passages.all(passage => passage.verdict == :applied)
+}
+
+// Applies the suggestions whose outcome doesn't depend on their order, and refuses the rest. All
+// their positions refer to `base`.
+pub fn merge(base: Str, suggestions: [Suggestion]) -> Merge {
+  // Sorting first is what keeps the caller's order out of the result.
+  merge_sorted(base.char_list(), suggestions.sorted())
+}
+
+fn merge_sorted(base: [Char], sorted: [Suggestion]) -> Merge {
+  valid = sorted.filter(suggestion => suggestion.flaw(base.size) is none)
+  (merged, passages) = apply_groups(base, groups.gather(valid))
+  Merge { text: Text.from_chars(merged), passages, invalid: find_invalid(sorted, base.size) }
+}
+
+fn find_invalid(suggestions: [Suggestion], base_length: Int) -> List<Invalid> {
+  var invalid = List<Invalid>()
+  for suggestion in suggestions {
+    if suggestion.flaw(base_length) is some(flaw) { invalid.push(Invalid { suggestion, flaw }) }
+  }
+
+  invalid
+}
+
+// Builds the merged text from left to right, so its length so far is each group's rebased start.
+fn apply_groups(base: [Char], in_order: [Group]) -> (List<Char>, List<Passage>) {
+  var merged = List<Char>(), passages = List<Passage>(), base_at = 0
+  for group in in_order {
+    merged.extend(base[base_at..group.span.start])
+    (wording, passage) = settle(base, group, merged.size)
+    merged.extend(wording)
+    passages.push(passage)
+    base_at = group.span.end
+  }
+
+  merged.extend(base[base_at..])
+  (merged, passages)
+}
+
+// Decides one group, and returns what to write for it at `merged_start`, along with its report.
+fn settle(base: [Char], group: Group, merged_start: Size) -> (List<Char>, Passage) {
+  original = base[group.span.start..group.span.end]
+  (verdict, wording) = match group.agreed_wording() {
+    some(agreed) => (Verdict.applied, agreed.char_list())
+    none => (Verdict.conflict, copy original)
+  }
+
+  passage = Passage {
+    verdict,
+    in_base: group.span,
+    in_merged: Span { start: merged_start, end: merged_start + wording.size },
+    base_wording: Text.from_chars(original),
+    suggestions: group.members,
+  }
+
+  (wording, passage)
+}

@@ -1,0 +1,107 @@
+const fox = "The quick brown fox"
+
+fn expect_clean(base: Str, suggestions: [Suggestion], expected: Str) {
+  merged = merge(base, suggestions)
+  expect merged.text == expected
+  expect merged.is_clean()
+}
+
+test "no suggestions leave the text alone" {
+  base = each("", fox)
+  expect merge(base, []) == Merge { text: base, passages: [], invalid: [] }
+}
+
+test "separate edits are shifted into place" {
+  merged = merge(fox, [
+    Suggestion.insert("Cy", 19, "!"),
+    Suggestion.replace("Ann", 4, 9, "sluggish"),
+    Suggestion.delete("Bob", 10, 16),
+  ])
+
+  expect merged.text == "The sluggish fox!"
+  expect merged.applied().map(passage => (passage.in_merged.start, passage.in_merged.end))
+    == [(4, 12), (13, 13), (16, 17)]
+}
+
+test "overlapping deletions merge" {
+  expect_clean(fox, [Suggestion.delete("Ann", 4, 12), Suggestion.delete("Bob", 10, 16)], "The fox")
+}
+
+test "the same insertion from two editors is written once" {
+  both = [Suggestion.insert("Ann", 9, ","), Suggestion.insert("Bob", 9, ",")]
+  expect_clean(fox, both, "The quick, brown fox")
+  expect merge(fox, both).applied().map(passage => passage.suggestions.size) == [2]
+}
+
+test "overlapping replacements with the same wording merge" {
+  both = [Suggestion.replace("Ann", 4, 15, "red"), Suggestion.replace("Bob", 10, 15, "red")]
+  expect_clean(fox, both, "The red fox")
+}
+
+test "different insertions at one spot are refused, and other edits go ahead" {
+  sly = Suggestion.insert("Ann", 16, "sly ")
+  old_fox = Suggestion.insert("Bob", 16, "old ")
+  merged = merge(fox, [old_fox, Suggestion.replace("Bob", 0, 3, "A"), sly])
+  expect merged.text == "A quick brown fox"
+  expect not merged.is_clean()
+  expect merged.conflicts() == [
+    Passage {
+      verdict: :conflict,
+      in_base: Span { start: 16, end: 16 },
+      in_merged: Span { start: 14, end: 14 },
+      base_wording: "",
+      suggestions: [sly, old_fox],
+    },
+  ]
+}
+
+test "new wording that overlaps a deletion is refused" {
+  other = each(
+    Suggestion.insert("Ann", 6, "x"),
+    Suggestion.replace("Ann", 4, 9, "slow"),
+    Suggestion.replace("Ann", 5, 7, "x"),
+    Suggestion.replace("Ann", 8, 12, "x"),
+    Suggestion.replace("Ann", 0, 19, "x"),
+  )
+
+  merged = merge(fox, [Suggestion.delete("Bob", 4, 9), other])
+  expect merged.text == fox
+  expect merged.conflicts().map(passage => passage.editors()) == [["Ann", "Bob"]]
+}
+
+test "a conflict takes in the whole chain of overlaps" {
+  merged = merge(fox, [
+    Suggestion.delete("Bob", 4, 12),
+    Suggestion.delete("Ann", 10, 15),
+    Suggestion.insert("Bob", 14, "x"),
+  ])
+
+  expect merged.text == fox
+  expect merged.conflicts().map(passage => passage.base_wording) == ["quick brown"]
+  expect merged.conflicts()[0].editors() == ["Ann", "Bob"]
+}
+
+test "edits that merely touch are applied in the order of the base text" {
+  touching = [
+    Suggestion.insert("Ann", 2, ">"),
+    Suggestion.replace("Bob", 2, 3, "C"),
+    Suggestion.delete("Cy", 1, 2),
+    Suggestion.insert("Di", 1, "<"),
+  ]
+
+  expect_clean("abcd", touching, "a<>Cd")
+}
+
+test "positions count code points" {
+  edits = [Suggestion.replace("Ann", 2, 3, "🐺"), Suggestion.insert("Bob", 4, "é")]
+  expect_clean("é 🦊 x", edits, "é 🐺 éx")
+  expect merge("é", [Suggestion.delete("Ann", 0, 2)]).invalid[0].flaw == :outside_text
+}
+
+test "an invalid suggestion is refused alone" {
+  too_long = Suggestion.replace("Ann", 0, 20, "x")
+  merged = merge(fox, [too_long, Suggestion.delete("Ann", 3, 9)])
+  expect merged.text == "The brown fox"
+  expect merged.invalid == [Invalid { suggestion: too_long, flaw: :outside_text }]
+  expect not merged.is_clean()
+}
