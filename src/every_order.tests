@@ -1,0 +1,116 @@
+// Compares the library with a slow model that takes the spec at its word: it applies suggestions
+// one at a time, in every order, and refuses those whose text depends on the order. The model calls
+// none of the library's logic.
+import ./merger
+import ./suggestions { Suggestion }
+
+// The model numbers the base text's gaps and characters alike. The gap at position p is slot 2p,
+// and the character after it is slot 2p + 1. A cell is what now stands in a run of slots.
+data Cell { first: Int, last: Int, text: Text }
+
+fn cell_of(change: Suggestion) -> Cell {
+  margin = if change.start == change.end { 0 } else { 1 }
+  Cell { first: 2 * change.start + margin, last: 2 * change.end - margin, text: change.text }
+}
+
+fn share_a_slot(a: Cell, b: Cell) -> Bool { max(a.first, b.first) <= min(a.last, b.last) }
+
+// Each edit finds where its slots are by now, and overwrites whatever stands there.
+fn apply_in_turn(base: Str, edits: [Suggestion]) -> Text {
+  var cells: List<Cell> = [Cell { first: 0, last: 0, text: "" }]
+  for at, character in base.char_list() {
+    cells.push(Cell { first: 2 * at + 1, last: 2 * at + 1, text: "{character}" })
+    cells.push(Cell { first: 2 * at + 2, last: 2 * at + 2, text: "" })
+  }
+
+  for written in edits.map(cell_of) {
+    low = cells.find_where(cell => share_a_slot(cell, written)) else panic("it's in the text")
+    high = cells.find_last_where(cell => share_a_slot(cell, written)) else panic("it's in the text")
+    widened = Cell { first: cells[low].first, last: cells[high].last, text: written.text }
+    cells.remove_range(low, high + 1)
+    cells.insert(low, widened)
+  }
+
+  cells.map(cell => cell.text).join("")
+}
+
+fn orders(edits: [Suggestion]) -> List<List<Suggestion>> {
+  if edits.is_empty() { return [[]] }
+
+  var found = List<List<Suggestion>>()
+  for at, last in edits {
+    for order in orders(edits[..at] + edits[at + 1..]) { found.push(order + [last]) }
+  }
+
+  found
+}
+
+fn possible_texts(base: Str, edits: [Suggestion]) -> Set<Text> {
+  Set.of(orders(edits).map(order => apply_in_turn(base, order)))
+}
+
+// Returns the edits that a chain of overlaps joins to `seed`, including itself.
+fn entangled_with(seed: Suggestion, edits: [Suggestion]) -> List<Suggestion> {
+  var found: List<Suggestion> = [seed]
+  for _ in edits {
+    found = edits.filter(a => found.any(b => share_a_slot(cell_of(a), cell_of(b))))
+  }
+
+  found
+}
+
+fn expect_as_the_model(base: Str, listed: [Suggestion]) {
+  edits = listed.filter(it => {
+    0 <= it.start <= it.end <= base.char_count() and (it.start < it.end or it.text != "")
+  })
+
+  accepted = edits.filter(it => possible_texts(base, entangled_with(it, edits)).size == 1)
+  refused = edits.filter(it => not accepted.has(it))
+
+  merged = merger.merge(base, listed)
+  expect possible_texts(base, accepted).keys() == [merged.text]
+  expect merged.applied().flat_map(passage => passage.suggestions).sorted() == accepted.sorted()
+  expect merged.conflicts().flat_map(passage => passage.suggestions).sorted() == refused.sorted()
+  expect merged.invalid.map(it => it.suggestion) == listed.filter(it => not edits.has(it)).sorted()
+  expect merged.is_clean() == (accepted.size == listed.size)
+  for passage in merged.passages {
+    expect passage.suggestions == entangled_with(passage.suggestions[0], edits).sorted()
+  }
+
+  for order in orders(listed) { expect merger.merge(base, order) == merged }
+}
+
+test "every three edits of a short text merge as the model says" {
+  var edits = List<Suggestion>()
+  for start in 0..=3 {
+    for end in start..=3 {
+      for text in ["", "a", "XY"] { edits.push(Suggestion { start, end, editor: "Ann", text }) }
+    }
+  }
+
+  for i in 0..edits.size {
+    for j in i..edits.size {
+      for k in j..edits.size { expect_as_the_model("abc", [edits[i], edits[j], edits[k]]) }
+    }
+  }
+}
+
+table Wording | text: Str {
+  nothing     | ""
+  letter      | "a"
+  longer      | "Ü🦊"
+}
+
+type Editor = ann | bob
+type Start = Int where -1 <= it <= 8
+type Length = Int where -1 <= it <= 4
+data Drawn { editor: Editor, start: Start, length: Length, wording: Wording }
+
+// Five edits already have 120 orders.
+type FewDrawn = List<Drawn> where it.size <= 5
+
+test "random edits, some of them invalid, merge as the model says" (drawn: FewDrawn) {
+  expect_as_the_model("aéc🐺efg", drawn.map(it => {
+    Suggestion.replace(it.editor.name, it.start, it.start + it.length, it.wording.text)
+  }))
+}
