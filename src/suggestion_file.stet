@@ -1,0 +1,16 @@
+// Reads the JSON file in which one editor hands in their suggestions.
+import json { Json }
+import ./suggestions { Suggestion }
+
+// A conflict has to be able to name its editors.
+type EditorName = Text where not it.is_blank(), "can't be blank"
+
+// No field has a default, or a forgotten "text" would silently become a deletion.
+data Entry is Json { start: Int, end: Int, text: Text }
+data SuggestionFile is Json { editor: EditorName, suggestions: List<Entry> }
+
+// Positions aren't checked here, so that the merger can refuse a bad one alone.
+pub fn parse(contents: [u8]) -> List<Suggestion> {
+  file = json.decode_strict<SuggestionFile>(contents)
+  file.suggestions.map(entry => Suggestion.replace(file.editor, entry.start, entry.end, entry.text))
+}
