@@ -1,0 +1,44 @@
+// Describes a merge for the command's user.
+import json
+import ./merger { Merge, Passage }
+import ./suggestions { Span, Suggestion }
+
+// How many characters of the base text are shown on each side of a conflict, to help find it.
+const context_length = 20
+
+// Returns a few lines for each conflict, and one for each invalid suggestion. Names and wordings
+// are quoted as in JSON, so that a line break in one can't pass for a line of the report.
+pub fn refusals(base: Str, merged: Merge) -> List<Text> {
+  characters = base.char_list()
+  var lines = List<Text>()
+  for conflict in merged.conflicts() {
+    lines.push("conflict at {position(conflict.in_base)}: {excerpt(characters, conflict)}")
+    for suggestion in conflict.suggestions { lines.push("  {describe(suggestion)}") }
+  }
+
+  for invalid in merged.invalid {
+    lines.push("invalid: {describe(invalid.suggestion)}: {invalid.flaw.message}")
+  }
+
+  lines
+}
+
+// Shows the passage in brackets, among the words around it.
+fn excerpt(base: [Char], passage: Passage) -> Text {
+  leading = Text.from_chars(base[..passage.in_base.start].last_items(context_length))
+  trailing = Text.from_chars(base[passage.in_base.end..].first_items(context_length))
+  json.quote("{leading}[{passage.base_wording}]{trailing}")
+}
+
+fn describe(suggestion: Suggestion) -> Text {
+  editor = json.quote(suggestion.editor)
+  wording = json.quote(suggestion.text)
+  place = position(suggestion.span())
+  if suggestion.start == suggestion.end { return "{editor} inserts {wording} at {place}" }
+  if suggestion.text.is_empty() { return "{editor} deletes {place}" }
+  "{editor} replaces {place} with {wording}"
+}
+
+fn position(span: Span) -> Text {
+  if span.start == span.end { "{span.start}" } else { "{span.start}..{span.end}" }
+}
