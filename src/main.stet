@@ -1,6 +1,7 @@
-// merge-suggestions BASE SUGGESTIONS...
+// merge-suggestions [--json] BASE SUGGESTIONS...
 //
-// Writes the merged text to standard output, and what was refused to standard error.
+// Writes the merged text to standard output, and what was refused to standard error. With --json,
+// standard output gets both, along with what was applied.
 import cli
 import io
 import system
@@ -17,6 +18,7 @@ const exit_output_lost: u8 = 3
 
 // Merges editors' suggestions into a base text, and refuses those that conflict.
 data Options {
+  json: Bool,             // print the text and the fate of every suggestion as JSON
   base: cli.File,         // the text that all the editors marked up, in UTF-8
   files: List<cli.File>,  // a JSON file of suggestions from each editor
 }
@@ -33,15 +35,23 @@ fn read_suggestions(file: cli.File) -> List<Suggestion> {
   suggestion_file.parse(contents) catch e { fail Failure.bad_input("\"{file.text()}\": {e}") }
 }
 
+fn write_output(output: Str) {
+  io.with_stdout(add => add(output)) catch e {
+    fail Failure.output_lost("the output is incomplete: {e}")
+  }
+}
+
 fn run(options: Options) -> u8 {
   base = io.read_text(options.base.path()) catch e { fail Failure.bad_input("{e}") }
   merged = merger.merge(base, options.files.flat_map(file => read_suggestions(file)))
 
-  io.with_stdout(add => add(merged.text)) catch e {
-    fail Failure.output_lost("the output is incomplete: {e}")
+  if options.json {
+    write_output(report.as_json(merged))
+  } else {
+    write_output(merged.text)
+    for line in report.refusals(base, merged) { io.print_error(line) }
   }
 
-  for line in report.refusals(base, merged) { io.print_error(line) }
   if merged.is_clean() { 0 } else { exit_refused }
 }
 

@@ -51,6 +51,27 @@ test "a suggestion outside the text is refused, and the rest are merged" with sc
   })
 }
 
+test "--json accounts for every suggestion" with scenarios {
+  expected = `
+    {"text":"The quick brown dog\n",
+    "applied":[{"verdict":"applied",
+      "in_base":{"start":16,"end":19},"in_merged":{"start":16,"end":19},"base_wording":"fox",
+      "suggestions":[{"start":16,"end":19,"editor":"Bob","text":"dog"}]}],
+    "conflicts":[{"verdict":"conflict",
+      "in_base":{"start":4,"end":10},"in_merged":{"start":4,"end":10},"base_wording":"quick ",
+      "suggestions":[{"start":4,"end":9,"editor":"Ann","text":"slow"},
+        {"start":4,"end":10,"editor":"Cy","text":""}]}],
+    "invalid":[{"suggestion":{"start":3,"end":2,"editor":"Di","text":""},"flaw":"backwards"}]}
+    `
+
+  one_line = expected.lines().map(line => line.trim()).join("")
+  with_tool(() => {
+    write_file("di", `{"editor": "Di", "suggestions": [{"start": 3, "end": 2, "text": ""}]}`)
+    expect run_command("--json base di cy bob ann")
+      == CommandResult { exit_code: 1, stdout: "{one_line}\n" }
+  })
+}
+
 fn bad_input(message: Str) -> CommandResult {
   CommandResult { exit_code: 2, stderr: "merge-suggestions: {message}\n" }
 }

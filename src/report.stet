@@ -1,10 +1,29 @@
 // Describes a merge for the command's user.
-import json
-import ./merger { Merge, Passage }
+import json { Json }
+import ./merger { Invalid, Merge, Passage }
 import ./suggestions { Span, Suggestion }
 
 // How many characters of the base text are shown on each side of a conflict, to help find it.
 const context_length = 20
+
+data Document is Json {
+  text: Text,
+  applied: List<Passage>,
+  conflicts: List<Passage>,
+  invalid: List<Invalid>,
+}
+
+// Returns the merged text and the fate of every suggestion, for another program to read.
+pub fn as_json(merged: Merge) -> Text {
+  document = Document {
+    text: merged.text,
+    applied: merged.applied(),
+    conflicts: merged.conflicts(),
+    invalid: merged.invalid,
+  }
+
+  json.encode(document) + "\n"
+}
 
 // Returns a few lines for each conflict, and one for each invalid suggestion. Names and wordings
 // are quoted as in JSON, so that a line break in one can't pass for a line of the report.
