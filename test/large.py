@@ -1,0 +1,47 @@
+#!/usr/bin/env python3
+# Runs the built program, $PROGRAM, on far more than a book's worth of text and suggestions.
+import json
+import os
+import subprocess
+
+SENTENCE = "Thé quick brown 🦊 jumps over the lazy dog.\n"
+COUNT = 100_000
+
+
+def merge(edits_by_editor):
+    for editor, edits in edits_by_editor.items():
+        suggestions = [{"start": start, "end": end, "text": text} for start, end, text in edits]
+        with open(editor, "w", encoding="utf-8") as file:
+            json.dump({"editor": editor, "suggestions": suggestions}, file)
+    command = [os.environ["PROGRAM"], "base", *edits_by_editor]
+    return subprocess.run(command, capture_output=True, encoding="utf-8", timeout=60)
+
+
+def in_each_sentence(start, end, text):
+    offsets = range(0, COUNT * len(SENTENCE), len(SENTENCE))
+    return [(offset + start, offset + end, text) for offset in offsets]
+
+
+with open("base", "w", encoding="utf-8") as file:
+    file.write(SENTENCE * COUNT)
+
+# Each sentence has two overlapping deletions, a replacement and a conflict.
+run = merge({
+    "Ann": in_each_sentence(4, 12, "") + in_each_sentence(33, 37, "idle"),
+    "Bob": in_each_sentence(33, 37, "old") + in_each_sentence(10, 16, ""),
+    "Cy": in_each_sentence(18, 23, "vaults"),
+})
+assert run.returncode == 1
+assert run.stdout == "Thé 🦊 vaults over the lazy dog.\n" * COUNT
+assert len(run.stderr.splitlines()) == 3 * COUNT
+
+# One chain of overlapping deletions runs from the first sentence to the last.
+chain = in_each_sentence(0, len(SENTENCE) + 1, "")[:-1]
+run = merge({"Ann": chain[::2], "Bob": chain[1::2]})
+assert (run.returncode, run.stdout, run.stderr) == (0, SENTENCE[1:], "")
+
+# Every suggestion overlaps every other.
+run = merge({"Ann": [(0, COUNT * len(SENTENCE), str(n)) for n in range(COUNT)]})
+assert run.returncode == 1
+assert run.stdout == SENTENCE * COUNT
+assert len(run.stderr.splitlines()) == 1 + COUNT
