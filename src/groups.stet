@@ -4,21 +4,71 @@ import ./suggestions { Span, Suggestion }
 // Suggestions that are joined by a chain of overlaps, and the span that they cover between them.
 pub data Group { span: Span, members: List<Suggestion> } where members.size > 0
 
+// True if a chain of overlaps joins all the members, and the span is just what they cover.
+pub spec fn is_chain(span: Span, members: [Suggestion]) -> Bool {
+  is_covered = every member in members { span.start <= member.start <= member.end <= span.end }
+  is_joined = every i in 1..members.size {
+    any j in 0..i { members[j].span().overlaps(members[i].span()) }
+  }
+
+  reaches_end = any member in members { member.end == span.end }
+  members.size > 0 and span.start == members[0].start and reaches_end and is_covered and is_joined
+}
+
+pub spec fn all_agree(members: [Suggestion]) -> Bool {
+  every a in members {
+    every b in members { a.text == b.text }
+  }
+}
+
+pub spec fn is_in_text_order(suggestions: [Suggestion]) -> Bool {
+  every j in 0..suggestions.size {
+    every i in 0..j {
+      a = suggestions[i]
+      b = suggestions[j]
+      a.start < b.start or (a.start == b.start and a.end <= b.end)
+    }
+  }
+}
+
 // Returns the wording that every order of applying the members leaves in the group's span, or none
 // if the order matters.
 //
 // An edit overwrites whatever an overlapping edit wrote before it, so a group ends up with the
 // wording of the member that's applied last. Any member can be last, so they all have to agree.
 pub fn Group.agreed_wording(self) -> Str? {
+  claim (result is not none) == all_agree(@members)
+  claim if result is some(agreed) {
+    every member in @members { member.text == agreed }
+  }
+
   wording = @members[0].text
   if @members.all(member => member.text == wording) { wording } else { none }
 }
 
-// Splits suggestions into groups, in the order of the text. They have to be sorted, and none may
-// end before it starts.
+// Splits suggestions into groups, in the order of the text.
 pub fn gather(sorted: [Suggestion]) -> List<Group> {
+  proved require is_in_text_order(sorted) and every it in sorted { it.start <= it.end }
+
+  claim result.flat_map(group => group.members) == sorted
+  claim every group in result { is_chain(group.span, group.members) }
+  claim every j in 0..result.size {
+    every i in 0..j { result[i].span.precedes(result[j].span) }
+  }
+
   var groups = List<Group>(), first = 0
   while first < sorted.size {
+    invariant 0 <= first <= sorted.size
+    invariant groups.flat_map(done => done.members) == sorted[..first]
+    invariant every done in groups { is_chain(done.span, done.members) }
+    invariant every done in groups {
+      every k in first..sorted.size { done.span.precedes(sorted[k].span()) }
+    }
+
+    invariant every j in 0..groups.size {
+      every i in 0..j { groups[i].span.precedes(groups[j].span) }
+    }
+
     group = leading_group(sorted[first..])
     first += group.members.size
     groups.push(group)
@@ -29,10 +79,18 @@ pub fn gather(sorted: [Suggestion]) -> List<Group> {
 
 // Returns the group of the first suggestion. Since they're sorted, its members are adjacent.
 fn leading_group(sorted: [Suggestion]) -> Group {
-  require sorted.size > 0
+  proved require sorted.size > 0
+  proved require is_in_text_order(sorted) and every it in sorted { it.start <= it.end }
+
+  claim result.members.size <= sorted.size and result.members == sorted[..result.members.size]
+  claim is_chain(result.span, result.members)
+  claim every k in result.members.size..sorted.size { result.span.precedes(sorted[k].span()) }
 
   var span = sorted[0].span(), count = 1
   while count < sorted.size and span.overlaps(sorted[count].span()) {
+    invariant 1 <= count <= sorted.size
+    invariant is_chain(span, sorted[..count])
+
     span.end = max(span.end, sorted[count].end)
     count += 1
   }

@@ -1,5 +1,7 @@
 // Merges several editors' suggestions into their shared base text. This is the library's entry
 // point, and it does no input or output.
+must only panic explicitly
+
 import ./groups { Group }
 import ./suggestions { Flaw, Span, Suggestion }
 
@@ -47,7 +49,18 @@ pub fn merge(base: Str, suggestions: [Suggestion]) -> Merge {
   merge_sorted(base.char_list(), suggestions.sorted())
 }
 
+// However the editors and their suggestions are listed, the whole result is the same.
+pub proof fn listing_order_is_ignored(base: Str, one: [Suggestion], other: [Suggestion]) {
+  require is_permutation(one, other)
+
+  claim if merge(base, one) returns first and merge(base, other) returns second { first == second }
+
+  prove identical(one.sorted(), other.sorted())
+}
+
 fn merge_sorted(base: [Char], sorted: [Suggestion]) -> Merge {
+  proved require groups.is_in_text_order(sorted)
+
   valid = sorted.filter(suggestion => suggestion.flaw(base.size) is none)
   (merged, passages) = apply_groups(base, groups.gather(valid))
   Merge { text: Text.from_chars(merged), passages, invalid: find_invalid(sorted, base.size) }
@@ -64,6 +77,9 @@ fn find_invalid(suggestions: [Suggestion], base_length: Int) -> List<Invalid> {
 
 // Builds the merged text from left to right, so its length so far is each group's rebased start.
 fn apply_groups(base: [Char], in_order: [Group]) -> (List<Char>, List<Passage>) {
+  proved require every group in in_order { 0 <= group.span.start <= group.span.end <= base.size }
+  proved require every i in 1..in_order.size { in_order[i - 1].span.end <= in_order[i].span.start }
+
   var merged = List<Char>(), passages = List<Passage>(), base_at = 0
   for group in in_order {
     merged.extend(base[base_at..group.span.start])
@@ -79,6 +95,8 @@ fn apply_groups(base: [Char], in_order: [Group]) -> (List<Char>, List<Passage>) 
 
 // Decides one group, and returns what to write for it at `merged_start`, along with its report.
 fn settle(base: [Char], group: Group, merged_start: Size) -> (List<Char>, Passage) {
+  proved require 0 <= group.span.start <= group.span.end <= base.size
+
   original = base[group.span.start..group.span.end]
   (verdict, wording) = match group.agreed_wording() {
     some(agreed) => (Verdict.applied, agreed.char_list())

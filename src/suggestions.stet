@@ -7,8 +7,15 @@ pub data Span { start: Int, end: Int }
 // True if the spans share a character, if one is a spot strictly inside the other, or if they are
 // the same spot. Spans that merely touch don't overlap.
 pub fn Span.overlaps(self, other: Span) -> Bool {
+  // For real spans, that's the same as saying that neither lies wholly before the other.
+  claim if @start <= @end and other.start <= other.end {
+    result == not (@precedes(other) or other.precedes(self))
+  }
+
   (@start < other.end and other.start < @end) or self == other
 }
+
+pub spec fn Span.precedes(self, other: Span) -> Bool { @end <= other.start and self != other }
 
 // An editor's request to put `text` in place of the base text from `start` to `end`.
 pub data Suggestion { start: Int, end: Int, editor: Text, text: Text }
@@ -39,6 +46,8 @@ pub table Flaw | message: Str {
 
 // Returns none if the suggestion makes sense for a base text of `base_length` characters.
 pub fn Suggestion.flaw(self, base_length: Int) -> Flaw? {
+  claim (result is none) == (0 <= @start <= @end <= base_length and (@start < @end or @text != ""))
+
   if @end < @start { return :backwards }
   if @start < 0 or @end > base_length { return :outside_text }
   if @start == @end and @text.is_empty() { return :empty }
