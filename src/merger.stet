@@ -42,9 +42,37 @@ pub fn Merge.is_clean(self) -> Bool {
   @invalid.is_empty() and @passages.all(passage => passage.verdict == :applied)
 }
 
+// Every suggestion that the result reports, whether it was applied or refused.
+pub spec fn Merge.reported(self) -> [Suggestion] {
+  @passages.flat_map(passage => passage.suggestions) + @invalid.map(entry => entry.suggestion)
+}
+
+// True if the passage is one chain of overlaps, which is applied exactly if all its suggestions
+// agree.
+pub spec fn Passage.is_judged_fairly(self) -> Bool {
+  groups.is_chain(@in_base, @suggestions)
+    and (@verdict == :applied) == groups.all_agree(@suggestions)
+}
+
+// True if each passage lies wholly before the later ones, so that no overlap is split between two.
+pub spec fn are_apart(passages: [Passage]) -> Bool {
+  every j in 0..passages.size {
+    every i in 0..j { passages[i].in_base.precedes(passages[j].in_base) }
+  }
+}
+
 // Applies the suggestions whose outcome doesn't depend on their order, and refuses the rest. All
 // their positions refer to `base`.
 pub fn merge(base: Str, suggestions: [Suggestion]) -> Merge {
+  claim is_permutation(result.reported(), suggestions)
+  claim every entry in result.invalid { entry.suggestion.flaw(base.char_count()) == entry.flaw }
+  claim every passage in result.passages {
+    every suggestion in passage.suggestions { suggestion.flaw(base.char_count()) is none }
+  }
+
+  claim every passage in result.passages { passage.is_judged_fairly() }
+  claim are_apart(result.passages)
+
   // Sorting first is what keeps the caller's order out of the result.
   merge_sorted(base.char_list(), suggestions.sorted())
 }
@@ -61,12 +89,32 @@ pub proof fn listing_order_is_ignored(base: Str, one: [Suggestion], other: [Sugg
 fn merge_sorted(base: [Char], sorted: [Suggestion]) -> Merge {
   proved require groups.is_in_text_order(sorted)
 
+  claim is_permutation(result.reported(), sorted)
+  claim every entry in result.invalid { entry.suggestion.flaw(base.size) == entry.flaw }
+  claim every passage in result.passages {
+    every suggestion in passage.suggestions { suggestion.flaw(base.size) is none }
+  }
+
+  claim every passage in result.passages { passage.is_judged_fairly() }
+  claim are_apart(result.passages)
+
   valid = sorted.filter(suggestion => suggestion.flaw(base.size) is none)
-  (merged, passages) = apply_groups(base, groups.gather(valid))
+  in_order = groups.gather(valid)
+  (merged, passages) = apply_groups(base, in_order)
+  proof flat_map_same(passages, passage => passage.suggestions, in_order, group => group.members)
+  proof permutation_partition(
+    sorted,
+    it => it.flaw(base.size) is none,
+    it => it.flaw(base.size) is not none,
+  )
   Merge { text: Text.from_chars(merged), passages, invalid: find_invalid(sorted, base.size) }
 }
 
 fn find_invalid(suggestions: [Suggestion], base_length: Int) -> List<Invalid> {
+  claim result.map(entry => entry.suggestion)
+    == suggestions.filter(suggestion => suggestion.flaw(base_length) is not none)
+  claim every entry in result { entry.suggestion.flaw(base_length) == entry.flaw }
+
   var invalid = List<Invalid>()
   for suggestion in suggestions {
     if suggestion.flaw(base_length) is some(flaw) { invalid.push(Invalid { suggestion, flaw }) }
@@ -75,13 +123,24 @@ fn find_invalid(suggestions: [Suggestion], base_length: Int) -> List<Invalid> {
   invalid
 }
 
+spec fn Passage.reports(self, group: Group) -> Bool {
+  @in_base == group.span
+    and @suggestions == group.members
+    and (@verdict == :applied) == groups.all_agree(group.members)
+}
+
 // Builds the merged text from left to right, so its length so far is each group's rebased start.
 fn apply_groups(base: [Char], in_order: [Group]) -> (List<Char>, List<Passage>) {
   proved require every group in in_order { 0 <= group.span.start <= group.span.end <= base.size }
   proved require every i in 1..in_order.size { in_order[i - 1].span.end <= in_order[i].span.start }
 
+  claim result.1.size == in_order.size
+  claim every i, passage in result.1 { passage.reports(in_order[i]) }
+
   var merged = List<Char>(), passages = List<Passage>(), base_at = 0
-  for group in in_order {
+  for at, group in in_order {
+    invariant passages.size == at and every i, passage in passages { passage.reports(in_order[i]) }
+
     merged.extend(base[base_at..group.span.start])
     (wording, passage) = settle(base, group, merged.size)
     merged.extend(wording)
@@ -96,6 +155,8 @@ fn apply_groups(base: [Char], in_order: [Group]) -> (List<Char>, List<Passage>) 
 // Decides one group, and returns what to write for it at `merged_start`, along with its report.
 fn settle(base: [Char], group: Group, merged_start: Size) -> (List<Char>, Passage) {
   proved require 0 <= group.span.start <= group.span.end <= base.size
+
+  claim result.1.reports(group)
 
   original = base[group.span.start..group.span.end]
   (verdict, wording) = match group.agreed_wording() {
