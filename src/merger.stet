@@ -61,6 +61,30 @@ pub spec fn are_apart(passages: [Passage]) -> Bool {
   }
 }
 
+pub spec fn chars_of(text: Str) -> [Char] { text.chars.remaining() }
+
+// True if the merged text has the suggested wording here, or the base wording after a conflict.
+pub spec fn Passage.is_written(self, base: [Char], merged: [Char]) -> Bool {
+  original = base.slice(@in_base.start, @in_base.end) else return false
+  written = merged.slice(@in_merged.start, @in_merged.end) else return false
+  chars_of(@base_wording) == original and match @verdict {
+    :applied => every suggestion in @suggestions { chars_of(suggestion.text) == written }
+    :conflict => written == original
+  }
+}
+
+// True if the text between the passage at `index` and the one before it is the same in both. Before
+// the first passage and after the last, that reaches to the end of the text.
+pub spec fn is_gap_kept(base: [Char], merged: [Char], passages: [Passage], index: Int) -> Bool {
+  previous = passages.get(index - 1)
+  next = passages.get(index)
+  original =
+    base.slice(previous?.in_base.end else 0, next?.in_base.start else base.size) else return false
+  written = merged.slice(previous?.in_merged.end else 0, next?.in_merged.start else merged.size)
+    else return false
+  written == original
+}
+
 // Applies the suggestions whose outcome doesn't depend on their order, and refuses the rest. All
 // their positions refer to `base`.
 pub fn merge(base: Str, suggestions: [Suggestion]) -> Merge {
@@ -72,6 +96,13 @@ pub fn merge(base: Str, suggestions: [Suggestion]) -> Merge {
 
   claim every passage in result.passages { passage.is_judged_fairly() }
   claim are_apart(result.passages)
+  claim every passage in result.passages {
+    passage.is_written(chars_of(base), chars_of(result.text))
+  }
+
+  claim every index in 0..=result.passages.size {
+    is_gap_kept(chars_of(base), chars_of(result.text), result.passages, index)
+  }
 
   // Sorting first is what keeps the caller's order out of the result.
   merge_sorted(base.char_list(), suggestions.sorted())
@@ -97,6 +128,10 @@ fn merge_sorted(base: [Char], sorted: [Suggestion]) -> Merge {
 
   claim every passage in result.passages { passage.is_judged_fairly() }
   claim are_apart(result.passages)
+  claim every passage in result.passages { passage.is_written(base, chars_of(result.text)) }
+  claim every index in 0..=result.passages.size {
+    is_gap_kept(base, chars_of(result.text), result.passages, index)
+  }
 
   valid = sorted.filter(suggestion => suggestion.flaw(base.size) is none)
   in_order = groups.gather(valid)
@@ -107,7 +142,7 @@ fn merge_sorted(base: [Char], sorted: [Suggestion]) -> Merge {
     it => it.flaw(base.size) is none,
     it => it.flaw(base.size) is not none,
   )
-  Merge { text: Text.from_chars(merged), passages, invalid: find_invalid(sorted, base.size) }
+  Merge { text: text_of(merged), passages, invalid: find_invalid(sorted, base.size) }
 }
 
 fn find_invalid(suggestions: [Suggestion], base_length: Int) -> List<Invalid> {
@@ -136,10 +171,16 @@ fn apply_groups(base: [Char], in_order: [Group]) -> (List<Char>, List<Passage>) 
 
   claim result.1.size == in_order.size
   claim every i, passage in result.1 { passage.reports(in_order[i]) }
+  claim every passage in result.1 { passage.is_written(base, result.0) }
+  claim every index in 0..=result.1.size { is_gap_kept(base, result.0, result.1, index) }
 
   var merged = List<Char>(), passages = List<Passage>(), base_at = 0
   for at, group in in_order {
     invariant passages.size == at and every i, passage in passages { passage.reports(in_order[i]) }
+    invariant base_at == (passages.last()?.in_base.end else 0)
+    invariant merged.size == (passages.last()?.in_merged.end else 0)
+    invariant every passage in passages { passage.is_written(base, merged) }
+    invariant every index in 0..at { is_gap_kept(base, merged, passages, index) }
 
     merged.extend(base[base_at..group.span.start])
     (wording, passage) = settle(base, group, merged.size)
@@ -157,6 +198,13 @@ fn settle(base: [Char], group: Group, merged_start: Size) -> (List<Char>, Passag
   proved require 0 <= group.span.start <= group.span.end <= base.size
 
   claim result.1.reports(group)
+  claim result.1.in_merged.start == merged_start
+    and result.1.in_merged.end == merged_start + result.0.size
+  claim chars_of(result.1.base_wording) == base[group.span.start..group.span.end]
+  claim match result.1.verdict {
+    :applied => every member in group.members { chars_of(member.text) == result.0 }
+    :conflict => result.0 == base[group.span.start..group.span.end]
+  }
 
   original = base[group.span.start..group.span.end]
   (verdict, wording) = match group.agreed_wording() {
@@ -168,9 +216,17 @@ fn settle(base: [Char], group: Group, merged_start: Size) -> (List<Char>, Passag
     verdict,
     in_base: group.span,
     in_merged: Span { start: merged_start, end: merged_start + wording.size },
-    base_wording: Text.from_chars(original),
+    base_wording: text_of(original),
     suggestions: group.members,
   }
 
   (wording, passage)
+}
+
+fn text_of(characters: [Char]) -> Text {
+  claim chars_of(result) == characters
+
+  text = Text.from_chars(characters)
+  prove text.char_list().map(c => Int(u32(c))) == characters.map(c => Int(u32(c)))
+  text
 }
