@@ -6,7 +6,10 @@ pub data Group { span: Span, members: List<Suggestion> } where members.size > 0
 
 // True if a chain of overlaps joins all the members, and the span is just what they cover.
 pub spec fn is_chain(span: Span, members: [Suggestion]) -> Bool {
-  is_covered = every member in members { span.start <= member.start <= member.end <= span.end }
+  is_covered = every member in members {
+    span.start <= member.start <= member.end <= span.end and span.overlaps(member.span())
+  }
+
   is_joined = every i in 1..members.size {
     any j in 0..i { members[j].span().overlaps(members[i].span()) }
   }

@@ -117,6 +117,32 @@ pub proof fn listing_order_is_ignored(base: Str, one: [Suggestion], other: [Sugg
   prove identical(one.sorted(), other.sorted())
 }
 
+// No editor's wording wins over another's: an applied suggestion overlaps no valid one that asks
+// for something else.
+pub proof fn nobody_is_overruled(passages: [Passage], i: Int, j: Int) {
+  require are_apart(passages) and every passage in passages { passage.is_judged_fairly() }
+  require 0 <= i < passages.size and 0 <= j < passages.size and passages[i].verdict == :applied
+
+  claim every mine in passages[i].suggestions {
+    every theirs in passages[j].suggestions {
+      if mine.span().overlaps(theirs.span()) { mine.text == theirs.text }
+    }
+  }
+}
+
+// Nobody is held up by edits elsewhere: each suggestion in a conflict overlaps another one in it.
+pub proof fn no_bystander_is_refused(conflict: Passage, i: Int) {
+  require conflict.is_judged_fairly() and conflict.verdict == :conflict
+  require 0 <= i < conflict.suggestions.size
+
+  claim any j, theirs in conflict.suggestions {
+    i != j and conflict.suggestions[i].span().overlaps(theirs.span())
+  }
+
+  prove conflict.suggestions.size > 1
+  prove conflict.suggestions[0].span().overlaps(conflict.suggestions[1].span())
+}
+
 fn merge_sorted(base: [Char], sorted: [Suggestion]) -> Merge {
   proved require groups.is_in_text_order(sorted)
 
