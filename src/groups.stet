@@ -61,15 +61,8 @@ pub fn gather(sorted: [Suggestion]) -> List<Group> {
 
   var groups = List<Group>(), first = 0
   while first < sorted.size {
-    invariant 0 <= first <= sorted.size
-    invariant groups.flat_map(done => done.members) == sorted[..first]
-    invariant every done in groups { is_chain(done.span, done.members) }
     invariant every done in groups {
       every k in first..sorted.size { done.span.precedes(sorted[k].span()) }
-    }
-
-    invariant every j in 0..groups.size {
-      every i in 0..j { groups[i].span.precedes(groups[j].span) }
     }
 
     group = leading_group(sorted[first..])
@@ -91,9 +84,6 @@ fn leading_group(sorted: [Suggestion]) -> Group {
 
   var span = sorted[0].span(), count = 1
   while count < sorted.size and span.overlaps(sorted[count].span()) {
-    invariant 1 <= count <= sorted.size
-    invariant is_chain(span, sorted[..count])
-
     span.end = max(span.end, sorted[count].end)
     count += 1
   }

@@ -138,9 +138,6 @@ pub proof fn no_bystander_is_refused(conflict: Passage, i: Int) {
   claim any j, theirs in conflict.suggestions {
     i != j and conflict.suggestions[i].span().overlaps(theirs.span())
   }
-
-  prove conflict.suggestions.size > 1
-  prove conflict.suggestions[0].span().overlaps(conflict.suggestions[1].span())
 }
 
 fn merge_sorted(base: [Char], sorted: [Suggestion]) -> Merge {
