@@ -88,14 +88,18 @@ pub spec fn is_gap_kept(base: [Char], merged: [Char], passages: [Passage], index
 // Applies the suggestions whose outcome doesn't depend on their order, and refuses the rest. All
 // their positions refer to `base`.
 pub fn merge(base: Str, suggestions: [Suggestion]) -> Merge {
+  // Each suggestion is reported once, and is called invalid exactly if it has a flaw.
   claim is_permutation(result.reported(), suggestions)
   claim every entry in result.invalid { entry.suggestion.flaw(base.char_count()) == entry.flaw }
   claim every passage in result.passages {
     every suggestion in passage.suggestions { suggestion.flaw(base.char_count()) is none }
   }
 
+  // Each chain of overlaps is one passage, and gets its verdict from its own suggestions alone.
   claim every passage in result.passages { passage.is_judged_fairly() }
   claim are_apart(result.passages)
+
+  // The passages and the gaps between them make up the whole of the merged text.
   claim every passage in result.passages {
     passage.is_written(chars_of(base), chars_of(result.text))
   }
@@ -116,6 +120,8 @@ pub proof fn listing_order_is_ignored(base: Str, one: [Suggestion], other: [Sugg
 
   prove identical(one.sorted(), other.sorted())
 }
+
+// The next two lemmas require only what `merge` claims, so they hold of each of its results.
 
 // No editor's wording wins over another's: an applied suggestion overlaps no valid one that asks
 // for something else.
@@ -160,11 +166,18 @@ fn merge_sorted(base: [Char], sorted: [Suggestion]) -> Merge {
   in_order = groups.gather(valid)
   (merged, passages) = apply_groups(base, in_order)
   proof flat_map_same(passages, passage => passage.suggestions, in_order, group => group.members)
+
+  // Without this step, the proof that no passage holds a flawed suggestion needs a long search.
+  prove every group in in_order {
+    every member in group.members { valid.has(member) }
+  }
+
   proof permutation_partition(
     sorted,
     it => it.flaw(base.size) is none,
     it => it.flaw(base.size) is not none,
   )
+
   Merge { text: text_of(merged), passages, invalid: find_invalid(sorted, base.size) }
 }
 
@@ -246,6 +259,7 @@ fn settle(base: [Char], group: Group, merged_start: Size) -> (List<Char>, Passag
   (wording, passage)
 }
 
+// This is `Text.from_chars`, with its claim restated in characters.
 fn text_of(characters: [Char]) -> Text {
   claim chars_of(result) == characters
 
