@@ -19,3 +19,13 @@
 4. A conflict names its editors and its passage, and the base wording there is left intact.
 5. A conflict, or a faulty suggestion, doesn't hold up an unrelated edit.
 6. An applied edit lands on the words it was aimed at, and text that nobody edited never changes.
+
+## Other rules that a user would notice
+- One editor's suggestions are treated like anyone else's, so they can conflict with each other. Two
+  files may name the same editor.
+- Replacing a passage with its own words is a suggestion to let it stand, and conflicts with an
+  overlapping change.
+- The base is never normalized. A byte-order mark and a combining accent each count as one position,
+  and CR LF as two.
+- A suggestion file that's malformed, has an unknown field or has a blank editor's name stops the
+  command before any output, since the conflicts can't be known without it.

@@ -1,0 +1,1 @@
+The very very quick brown fox jumps over teh lazy dog.
