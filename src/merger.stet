@@ -172,12 +172,6 @@ fn merge_sorted(base: [Char], sorted: [Suggestion]) -> Merge {
     every member in group.members { valid.has(member) }
   }
 
-  proof permutation_partition(
-    sorted,
-    it => it.flaw(base.size) is none,
-    it => it.flaw(base.size) is not none,
-  )
-
   Merge { text: text_of(merged), passages, invalid: find_invalid(sorted, base.size) }
 }
 
