@@ -40,6 +40,29 @@ test "a conflict is reported the same way for any order of the files" with scena
   })
 }
 
+test "two files may name the same editor" with scenarios {
+  with_tool(() => {
+    write_file("more", `{"editor": "Ann", "suggestions": [{"start": 0, "end": 3, "text": "A"}]}`)
+    expect run_command("base ann more") == CommandResult { stdout: "A slow brown fox\n" }
+  })
+}
+
+test "an editor's second file conflicts with the first, and doesn't replace it" with scenarios {
+  with_tool(() => {
+    write_file("more", `{"editor": "Ann", "suggestions": [{"start": 4, "end": 9, "text": "sly"}]}`)
+    expect run_command("base ann more") == CommandResult {
+      exit_code: 1,
+      stdout: "The quick brown fox\n",
+      stderr: """
+        conflict at 4..9: "The [quick] brown fox\\n"
+          "Ann" replaces 4..9 with "slow"
+          "Ann" replaces 4..9 with "sly"
+
+        """,
+    }
+  })
+}
+
 test "a suggestion outside the text is refused, and the rest are merged" with scenarios {
   with_tool(() => {
     write_file("short", "The quick")

@@ -98,6 +98,24 @@ test "positions count code points" {
   expect merge("é", [Suggestion.delete("Ann", 0, 2)]).invalid[0].flaw == :outside_text
 }
 
+test "a byte-order mark and a combining accent are one position each, and CR LF is two" {
+  edits = [Suggestion.replace("Ann", 1, 2, "a"), Suggestion.replace("Bob", 5, 6, "y")]
+  expect_clean("\u{feff}e\u{301}\r\nx", edits, "\u{feff}a\u{301}\r\ny")
+}
+
+test "wordings that only look alike are different" {
+  both = [Suggestion.insert("Ann", 0, "\u{e9}"), Suggestion.insert("Bob", 0, "e\u{301}")]
+  expect merge(fox, both).conflicts().map(passage => passage.suggestions) == [both]
+}
+
+test "one editor's suggestions can conflict with each other" {
+  both = [Suggestion.replace("Ann", 4, 9, "slow"), Suggestion.delete("Ann", 8, 10)]
+  merged = merge(fox, both)
+  expect merged.text == fox
+  expect merged.conflicts().map(passage => passage.suggestions) == [both]
+  expect merged.conflicts()[0].editors() == ["Ann"]
+}
+
 test "an invalid suggestion is refused alone" {
   too_long = Suggestion.replace("Ann", 0, 20, "x")
   merged = merge(fox, [too_long, Suggestion.delete("Ann", 3, 9)])

@@ -19,6 +19,8 @@ test "a file that would have to be guessed at is rejected" {
     `{"suggestions": []}`,
     `{"editor": " ", "suggestions": []}`,
     `{"editor": "Ann"}`,
+    `{"editor": "Ann", "suggestions": [], "sugestions": []}`,
+    `{"editor": "Ann", "suggestions": [{"start": 0, "end": 1, "text": ""}], "suggestions": []}`,
     `{"editor": "Ann", "suggestions": [{"start": 0, "end": 1}]}`,
     `{"editor": "Ann", "suggestions": [{"start": 0, "end": 1, "text": "", "txet": "a"}]}`,
     `{"editor": "Ann", "suggestions": [{"start": 0.5, "end": 1, "text": ""}]}`,
