@@ -6,8 +6,11 @@
   comma don't want two commas.
 - **What does applying an edit do to an overlapping one that was applied before it?** The spec
   doesn't say, and "every order gives the same text" depends on it. We take it that the later edit
-  overwrites the earlier one's wording. So overlapping suggestions merge exactly when they all ask
-  for the same wording, and a deletion that overlaps a replacement at all is a conflict.
+  overwrites the earlier one's wording. So overlapping suggestions merge when they all ask for the
+  same wording, and a deletion that overlaps a replacement at all is a conflict.
+- **Does a suggestion to let a passage stand merge with an overlapping one in the same words?** Only
+  if both are about the very same passage. Otherwise we refuse them, though every order gives one
+  text. Merging them would turn "ha ha ha" into "ha ha" when two editors each let a "ha ha" stand.
 - **How far does a conflict reach?** We refuse every suggestion that's joined to it by a chain of
   overlaps, even one that agrees with its own neighbor. Applying that one would change part of a
   refused suggestion's passage, where the spec wants the base wording left intact.

@@ -59,6 +59,8 @@ they start, reach outside the text or insert nothing. Those are refused alone.
   the start of a replaced or deleted passage goes before it, and one at its end goes after it.
 - **Edits joined by a chain of overlaps form one passage.** If they all ask for the same wording, as
   deletions do, it's written once in place of the whole passage. Otherwise they're all refused.
+- **Replacing a passage with its own words asks to let it stand.** That conflicts with every
+  overlapping edit but an identical one.
 
 ## What's proved, and what's only tested
 
@@ -67,7 +69,8 @@ Proved, for every call of `merge` that returns:
 - Each suggestion is reported once, in a passage or as invalid, and it's invalid only for the three
   reasons above.
 - Each passage is exactly one chain of overlaps, and is a conflict exactly if its suggestions ask for
-  different wordings. So no editor overrules another, and a conflict holds up nothing outside it.
+  different wordings, or one lets a passage stand that another overlaps only in part. So no editor
+  overrules another, what's let stand is kept, and a conflict holds up nothing outside it.
 - The merged text has the suggested wording in each applied passage, and the base wording in each
   conflict, at the places reported. The text before, between and after the passages is unchanged.
 

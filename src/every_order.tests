@@ -59,12 +59,22 @@ fn entangled_with(seed: Suggestion, edits: [Suggestion]) -> List<Suggestion> {
   found
 }
 
+// NOTES.md adds one reason to refuse: a passage that's to stand overlaps a different one.
+fn contests_a_stand(base: Str, edits: [Suggestion]) -> Bool {
+  stands = edits.filter(it => apply_in_turn(base, [it]) == base)
+  stands.any(stand => edits.any(other => (other.start, other.end) != (stand.start, stand.end)))
+}
+
 fn expect_as_the_model(base: Str, listed: [Suggestion]) {
   edits = listed.filter(it => {
     0 <= it.start <= it.end <= base.char_count() and (it.start < it.end or it.text != "")
   })
 
-  accepted = edits.filter(it => possible_texts(base, entangled_with(it, edits)).size == 1)
+  accepted = edits.filter(it => {
+    entangled = entangled_with(it, edits)
+    possible_texts(base, entangled).size == 1 and not contests_a_stand(base, entangled)
+  })
+
   refused = edits.filter(it => not accepted.has(it))
 
   merged = merger.merge(base, listed)

@@ -24,6 +24,17 @@ pub spec fn all_agree(members: [Suggestion]) -> Bool {
   }
 }
 
+// True if a member asks to let a passage stand, and another is about a different passage.
+pub spec fn has_contested_stand(base: [Char], members: [Suggestion]) -> Bool {
+  any a in members {
+    a.lets_stand(base) and any b in members { a.span() != b.span() }
+  }
+}
+
+pub spec fn can_merge(base: [Char], members: [Suggestion]) -> Bool {
+  all_agree(members) and not has_contested_stand(base, members)
+}
+
 pub spec fn is_in_text_order(suggestions: [Suggestion]) -> Bool {
   every j in 0..suggestions.size {
     every i in 0..j {
@@ -35,18 +46,25 @@ pub spec fn is_in_text_order(suggestions: [Suggestion]) -> Bool {
 }
 
 // Returns the wording that every order of applying the members leaves in the group's span, or none
-// if the order matters.
+// if the members conflict.
 //
 // An edit overwrites whatever an overlapping edit wrote before it, so a group ends up with the
 // wording of the member that's applied last. Any member can be last, so they all have to agree.
-pub fn Group.agreed_wording(self) -> Str? {
-  claim (result is not none) == all_agree(@members)
+pub fn Group.agreed_wording(self, base: [Char]) -> Str? {
+  proved require every member in @members { 0 <= member.start <= member.end <= base.size }
+
+  claim (result is not none) == can_merge(base, @members)
   claim if result is some(agreed) {
     every member in @members { member.text == agreed }
   }
 
   wording = @members[0].text
-  if @members.all(member => member.text == wording) { wording } else { none }
+  if @members.any(member => member.text != wording) { return none }
+  if @members.all(member => member.span() == @members[0].span()) { return wording }
+
+  // The words that let one passage stand are a change when they're written over another.
+  characters = wording.char_list()
+  if @members.any(member => base[member.start..member.end] == characters) { none } else { wording }
 }
 
 // Splits suggestions into groups, in the order of the text.

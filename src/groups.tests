@@ -29,8 +29,8 @@ fn group_of(wordings: [Str]) -> Group {
 }
 
 test "a wording is agreed only if every member asks for it" {
-  expect group_of(["x"]).agreed_wording() == "x"
-  expect group_of(["", "", ""]).agreed_wording() == ""
-  expect group_of(["x", "x", "y"]).agreed_wording() is none
-  expect group_of(["", "x"]).agreed_wording() is none
+  expect group_of(["x"]).agreed_wording(['a', 'b']) == "x"
+  expect group_of(["", "", ""]).agreed_wording(['a', 'b']) == ""
+  expect group_of(["x", "x", "y"]).agreed_wording(['a', 'b']) is none
+  expect group_of(["", "x"]).agreed_wording(['a', 'b']) is none
 }

@@ -3,7 +3,7 @@
 must only panic explicitly
 
 import ./groups { Group }
-import ./suggestions { Flaw, Span, Suggestion }
+import ./suggestions { Flaw, Span, Suggestion, chars_of }
 
 pub type Verdict = applied | conflict
 
@@ -47,11 +47,11 @@ pub spec fn Merge.reported(self) -> [Suggestion] {
   @passages.flat_map(passage => passage.suggestions) + @invalid.map(entry => entry.suggestion)
 }
 
-// True if the passage is one chain of overlaps, which is applied exactly if all its suggestions
-// agree.
-pub spec fn Passage.is_judged_fairly(self) -> Bool {
+// True if the passage is one chain of overlaps, which is applied exactly if its suggestions can
+// merge.
+pub spec fn Passage.is_judged_fairly(self, base: [Char]) -> Bool {
   groups.is_chain(@in_base, @suggestions)
-    and (@verdict == :applied) == groups.all_agree(@suggestions)
+    and (@verdict == :applied) == groups.can_merge(base, @suggestions)
 }
 
 // True if each passage lies wholly before the later ones, so that no overlap is split between two.
@@ -60,8 +60,6 @@ pub spec fn are_apart(passages: [Passage]) -> Bool {
     every i in 0..j { passages[i].in_base.precedes(passages[j].in_base) }
   }
 }
-
-pub spec fn chars_of(text: Str) -> [Char] { text.chars.remaining() }
 
 // True if the merged text has the suggested wording here, or the base wording after a conflict.
 pub spec fn Passage.is_written(self, base: [Char], merged: [Char]) -> Bool {
@@ -96,7 +94,7 @@ pub fn merge(base: Str, suggestions: [Suggestion]) -> Merge {
   }
 
   // Each chain of overlaps is one passage, and gets its verdict from its own suggestions alone.
-  claim every passage in result.passages { passage.is_judged_fairly() }
+  claim every passage in result.passages { passage.is_judged_fairly(chars_of(base)) }
   claim are_apart(result.passages)
 
   // The passages and the gaps between them make up the whole of the merged text.
@@ -121,12 +119,12 @@ pub proof fn listing_order_is_ignored(base: Str, one: [Suggestion], other: [Sugg
   prove identical(one.sorted(), other.sorted())
 }
 
-// The next two lemmas require only what `merge` claims, so they hold of each of its results.
+// The next three lemmas require only what `merge` claims, so they hold of each of its results.
 
 // No editor's wording wins over another's: an applied suggestion overlaps no valid one that asks
 // for something else.
-pub proof fn nobody_is_overruled(passages: [Passage], i: Int, j: Int) {
-  require are_apart(passages) and every passage in passages { passage.is_judged_fairly() }
+pub proof fn nobody_is_overruled(base: [Char], passages: [Passage], i: Int, j: Int) {
+  require are_apart(passages) and every passage in passages { passage.is_judged_fairly(base) }
   require 0 <= i < passages.size and 0 <= j < passages.size and passages[i].verdict == :applied
 
   claim every mine in passages[i].suggestions {
@@ -137,13 +135,22 @@ pub proof fn nobody_is_overruled(passages: [Passage], i: Int, j: Int) {
 }
 
 // Nobody is held up by edits elsewhere: each suggestion in a conflict overlaps another one in it.
-pub proof fn no_bystander_is_refused(conflict: Passage, i: Int) {
-  require conflict.is_judged_fairly() and conflict.verdict == :conflict
+pub proof fn no_bystander_is_refused(base: [Char], conflict: Passage, i: Int) {
+  require conflict.is_judged_fairly(base) and conflict.verdict == :conflict
   require 0 <= i < conflict.suggestions.size
 
   claim any j, theirs in conflict.suggestions {
     i != j and conflict.suggestions[i].span().overlaps(theirs.span())
   }
+}
+
+// If any editor asks to let a passage stand, the merged text has the base wording there.
+pub proof fn what_is_let_stand_is_kept(base: [Char], merged: [Char], passage: Passage) {
+  require passage.is_judged_fairly(base) and passage.is_written(base, merged)
+  require any suggestion in passage.suggestions { suggestion.lets_stand(base) }
+
+  claim merged[passage.in_merged.start..passage.in_merged.end]
+    == base[passage.in_base.start..passage.in_base.end]
 }
 
 fn merge_sorted(base: [Char], sorted: [Suggestion]) -> Merge {
@@ -155,7 +162,7 @@ fn merge_sorted(base: [Char], sorted: [Suggestion]) -> Merge {
     every suggestion in passage.suggestions { suggestion.flaw(base.size) is none }
   }
 
-  claim every passage in result.passages { passage.is_judged_fairly() }
+  claim every passage in result.passages { passage.is_judged_fairly(base) }
   claim are_apart(result.passages)
   claim every passage in result.passages { passage.is_written(base, chars_of(result.text)) }
   claim every index in 0..=result.passages.size {
@@ -188,25 +195,27 @@ fn find_invalid(suggestions: [Suggestion], base_length: Int) -> List<Invalid> {
   invalid
 }
 
-spec fn Passage.reports(self, group: Group) -> Bool {
+spec fn Passage.reports(self, base: [Char], group: Group) -> Bool {
   @in_base == group.span
     and @suggestions == group.members
-    and (@verdict == :applied) == groups.all_agree(group.members)
+    and (@verdict == :applied) == groups.can_merge(base, group.members)
 }
 
 // Builds the merged text from left to right, so its length so far is each group's rebased start.
 fn apply_groups(base: [Char], in_order: [Group]) -> (List<Char>, List<Passage>) {
   proved require every group in in_order { 0 <= group.span.start <= group.span.end <= base.size }
+  proved require every group in in_order { groups.is_chain(group.span, group.members) }
   proved require every i in 1..in_order.size { in_order[i - 1].span.end <= in_order[i].span.start }
 
   claim result.1.size == in_order.size
-  claim every i, passage in result.1 { passage.reports(in_order[i]) }
+  claim every i, passage in result.1 { passage.reports(base, in_order[i]) }
   claim every passage in result.1 { passage.is_written(base, result.0) }
   claim every index in 0..=result.1.size { is_gap_kept(base, result.0, result.1, index) }
 
   var merged = List<Char>(), passages = List<Passage>(), base_at = 0
   for at, group in in_order {
-    invariant passages.size == at and every i, passage in passages { passage.reports(in_order[i]) }
+    invariant passages.size == at
+      and every i, passage in passages { passage.reports(base, in_order[i]) }
     invariant base_at == (passages.last()?.in_base.end else 0)
     invariant merged.size == (passages.last()?.in_merged.end else 0)
     invariant every passage in passages { passage.is_written(base, merged) }
@@ -226,8 +235,9 @@ fn apply_groups(base: [Char], in_order: [Group]) -> (List<Char>, List<Passage>) 
 // Decides one group, and returns what to write for it at `merged_start`, along with its report.
 fn settle(base: [Char], group: Group, merged_start: Size) -> (List<Char>, Passage) {
   proved require 0 <= group.span.start <= group.span.end <= base.size
+  proved require groups.is_chain(group.span, group.members)
 
-  claim result.1.reports(group)
+  claim result.1.reports(base, group)
   claim result.1.in_merged.start == merged_start
     and result.1.in_merged.end == merged_start + result.0.size
   claim chars_of(result.1.base_wording) == base[group.span.start..group.span.end]
@@ -237,7 +247,7 @@ fn settle(base: [Char], group: Group, merged_start: Size) -> (List<Char>, Passag
   }
 
   original = base[group.span.start..group.span.end]
-  (verdict, wording) = match group.agreed_wording() {
+  (verdict, wording) = match group.agreed_wording(base) {
     some(agreed) => (Verdict.applied, agreed.char_list())
     none => (Verdict.conflict, copy original)
   }

@@ -116,6 +116,36 @@ test "one editor's suggestions can conflict with each other" {
   expect merged.conflicts()[0].editors() == ["Ann"]
 }
 
+test "replacing a passage with its own words lets it stand" {
+  stand = Suggestion.replace("Ann", 4, 9, "quick")
+  expect_clean(fox, [stand], fox)
+  expect_clean(fox, [stand, Suggestion.replace("Bob", 4, 9, "quick")], fox)
+  expect_clean(fox, [stand, Suggestion.insert("Bob", 9, "er")], "The quicker brown fox")
+}
+
+test "letting a passage stand conflicts with any overlapping change" {
+  change = each(
+    Suggestion.replace("Bob", 4, 9, "slow"),
+    Suggestion.delete("Bob", 8, 10),
+    Suggestion.insert("Bob", 6, "x"),
+    // These ask for the very words that Ann does, but in place of other text.
+    Suggestion.replace("Bob", 0, 15, "quick"),
+    Suggestion.replace("Bob", 5, 7, "quick"),
+    Suggestion.insert("Bob", 6, "quick"),
+  )
+
+  merged = merge(fox, [Suggestion.replace("Ann", 4, 9, "quick"), change])
+  expect merged.text == fox
+  expect merged.conflicts().map(passage => passage.editors()) == [["Ann", "Bob"]]
+}
+
+test "two editors who let overlapping passages stand don't change the text" {
+  both = [Suggestion.replace("Ann", 0, 5, "ha ha"), Suggestion.replace("Bob", 3, 8, "ha ha")]
+  merged = merge("ha ha ha", both)
+  expect merged.text == "ha ha ha"
+  expect merged.conflicts().map(passage => passage.suggestions) == [both]
+}
+
 test "an invalid suggestion is refused alone" {
   too_long = Suggestion.replace("Ann", 0, 20, "x")
   merged = merge(fox, [too_long, Suggestion.delete("Ann", 3, 9)])

@@ -37,6 +37,13 @@ pub fn Suggestion.replace(editor: Str, start: Int, end: Int, text: Str) -> Sugge
 
 pub fn Suggestion.span(self) -> Span { Span { start: @start, end: @end } }
 
+pub spec fn chars_of(text: Str) -> [Char] { text.chars.remaining() }
+
+// True if the suggestion replaces a passage with its own words, which asks to let it stand.
+pub spec fn Suggestion.lets_stand(self, base: [Char]) -> Bool {
+  base.slice(@start, @end) is some(original) and original == chars_of(@text)
+}
+
 // Why a suggestion can't be applied, whatever the other editors suggest.
 pub table Flaw | message: Str {
   backwards    | "it ends before it starts"
