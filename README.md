@@ -64,7 +64,8 @@ they start, reach outside the text or insert nothing. Those are refused alone.
 
 ## What's proved, and what's only tested
 
-Proved, for every call of `merge` that returns:
+`merge` always returns, unless memory runs out: it's proved to end, and never to panic. The command
+is proved never to panic too. Proved of every result:
 - Listing the suggestions in another order gives the very same result.
 - Each suggestion is reported once, in a passage or as invalid, and it's invalid only for the three
   reasons above.

@@ -2,6 +2,8 @@
 //
 // Writes the merged text to standard output, and what was refused to standard error. With --json,
 // standard output gets both, along with what was applied.
+must not panic
+
 import cli
 import io
 import system

@@ -1,6 +1,6 @@
 // Merges several editors' suggestions into their shared base text. This is the library's entry
 // point, and it does no input or output.
-must only panic explicitly
+must not panic
 
 import ./groups { Group }
 import ./suggestions { Flaw, Span, Suggestion, chars_of }
@@ -86,6 +86,9 @@ pub spec fn is_gap_kept(base: [Char], merged: [Char], passages: [Passage], index
 // Applies the suggestions whose outcome doesn't depend on their order, and refuses the rest. All
 // their positions refer to `base`.
 pub fn merge(base: Str, suggestions: [Suggestion]) -> Merge {
+  claim terminates
+  claim never panics
+
   // Each suggestion is reported once, and is called invalid exactly if it has a flaw.
   claim is_permutation(result.reported(), suggestions)
   claim every entry in result.invalid { entry.suggestion.flaw(base.char_count()) == entry.flaw }

@@ -28,6 +28,10 @@ pub fn as_json(merged: Merge) -> Text {
 // Returns a few lines for each conflict, and one for each invalid suggestion. Names and wordings
 // are quoted as in JSON, so that a line break in one can't pass for a line of the report.
 pub fn refusals(base: Str, merged: Merge) -> List<Text> {
+  proved require every passage in merged.passages {
+    0 <= passage.in_base.start <= passage.in_base.end <= base.char_count()
+  }
+
   characters = base.char_list()
   var lines = List<Text>()
   for conflict in merged.conflicts() {
@@ -44,6 +48,8 @@ pub fn refusals(base: Str, merged: Merge) -> List<Text> {
 
 // Shows the passage in brackets, among the words around it.
 fn excerpt(base: [Char], passage: Passage) -> Text {
+  proved require 0 <= passage.in_base.start <= passage.in_base.end <= base.size
+
   leading = Text.from_chars(base[..passage.in_base.start].last_items(context_length))
   trailing = Text.from_chars(base[passage.in_base.end..].first_items(context_length))
   json.quote("{leading}[{passage.base_wording}]{trailing}")
