@@ -67,8 +67,9 @@ they start, reach outside the text or insert nothing. Those are refused alone.
 `merge` always returns, unless memory runs out: it's proved to end, and never to panic. The command
 is proved never to panic too. Proved of every result:
 - Listing the suggestions in another order gives the very same result.
-- Each suggestion is reported once, in a passage or as invalid, and it's invalid only for the three
-  reasons above.
+- Each suggestion is reported once, in `applied()`, `conflicts()` or `invalid`, and it's invalid
+  exactly for the three reasons above. `is_clean()` is true exactly if all of them were applied.
+- `editors()` names everyone with a suggestion in the passage and nobody else, sorted, once each.
 - Each passage is exactly one chain of overlaps, and is a conflict exactly if its suggestions ask for
   different wordings, or one lets a passage stand that another overlaps only in part. So no editor
   overrules another, what's let stand is kept, and a conflict holds up nothing outside it.
@@ -79,6 +80,5 @@ Only tested:
 - That "they all ask for the same wording" is the same as "every order gives the same text". A model
   applies edits one by one in every order, for every three edits of a three-letter text with three
   wordings, and for random sets of up to five.
-- The helpers `applied`, `conflicts`, `editors` and `is_clean`, and all of the command: reading the
-  files, the reports and the exit codes.
+- All of the command: reading the files, the reports and the exit codes.
 - Size. Half a million suggestions on four million characters take about a second and 300 MB.

@@ -18,6 +18,13 @@ pub data Passage {
 
 // Returns the names of the editors who marked this passage, sorted, and each only once.
 pub fn Passage.editors(self) -> List<Text> {
+  claim every suggestion in @suggestions { result.has(suggestion.editor) }
+  claim every name in result {
+    any suggestion in @suggestions { suggestion.editor == name }
+  }
+
+  claim every i in 1..result.size { result[i - 1] < result[i] }
+
   var names = @suggestions.map(suggestion => suggestion.editor).sorted()
   names.dedup()
   names
@@ -30,21 +37,31 @@ pub data Invalid { suggestion: Suggestion, flaw: Flaw }
 pub data Merge { text: Text, passages: List<Passage>, invalid: List<Invalid> }
 
 pub fn Merge.applied(self) -> List<Passage> {
+  claim result == @passages.filter(passage => passage.verdict == :applied)
+
   @passages.filter(passage => passage.verdict == :applied)
 }
 
 pub fn Merge.conflicts(self) -> List<Passage> {
+  claim result == @passages.filter(passage => passage.verdict == :conflict)
+
   @passages.filter(passage => passage.verdict == :conflict)
 }
 
 // True if no suggestion was refused.
 pub fn Merge.is_clean(self) -> Bool {
+  claim result == (@conflicts().is_empty() and @invalid.is_empty())
+
   @invalid.is_empty() and @passages.all(passage => passage.verdict == :applied)
+}
+
+pub spec fn suggestions_in(passages: [Passage]) -> [Suggestion] {
+  passages.flat_map(passage => passage.suggestions)
 }
 
 // Every suggestion that the result reports, whether it was applied or refused.
 pub spec fn Merge.reported(self) -> [Suggestion] {
-  @passages.flat_map(passage => passage.suggestions) + @invalid.map(entry => entry.suggestion)
+  suggestions_in(@passages) + @invalid.map(entry => entry.suggestion)
 }
 
 // True if the passage is one chain of overlaps, which is applied exactly if its suggestions can
@@ -117,9 +134,51 @@ pub fn merge(base: Str, suggestions: [Suggestion]) -> Merge {
 pub proof fn listing_order_is_ignored(base: Str, one: [Suggestion], other: [Suggestion]) {
   require is_permutation(one, other)
 
-  claim if merge(base, one) returns first and merge(base, other) returns second { first == second }
+  claim merge(base, one) == merge(base, other)
 
   prove identical(one.sorted(), other.sorted())
+}
+
+// A caller who reads `applied`, `conflicts` and `invalid` finds each suggestion exactly once.
+pub proof fn none_goes_missing(base: Str, suggestions: [Suggestion]) {
+  spec merged = merge(base, suggestions)
+  claim is_permutation(
+    suggestions_in(merged.applied())
+      + suggestions_in(merged.conflicts())
+      + merged.invalid.map(entry => entry.suggestion),
+    suggestions,
+  )
+
+  verdicts_share_out(merged.passages)
+}
+
+// A merge is called clean exactly if every suggestion is among the applied ones.
+pub proof fn clean_means_all_applied(base: Str, suggestions: [Suggestion]) {
+  spec merged = merge(base, suggestions)
+  claim merged.is_clean() == is_permutation(suggestions_in(merged.applied()), suggestions)
+
+  none_goes_missing(base, suggestions)
+  permutation_size(suggestions_in(merged.applied()), suggestions)
+  permutation_size(
+    suggestions_in(merged.applied())
+      + suggestions_in(merged.conflicts())
+      + merged.invalid.map(entry => entry.suggestion),
+    suggestions,
+  )
+  if merged.conflicts().size > 0 {
+    prove merged.conflicts()[0].suggestions.size > 0
+    prove suggestions_in(merged.conflicts()).size > 0
+  }
+}
+
+proof fn verdicts_share_out(passages: [Passage]) {
+  claim is_permutation(
+    suggestions_in(passages.filter(passage => passage.verdict == :applied))
+      + suggestions_in(passages.filter(passage => passage.verdict == :conflict)),
+    suggestions_in(passages),
+  )
+
+  if passages.size > 0 { verdicts_share_out(passages[..passages.size - 1]) }
 }
 
 // The next three lemmas require only what `merge` claims, so they hold of each of its results.

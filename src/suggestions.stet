@@ -35,7 +35,12 @@ pub fn Suggestion.replace(editor: Str, start: Int, end: Int, text: Str) -> Sugge
   Suggestion { start, end, editor, text }
 }
 
-pub fn Suggestion.span(self) -> Span { Span { start: @start, end: @end } }
+pub fn Suggestion.span(self) -> Span {
+  // The merger's claims rely on this function as much as its code does.
+  claim result.start == @start and result.end == @end
+
+  Span { start: @start, end: @end }
+}
 
 pub spec fn chars_of(text: Str) -> [Char] { text.chars.remaining() }
 
