@@ -76,9 +76,18 @@ is proved never to panic too. Proved of every result:
 - The merged text has the suggested wording in each applied passage, and the base wording in each
   conflict, at the places reported. The text before, between and after the passages is unchanged.
 
+Proved of the command:
+- It merges the base file's text with every suggestion of every file, as the file gives it. If a file
+  can't be read or parsed, nothing goes to standard output.
+- Standard output is exactly the merged text, or with `--json`, an object that reads back as the text
+  and the three lists. Without `--json`, each refused suggestion has a line that names its editor.
+- After a merge is printed, the exit code is 0 if it was clean and otherwise 1. A failed run exits
+  with neither.
+
 Only tested:
 - That "they all ask for the same wording" is the same as "every order gives the same text". A model
   applies edits one by one in every order, for every three edits of a three-letter text with three
   wordings, and for random sets of up to five.
-- All of the command: reading the files, the reports and the exit codes.
+- The command line, the JSON field names, the rest of the report's wording, and which failure exits
+  with 2 and which with 3.
 - Size. Half a million suggestions on four million characters take about a second and 300 MB.

@@ -33,6 +33,12 @@ type Failure = bad_input(Text) | output_lost(Text)
 // A file that can't be read stops the run. Without it, we couldn't tell which of the other editors'
 // suggestions are in conflict.
 fn read_suggestions(file: cli.File) -> List<Suggestion> {
+  claim if succeeds {
+    any io.read(path, _) returned contents {
+      path == file.path() and suggestion_file.parse(contents) == result
+    }
+  }
+
   contents = io.read(file.path()) catch e { fail Failure.bad_input("{e}") }
   suggestion_file.parse(contents) catch e { fail Failure.bad_input("\"{file.text()}\": {e}") }
 }
@@ -44,6 +50,34 @@ fn write_output(output: Str) {
 }
 
 fn run(options: Options) -> u8 {
+  // What's merged is the base file's text, and all the suggestions of all the files.
+  claim before read_suggestions(file) { options.files.get(read_suggestions.calls.size) == file }
+  claim before merger.merge(text, listed) {
+    read_suggestions never failed
+      and read_suggestions.calls.size == options.files.size
+      and listed == read_suggestions.calls.flat_map(call => call.result else [])
+      and any io.read_text(path, _) returned read { path == options.base.path() and read == text }
+  }
+
+  // The output and the exit code are that merge's.
+  claim before write_output(_) { merger.merge returned _ }
+  claim if succeeds {
+    any merger.merge returned merged {
+      expected = if options.json { report.as_json(merged) } else { merged.text }
+      io.printed() == expected.bytes and result == if merged.is_clean() { 0 } else { 1 }
+    }
+  }
+
+  // Without --json, each line of its refusals is printed too, in order.
+  claim before report.refusals(text, merged) { merger.merge(base: text) returned merged }
+  claim before io.print_error(line) {
+    any report.refusals returned lines { lines.get(io.print_error.calls.size) == line }
+  }
+
+  claim if succeeds and not options.json {
+    any report.refusals returned lines { io.print_error.calls.size == lines.size }
+  }
+
   base = io.read_text(options.base.path()) catch e { fail Failure.bad_input("{e}") }
   merged = merger.merge(base, options.files.flat_map(file => read_suggestions(file)))
 
@@ -62,6 +96,10 @@ fn report_error(exit_code: u8, message: Str) -> u8 {
 }
 
 fn main() -> u8 {
+  // A run that fails can't be mistaken for a merge.
+  claim if run failed _ { result == 2 or result == 3 }
+  claim every run returned code { result == code }
+
   options = cli.read<Options>(program_name) catch e { return cli.report(e) }
   run(options) catch failure {
     match failure {

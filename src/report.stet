@@ -15,6 +15,13 @@ data Document is Json {
 
 // Returns the merged text and the fate of every suggestion, for another program to read.
 pub fn as_json(merged: Merge) -> Text {
+  // Nothing is lost on the way out: a JSON reader gets all of it back.
+  claim json.try_decode<Document>(result) is some(read_back)
+    and read_back.text == merged.text
+    and read_back.applied == merged.applied()
+    and read_back.conflicts == merged.conflicts()
+    and read_back.invalid == merged.invalid
+
   document = Document {
     text: merged.text,
     applied: merged.applied(),
@@ -31,6 +38,18 @@ pub fn refusals(base: Str, merged: Merge) -> List<Text> {
   proved require every passage in merged.passages {
     0 <= passage.in_base.start <= passage.in_base.end <= base.char_count()
   }
+
+  // Each refused suggestion has its line, under a heading if it's in a conflict, and no other has.
+  claim every conflict in merged.conflicts() {
+    every suggestion in conflict.suggestions { result.has("  {describe(suggestion)}") }
+  }
+
+  claim every invalid in merged.invalid {
+    result.has("invalid: {describe(invalid.suggestion)}: {invalid.flaw.message}")
+  }
+
+  claim result.size
+    == merged.conflicts().sum(conflict => 1 + conflict.suggestions.size) + merged.invalid.size
 
   characters = base.char_list()
   var lines = List<Text>()
@@ -56,6 +75,8 @@ fn excerpt(base: [Char], passage: Passage) -> Text {
 }
 
 fn describe(suggestion: Suggestion) -> Text {
+  claim result.starts_with(json.quote(suggestion.editor))
+
   editor = json.quote(suggestion.editor)
   wording = json.quote(suggestion.text)
   place = position(suggestion.span())

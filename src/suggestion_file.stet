@@ -11,6 +11,20 @@ data SuggestionFile is Json { editor: EditorName, suggestions: List<Entry> }
 
 // Positions aren't checked here, so that the merger can refuse a bad one alone.
 pub fn parse(contents: [u8]) -> List<Suggestion> {
+  claim succeeds == (json.decode_strict<SuggestionFile>(contents) returns _)
+  claim if succeeds {
+    json.decode_strict<SuggestionFile>(contents) returns written
+      and result.size == written.suggestions.size
+      and every i, entry in written.suggestions {
+        result[i] == Suggestion {
+          editor: written.editor,
+          start: entry.start,
+          end: entry.end,
+          text: entry.text,
+        }
+      }
+  }
+
   file = json.decode_strict<SuggestionFile>(contents)
   file.suggestions.map(entry => Suggestion.replace(file.editor, entry.start, entry.end, entry.text))
 }
