@@ -89,5 +89,5 @@ Only tested:
   applies edits one by one in every order, for every three edits of a three-letter text with three
   wordings, and for random sets of up to five.
 - The command line, the JSON field names, the rest of the report's wording, and which failure exits
-  with 2 and which with 3.
+  with 2 and which with 3. The command's two reports are compared with the model on random files.
 - Size. Half a million suggestions on four million characters take about a second and 300 MB.

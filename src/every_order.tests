@@ -65,28 +65,42 @@ fn contests_a_stand(base: Str, edits: [Suggestion]) -> Bool {
   stands.any(stand => edits.any(other => (other.start, other.end) != (stand.start, stand.end)))
 }
 
-fn expect_as_the_model(base: Str, listed: [Suggestion]) {
+// What the spec asks for. Each chain of overlaps is sorted, and so is each list.
+pub data Outcome {
+  text: Text,
+  applied: List<List<Suggestion>>,
+  conflicts: List<List<Suggestion>>,
+  invalid: List<Suggestion>,
+}
+
+pub fn outcome_of(base: Str, listed: [Suggestion]) -> Outcome {
   edits = listed.filter(it => {
     0 <= it.start <= it.end <= base.char_count() and (it.start < it.end or it.text != "")
   })
 
-  accepted = edits.filter(it => {
-    entangled = entangled_with(it, edits)
-    possible_texts(base, entangled).size == 1 and not contests_a_stand(base, entangled)
-  })
+  var chains = edits.map(it => entangled_with(it, edits).sorted()).sorted()
+  chains.dedup()
+  applied =
+    chains.filter(it => possible_texts(base, it).size == 1 and not contests_a_stand(base, it))
 
-  refused = edits.filter(it => not accepted.has(it))
-
-  merged = merger.merge(base, listed)
-  expect possible_texts(base, accepted).keys() == [merged.text]
-  expect merged.applied().flat_map(passage => passage.suggestions).sorted() == accepted.sorted()
-  expect merged.conflicts().flat_map(passage => passage.suggestions).sorted() == refused.sorted()
-  expect merged.invalid.map(it => it.suggestion) == listed.filter(it => not edits.has(it)).sorted()
-  expect merged.is_clean() == (accepted.size == listed.size)
-  for passage in merged.passages {
-    expect passage.suggestions == entangled_with(passage.suggestions[0], edits).sorted()
+  texts = possible_texts(base, applied.flat_map(chain => chain)).keys()
+  expect texts.size == 1
+  Outcome {
+    text: texts[0],
+    applied,
+    conflicts: chains.filter(it => not applied.has(it)),
+    invalid: listed.filter(it => not edits.has(it)).sorted(),
   }
+}
 
+fn expect_as_the_model(base: Str, listed: [Suggestion]) {
+  expected = outcome_of(base, listed)
+  merged = merger.merge(base, listed)
+  expect merged.text == expected.text
+  expect merged.applied().map(passage => passage.suggestions) == expected.applied
+  expect merged.conflicts().map(passage => passage.suggestions) == expected.conflicts
+  expect merged.invalid.map(it => it.suggestion) == expected.invalid
+  expect merged.is_clean() == (expected.applied.sum(chain => chain.size) == listed.size)
   for order in orders(listed) { expect merger.merge(base, order) == merged }
 }
 
