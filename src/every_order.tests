@@ -16,7 +16,7 @@ fn cell_of(change: Suggestion) -> Cell {
 fn share_a_slot(a: Cell, b: Cell) -> Bool { max(a.first, b.first) <= min(a.last, b.last) }
 
 // Each edit finds where its slots are by now, and overwrites whatever stands there.
-fn apply_in_turn(base: Str, edits: [Suggestion]) -> Text {
+pub fn apply_in_turn(base: Str, edits: [Suggestion]) -> Text {
   var cells: List<Cell> = [Cell { first: 0, last: 0, text: "" }]
   for at, character in base.char_list() {
     cells.push(Cell { first: 2 * at + 1, last: 2 * at + 1, text: "{character}" })

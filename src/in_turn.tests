@@ -1,0 +1,25 @@
+// The proofs of rule 1 are only as good as `text_after`, so these tests check what it says.
+import ./every_order
+
+test "a later edit is shifted past an earlier one, or overwrites it" {
+  longer = Suggestion.replace("Ann", 0, 2, "XYZ")
+  claim text_after(chars_of("abcd"), [longer, Suggestion.delete("Bob", 2, 3)]) == chars_of("XYZd")
+  claim text_after(chars_of("abcd"), [longer, Suggestion.replace("Bob", 1, 3, "!")])
+    == chars_of("!d")
+  claim text_after(chars_of("abcd"), [Suggestion.replace("Bob", 1, 3, "!"), longer])
+    == chars_of("XYZd")
+}
+
+type Start = Int where 0 <= it <= 5
+type Length = Int where 0 <= it <= 3
+type FewSpans = List<(Start, Length)> where it.size <= 5
+
+test "any edits in any order give the same text as the tests' own model" (spans: FewSpans) {
+  edits = List.filled_by(spans.size, i => {
+    (start, length) = spans[i]
+    Suggestion.replace("Ann", start, start + length, "<{i}>")
+  })
+
+  claim text_after(chars_of("abcdefgh"), edits)
+    == chars_of(every_order.apply_in_turn("abcdefgh", edits))
+}
