@@ -66,6 +66,7 @@ they start, reach outside the text or insert nothing. Those are refused alone.
 
 `merge` always returns, unless memory runs out: it's proved to end, and never to panic. The command
 is proved never to panic too. Proved of every result:
+- Applying the accepted suggestions one at a time, in any order, gives exactly the merged text.
 - Listing the suggestions in another order gives the very same result.
 - Each suggestion is reported once, in `applied()`, `conflicts()` or `invalid`, and it's invalid
   exactly for the three reasons above. `is_clean()` is true exactly if all of them were applied.
@@ -85,7 +86,7 @@ Proved of the command:
   with neither.
 
 Only tested:
-- That "they all ask for the same wording" is the same as "every order gives the same text". A model
+- That edits which ask for different wordings really do give different texts in some orders. A model
   applies edits one by one in every order, for every three edits of a three-letter text with three
   wordings, and for random sets of up to five.
 - The command line, the JSON field names, the rest of the report's wording, and which failure exits
