@@ -67,6 +67,7 @@ they start, reach outside the text or insert nothing. Those are refused alone.
 `merge` always returns, unless memory runs out: it's proved to end, and never to panic. The command
 is proved never to panic too. Proved of every result:
 - Applying the accepted suggestions one at a time, in any order, gives exactly the merged text.
+- Each conflict has two orders that give different texts, unless it's there to let a passage stand.
 - Listing the suggestions in another order gives the very same result.
 - Each suggestion is reported once, in `applied()`, `conflicts()` or `invalid`, and it's invalid
   exactly for the three reasons above. `is_clean()` is true exactly if all of them were applied.
@@ -86,9 +87,9 @@ Proved of the command:
   with neither.
 
 Only tested:
-- That edits which ask for different wordings really do give different texts in some orders. A model
-  applies edits one by one in every order, for every three edits of a three-letter text with three
-  wordings, and for random sets of up to five.
+- That the proofs' idea of applying an edit, in src/in_turn.stet, agrees with a second model. The
+  library is compared with that one too, in every order of every three edits of a three-letter text
+  with three wordings, and of random sets of up to five.
 - The command line, the JSON field names, the rest of the report's wording, and which failure exits
   with 2 and which with 3. The command's two reports are compared with the model on random files.
 - Size. Half a million suggestions on four million characters take about a second and 300 MB.

@@ -34,6 +34,71 @@ pub proof fn every_order_gives_the_merged_text(
   )
 }
 
+// Nothing is refused needlessly. Unless it's there to let a passage stand, a conflict has two
+// suggestions for which it matters which one is applied last.
+pub proof fn order_matters_in_a_conflict(base: Str, listed: [Suggestion], conflict: Passage) {
+  require merger.merge(base, listed).conflicts().has(conflict)
+  require not groups.has_contested_stand(chars_of(base), conflict.suggestions)
+
+  spec edits = conflict.suggestions
+  claim any i in 0..edits.size {
+    text_after(chars_of(base), moved_last(edits, 0))
+      != text_after(chars_of(base), moved_last(edits, i))
+  }
+
+  if edits.find_where(it => it.text != edits[0].text) is some(i) {
+    last_edit_wins(chars_of(base), conflict, 0)
+    last_edit_wins(chars_of(base), conflict, i)
+    different_characters(edits[0].text, edits[i].text)
+    different_middles(
+      chars_of(base)[..conflict.in_base.start],
+      chars_of(edits[0].text),
+      chars_of(edits[i].text),
+      chars_of(base)[conflict.in_base.end..],
+    )
+  }
+}
+
+// The same edits, with the one at `index` applied last.
+pub spec fn moved_last(edits: [Suggestion], index: Int) -> [Suggestion] {
+  claim is_permutation(result, edits)
+
+  if edits.get(index) is some(moved) { edits.without(index) + [moved] } else { edits }
+}
+
+proof fn different_characters(one: Str, other: Str) {
+  require one != other
+
+  claim chars_of(one) != chars_of(other)
+
+  utf8_back(one, other)
+  prove one.char_list().map(c => Int(u32(c))) != other.char_list().map(c => Int(u32(c)))
+}
+
+proof fn different_middles(before: [Char], one: [Char], other: [Char], after: [Char]) {
+  require one != other
+
+  claim before + one + after != before + other + after
+
+  prove (before + one + after)[before.size..before.size + one.size] == one
+  prove (before + other + after)[before.size..before.size + other.size] == other
+}
+
+proof fn last_edit_wins(base: [Char], passage: Passage, index: Int) {
+  spec span = passage.in_base
+
+  require groups.is_chain(span, passage.suggestions) and 0 <= span.start and span.end <= base.size
+  require 0 <= index < passage.suggestions.size
+
+  spec order = moved_last(passage.suggestions, index)
+  spec wording = passage.suggestions[index].text
+  claim text_after(base, order) == base[..span.start] + chars_of(wording) + base[span.end..]
+
+  same_suggestions([passage], order)
+  each_chain_is_one_rewrite([passage], order)
+  prove rewrites_after(order)[0].text == wording
+}
+
 spec fn are_chains(passages: [Passage]) -> Bool {
   are_apart(passages) and every it in passages { groups.is_chain(it.in_base, it.suggestions) }
 }
