@@ -60,6 +60,7 @@ fn run(options: Options) -> u8 {
   }
 
   // The output and the exit code are that merge's.
+  claim never uses Stdout except [write_output]
   claim before write_output(_) { merger.merge returned _ }
   claim if succeeds {
     any merger.merge returned merged {
@@ -99,6 +100,7 @@ fn main() -> u8 {
   // A run that fails can't be mistaken for a merge.
   claim if run failed _ { result == 2 or result == 3 }
   claim every run returned code { result == code }
+  claim never uses Stdout except [run, cli.read, cli.report]  // cli prints the help.
 
   options = cli.read<Options>(program_name) catch e { return cli.report(e) }
   run(options) catch failure {
