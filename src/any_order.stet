@@ -20,7 +20,6 @@ pub proof fn every_order_gives_the_merged_text(
   claim text_after(chars_of(base), order) == chars_of(merged.text)
 
   spec applied = merged.applied()
-  prove are_chains(applied)
   same_suggestions(applied, order)
   each_chain_is_one_rewrite(applied, order)
   prove every i, passage in applied { rewrites_after(order)[i].text == passage.suggestions[0].text }
@@ -81,7 +80,6 @@ proof fn different_middles(before: [Char], one: [Char], other: [Char], after: [C
   claim before + one + after != before + other + after
 
   prove (before + one + after)[before.size..before.size + one.size] == one
-  prove (before + other + after)[before.size..before.size + other.size] == other
 }
 
 proof fn last_edit_wins(base: [Char], passage: Passage, index: Int) {
@@ -175,7 +173,6 @@ proof fn chain_is_overwritten(span: Span, members: [Suggestion], rewrites: [Rewr
 
   if rewrites.find_where(it => covers(it.span, members[0].span())) is some(at) {
     chain_stays_together(span, members, rewrites, at, members.size)
-    prove covers(rewrites[at].span, span)
   }
 }
 
@@ -193,8 +190,9 @@ proof fn rewrites_line_up(passages: [Passage], rewrites: [Rewrite]) {
   }
 
   if passages.size > 0 {
+    // The last of each list can only lie within the last of the other, and so on backward.
     prove rewrites.size > 0
-    prove rewrites[rewrites.size - 1].span == passages[passages.size - 1].in_base
+      and rewrites[rewrites.size - 1].span == passages[passages.size - 1].in_base
     rewrites_line_up(passages[..passages.size - 1], rewrites[..rewrites.size - 1])
   }
 }

@@ -158,13 +158,6 @@ pub proof fn clean_means_all_applied(base: Str, suggestions: [Suggestion]) {
   claim merged.is_clean() == is_permutation(suggestions_in(merged.applied()), suggestions)
 
   none_goes_missing(base, suggestions)
-  permutation_size(suggestions_in(merged.applied()), suggestions)
-  permutation_size(
-    suggestions_in(merged.applied())
-      + suggestions_in(merged.conflicts())
-      + merged.invalid.map(entry => entry.suggestion),
-    suggestions,
-  )
   if merged.conflicts().size > 0 {
     prove merged.conflicts()[0].suggestions.size > 0
     prove suggestions_in(merged.conflicts()).size > 0
