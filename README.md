@@ -25,7 +25,8 @@ A suggestion puts `text` in place of the base text from `start` up to, but not i
 insertion has `start` equal to `end`, and a deletion has an empty `text`.
 
 The exit code is 0 if every suggestion was applied, 1 if any was refused, 2 for a wrong command line
-or a file that can't be read or parsed, and 3 if the output couldn't be written.
+or a file that can't be read or parsed, and 3 if the output couldn't be written. If the output's
+reader goes away, as with `| head`, it's 141.
 
 ## The library
 
@@ -60,36 +61,46 @@ they start, reach outside the text or insert nothing. Those are refused alone.
 - **Edits joined by a chain of overlaps form one passage.** If they all ask for the same wording, as
   deletions do, it's written once in place of the whole passage. Otherwise they're all refused.
 - **Replacing a passage with its own words asks to let it stand.** That conflicts with every
-  overlapping edit but an identical one.
+  overlapping edit, except another that lets the very same passage stand.
 
 ## What's proved, and what's only tested
 
-`merge` always returns, unless memory runs out: it's proved to end, and never to panic. The command
-is proved never to panic too. Proved of every result:
+Proved of `merge`, for every base text and list of suggestions:
+- It always returns, unless memory runs out: it can't panic or loop forever.
 - Applying the accepted suggestions one at a time, in any order, gives exactly the merged text.
 - Each conflict has two orders that give different texts, unless it's there to let a passage stand.
 - Listing the suggestions in another order gives the very same result.
 - Each suggestion is reported once, in `applied()`, `conflicts()` or `invalid`, and it's invalid
   exactly for the three reasons above. `is_clean()` is true exactly if all of them were applied.
 - `editors()` names everyone with a suggestion in the passage and nobody else, sorted, once each.
-- Each passage is exactly one chain of overlaps, and is a conflict exactly if its suggestions ask for
-  different wordings, or one lets a passage stand that another overlaps only in part. So no editor
-  overrules another, what's let stand is kept, and a conflict holds up nothing outside it.
+- Each passage is exactly one chain of overlaps. It's a conflict exactly if its suggestions ask for
+  different wordings, or if one lets a passage stand and another is about a different one. So no
+  editor overrules another, what's let stand is kept, and a conflict holds up nothing outside it.
 - The merged text has the suggested wording in each applied passage, and the base wording in each
   conflict, at the places reported. The text before, between and after the passages is unchanged.
 
 Proved of the command:
-- It merges the base file's text with every suggestion of every file, as the file gives it. If a file
-  can't be read or parsed, nothing goes to standard output.
-- Standard output is exactly the merged text, or with `--json`, an object that reads back as the text
-  and the three lists. Without `--json`, each refused suggestion has a line that names its editor.
-- After a merge is printed, the exit code is 0 if it was clean and otherwise 1. A failed run exits
-  with neither.
+- It can't panic.
+- It merges the base file's text with every suggestion of every file, as the file gives it. If a
+  file can't be read or parsed, nothing goes to standard output.
+- After a run that succeeds, standard output is exactly the merged text, or with `--json`, an object
+  that reads back as the text and the three lists. Without `--json`, each refused suggestion gets a
+  line on standard error that names its editor.
+- That run's exit code is 0 if every suggestion was applied, and otherwise 1. A run that can't read
+  its input or write its output exits with neither.
+
+Where the proofs stop:
+- "One at a time" means what src/in_turn.stet says: an edit overwrites its own passage, and the whole
+  of each earlier edit that it overlaps. That's our reading of the spec (see NOTES.md).
+- They trust the claims of Stet's standard library, including its JSON, and the operating system. A
+  failed write to standard error goes unnoticed, though the exit code is still 1.
 
 Only tested:
-- That the proofs' idea of applying an edit, in src/in_turn.stet, agrees with a second model. The
-  library is compared with that one too, in every order of every three edits of a three-letter text
-  with three wordings, and of random sets of up to five.
-- The command line, the JSON field names, the rest of the report's wording, and which failure exits
-  with 2 and which with 3. The command's two reports are compared with the model on random files.
+- That src/in_turn.stet agrees with a second model. The library is compared with that model too, in
+  every order of every three edits of a three-letter text with three wordings, and of random sets of
+  up to five. So are the command's two reports and its exit code, on random files.
+- `Suggestion.insert` and `Suggestion.delete`, and which reason is given for an invalid suggestion.
+- The command line, and that a run with good files succeeds. Which files count as malformed.
+- The JSON field names, the rest of the report's wording and its order, and which failure exits with
+  2 and which with 3.
 - Size. Half a million suggestions on four million characters take about a second and 300 MB.
