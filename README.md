@@ -90,8 +90,8 @@ Proved of the command:
   its input or write its output exits with neither.
 
 Where the proofs stop:
-- "One at a time" means what src/in_turn.stet says: an edit overwrites its own passage, and the whole
-  of each earlier edit that it overlaps. That's our reading of the spec (see NOTES.md).
+- "One at a time" means what src/in_turn.stet says: an edit overwrites its own passage, and the
+  whole of each earlier edit that it overlaps. That's our reading of the spec (see NOTES.md).
 - They trust the claims of Stet's standard library, including its JSON, and the operating system. A
   failed write to standard error goes unnoticed, though the exit code is still 1.
 
