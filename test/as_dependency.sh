@@ -1,0 +1,31 @@
+#!/bin/sh
+# Adds the library to a new project, as a publishing tool's author would, and calls it from there.
+set -eu
+
+library=$(cd "$(dirname "$0")/.." && pwd)
+scratch=$(mktemp -d)
+trap 'rm -rf "$scratch"' EXIT
+
+cd "$scratch"
+stet new publisher tool empty
+cd publisher
+stet add "$library" press/merger
+
+cat > src/main.stet <<'END'
+import press/merger
+import press/merger/suggestions { Suggestion }
+
+fn main() {
+  merged = merger.merge("The quick fox", [
+    Suggestion.replace("Ann", 0, 3, "A"),
+    Suggestion.insert("Ann", 10, "sly "),
+    Suggestion.insert("Bob", 10, "old "),
+  ])
+
+  Console.print(merged.text)
+  for conflict in merged.conflicts() { Console.print(conflict.editors().join(" and ")) }
+}
+END
+
+stet run > out
+printf 'A quick fox\nAnn and Bob\n' | diff - out
