@@ -3,7 +3,7 @@ import json { Json }
 import server/scenarios { CommandResult, run_command }
 import ./every_order { Outcome }
 import ./main
-import ./suggestions { Suggestion }
+import merger/suggestions { Suggestion }
 
 // It's shorter than the context that a conflict shows, so each heading quotes all of it.
 const base = "aé\"🐺\nfg"

@@ -7,10 +7,10 @@ must not panic
 import cli
 import io
 import system
-import ./merger
+import merger
 import ./report
 import ./suggestion_file
-import ./suggestions { Suggestion }
+import merger/suggestions { Suggestion }
 
 const program_name = "merge-suggestions"
 

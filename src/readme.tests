@@ -1,5 +1,5 @@
-import ./merger
-import ./suggestions { Suggestion }
+import merger
+import merger/suggestions { Suggestion }
 
 test "the README's example" {
   merged = merger.merge("The quick fox", [

@@ -1,7 +1,7 @@
 // Describes a merge for the command's user.
 import json { Json }
-import ./merger { Invalid, Merge, Passage }
-import ./suggestions { Span, Suggestion }
+import merger { Invalid, Merge, Passage }
+import merger/suggestions { Span, Suggestion }
 
 // How many characters of the base text are shown on each side of a conflict, to help find it.
 const context_length = 20

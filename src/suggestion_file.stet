@@ -1,6 +1,6 @@
 // Reads the JSON file in which one editor hands in their suggestions.
 import json { Json }
-import ./suggestions { Suggestion }
+import merger/suggestions { Suggestion }
 
 // A conflict has to be able to name its editors.
 type EditorName = Text where not it.is_blank(), "can't be blank"
