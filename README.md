@@ -6,7 +6,7 @@ would depend on their order are refused, and the base wording stays there.
 
 ## The command
 
-    $ stet release -o out/merge-suggestions
+    $ stet release
     $ out/merge-suggestions demo/base.txt demo/ann.json demo/bob.json
     The brown fox jumps over the lazy dog!
     conflict at 26: "ry very quick brown []fox jumps over teh l"
@@ -30,10 +30,11 @@ reader goes away, as with `| head`, it's 141.
 
 ## The library
 
-It's src/merger.stet, with src/suggestions.stet and src/groups.stet, and does no input or output.
+It's merger.stet and suggestions.stet, and does no input or output. Add it to your own project with
+`stet add DIR press/merger`, where DIR is this folder and `press` is a scope of your choice.
 
-    import ./merger
-    import ./suggestions { Suggestion }
+    import press/merger
+    import press/merger/suggestions { Suggestion }
 
     test "the README's example" {
       merged = merger.merge("The quick fox", [

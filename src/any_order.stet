@@ -4,8 +4,8 @@ import ./groups
 import ./in_turn {
   Rewrite, are_in_order, covers, is_overwritten, rewrites_after, text_after, text_up_to,
 }
-import ./merger { Passage, are_apart, suggestions_in }
-import ./suggestions { Span, Suggestion, chars_of }
+import ../merger { Passage, are_apart, suggestions_in }
+import ../suggestions { Span, Suggestion, chars_of }
 
 // Applying the accepted suggestions one at a time, in any order at all, gives the merged text.
 pub proof fn every_order_gives_the_merged_text(

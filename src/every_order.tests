@@ -1,8 +1,8 @@
 // Compares the library with a slow model that takes the spec at its word: it applies suggestions
 // one at a time, in every order, and refuses those whose text depends on the order. The model calls
 // none of the library's logic.
-import ./merger
-import ./suggestions { Suggestion }
+import ../merger
+import ../suggestions { Suggestion }
 
 // The model numbers the base text's gaps and characters alike. The gap at position p is slot 2p,
 // and the character after it is slot 2p + 1. A cell is what now stands in a run of slots.

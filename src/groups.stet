@@ -1,5 +1,5 @@
 // Gathers overlapping suggestions into groups, each of which is applied or refused as a whole.
-import ./suggestions { Span, Suggestion }
+import ../suggestions { Span, Suggestion }
 
 // Suggestions that are joined by a chain of overlaps, and the span that they cover between them.
 pub data Group { span: Span, members: List<Suggestion> } where members.size > 0

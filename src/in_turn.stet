@@ -1,6 +1,6 @@
 // Says what it means to apply edits one at a time, which is what "every order gives the same text"
 // is about. It's only for proofs, and shares nothing with the way that the merger works.
-import ./suggestions { Span, Suggestion, chars_of }
+import ../suggestions { Span, Suggestion, chars_of }
 
 // A part of the base text that has been overwritten, and the words that stand there now.
 pub data Rewrite { span: Span, text: Text }

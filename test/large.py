@@ -3,6 +3,7 @@
 import json
 import os
 import subprocess
+import tempfile
 
 SENTENCE = "Thé quick brown 🦊 jumps over the lazy dog.\n"
 COUNT = 100_000
@@ -21,6 +22,9 @@ def in_each_sentence(start, end, text):
     offsets = range(0, COUNT * len(SENTENCE), len(SENTENCE))
     return [(offset + start, offset + end, text) for offset in offsets]
 
+
+scratch = tempfile.TemporaryDirectory()
+os.chdir(scratch.name)
 
 with open("base", "w", encoding="utf-8") as file:
     file.write(SENTENCE * COUNT)

@@ -6,11 +6,11 @@ must not panic
 
 import cli
 import io
-import system
 import merger
+import system
+import merger/suggestions { Suggestion }
 import ./report
 import ./suggestion_file
-import merger/suggestions { Suggestion }
 
 const program_name = "merge-suggestions"
 

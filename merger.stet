@@ -1,8 +1,11 @@
 // Merges several editors' suggestions into their shared base text. This is the library's entry
 // point, and it does no input or output.
+
+pub module
+
 must not panic
 
-import ./groups { Group }
+import ./src/groups { Group }
 import ./suggestions { Flaw, Span, Suggestion, chars_of }
 
 pub type Verdict = applied | conflict

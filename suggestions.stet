@@ -1,5 +1,7 @@
 // What an editor suggests, and when two suggestions are about the same text.
 
+pub module
+
 // The characters from `start` up to, but not including, `end`. Positions count Unicode code points
 // from 0. An empty span is the spot just before the character at `start`.
 pub data Span { start: Int, end: Int }

@@ -34,10 +34,10 @@ pub fn as_json(merged: Merge) -> Text {
 
 // Returns a few lines for each conflict, and one for each invalid suggestion. Names and wordings
 // are quoted as in JSON, so that a line break in one can't pass for a line of the report.
+// allow(slow-guard): it goes through the passages anyway
 pub fn refusals(base: Str, merged: Merge) -> List<Text> {
-  proved require every passage in merged.passages {
-    0 <= passage.in_base.start <= passage.in_base.end <= base.char_count()
-  }
+  require lies_within(merged.passages, base.char_count())
+  proved require lies_within(merged.passages, base.char_count())
 
   // Each refused suggestion has its line, under a heading if it's in a conflict, and no other has.
   claim every conflict in merged.conflicts() {
@@ -63,6 +63,10 @@ pub fn refusals(base: Str, merged: Merge) -> List<Text> {
   }
 
   lines
+}
+
+fn lies_within(passages: [Passage], base_length: Int) -> Bool {
+  passages.all(passage => 0 <= passage.in_base.start <= passage.in_base.end <= base_length)
 }
 
 // Shows the passage in brackets, among the words around it.

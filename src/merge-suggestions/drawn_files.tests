@@ -1,9 +1,9 @@
 // Runs the real main on drawn files, and compares all that it prints with the model's outcome.
 import json { Json }
-import server/scenarios { CommandResult, run_command }
-import ./every_order { Outcome }
-import ./main
 import merger/suggestions { Suggestion }
+import server/scenarios { CommandResult, run_command }
+import ../every_order { Outcome }
+import ./main
 
 // It's shorter than the context that a conflict shows, so each heading quotes all of it.
 const base = "aé\"🐺\nfg"
