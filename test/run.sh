@@ -39,6 +39,11 @@ expect_text err 'no such file or folder'
 if [ -w /dev/full ]; then
   expect_exit 3 sh -c '"$PROGRAM" base ann > /dev/full'
   expect_text err 'the output is incomplete'
+
+  # The list of refusals is output too, but a clean merge and --json have none to lose.
+  expect_exit 3 sh -c '"$PROGRAM" base ann bob 2> /dev/full'
+  expect_exit 0 sh -c '"$PROGRAM" base ann 2> /dev/full'
+  expect_exit 1 sh -c '"$PROGRAM" --json base ann bob 2> /dev/full'
 fi
 
 expect_exit 0 "$PROGRAM" --help

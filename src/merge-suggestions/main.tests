@@ -74,6 +74,17 @@ test "a suggestion outside the text is refused, and the rest are merged" with sc
   })
 }
 
+test "a refusal can't send controls or direction marks to the terminal" with scenarios {
+  with_tool(() => {
+    text = `\u001b[2J\u007f\u009b\u202e\u2028é\\`
+    entry = `{"start": 99, "end": 99, "text": "` + text + `"}`
+    write_file("odd", `{"editor": "Di", "suggestions": [` + entry + `]}`)
+    shown = `\u001b[2J\x7f\xc2\x9b\xe2\x80\xae\xe2\x80\xa8é\\`
+    expect run_command("base odd").stderr
+      == "invalid: \"Di\" inserts \"{shown}\" at 99: it reaches outside the base text\n"
+  })
+}
+
 test "--json accounts for every suggestion" with scenarios {
   expected = `
     {"text":"The quick brown dog\n",
