@@ -79,6 +79,12 @@ fn run(options: Options) -> u8 {
     any report.refusals returned lines { io.print_error.calls.size == lines.size }
   }
 
+  // A run only succeeds if nothing that it wrote was lost, on either stream.
+  claim if succeeds { io.with_stdout never failed }
+  claim if succeeds {
+    every Stderr.write returned outcome { outcome is :done }
+  }
+
   base = io.read_text(options.base.path()) catch e { fail Failure.bad_input("{e}") }
   merged = merger.merge(base, options.files.flat_map(file => read_suggestions(file)))
 
