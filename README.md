@@ -25,8 +25,8 @@ A suggestion puts `text` in place of the base text from `start` up to, but not i
 insertion has `start` equal to `end`, and a deletion has an empty `text`.
 
 The exit code is 0 if every suggestion was applied, 1 if any was refused, 2 for a wrong command line
-or a file that can't be read or parsed, and 3 if the output couldn't be written. If the output's
-reader goes away, as with `| head`, it's 141.
+or a file that can't be read or parsed, and 3 if the output or the list of refusals couldn't be
+written. If the reader of standard output goes away, as with `| head`, it's 141.
 
 ## The library
 
@@ -88,13 +88,12 @@ Proved of the command:
   that reads back as the text and the three lists. Without `--json`, each refused suggestion gets a
   line on standard error that names its editor.
 - That run's exit code is 0 if every suggestion was applied, and otherwise 1. A run that can't read
-  its input or write its output exits with neither.
+  its input, or write its output or its list of refusals, exits with neither.
 
 Where the proofs stop:
 - "One at a time" means what src/in_turn.stet says: an edit overwrites its own passage, and the
   whole of each earlier edit that it overlaps. That's our reading of the spec (see NOTES.md).
-- They trust the claims of Stet's standard library, including its JSON, and the operating system. A
-  failed write to standard error goes unnoticed, though the exit code is still 1.
+- They trust the claims of Stet's standard library, including its JSON, and the operating system.
 
 Only tested:
 - That src/in_turn.stet agrees with a second model. The library is compared with that model too, in
@@ -102,6 +101,6 @@ Only tested:
   up to five. So are the command's two reports and its exit code, on random files.
 - `Suggestion.insert` and `Suggestion.delete`, and which reason is given for an invalid suggestion.
 - The command line, and that a run with good files succeeds. Which files count as malformed.
-- The JSON field names, the rest of the report's wording and its order, and which failure exits with
-  2 and which with 3.
+- The JSON field names, the rest of the report's wording and its order, how control characters are
+  escaped in it, and which failure exits with 2 and which with 3.
 - Size. Half a million suggestions on four million characters take about a second and 300 MB.

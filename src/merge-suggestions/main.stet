@@ -49,6 +49,21 @@ fn write_output(output: Str) {
   }
 }
 
+// This escapes what a terminal would act on, as `io.print_error` does, but that ignores a failure.
+fn write_refusal(line: Str) {
+  claim if succeeds {
+    Stderr.write(bytes: "{system.unquoted_line(line)}\n".bytes) called
+  }
+
+  claim if succeeds {
+    every Stderr.write returned outcome { outcome is :done }
+  }
+
+  if Stderr.write("{system.unquoted_line(line)}\n") is not :done {
+    fail Failure.output_lost("the list of refusals is incomplete")
+  }
+}
+
 fn run(options: Options) -> u8 {
   // What's merged is the base file's text, and all the suggestions of all the files.
   claim before read_suggestions(file) { options.files.get(read_suggestions.calls.size) == file }
@@ -71,12 +86,12 @@ fn run(options: Options) -> u8 {
 
   // Without --json, each line of its refusals is printed too, in order.
   claim before report.refusals(text, merged) { merger.merge(base: text) returned merged }
-  claim before io.print_error(line) {
-    any report.refusals returned lines { lines.get(io.print_error.calls.size) == line }
+  claim before write_refusal(line) {
+    any report.refusals returned lines { lines.get(write_refusal.calls.size) == line }
   }
 
   claim if succeeds and not options.json {
-    any report.refusals returned lines { io.print_error.calls.size == lines.size }
+    any report.refusals returned lines { write_refusal.calls.size == lines.size }
   }
 
   // A run only succeeds if nothing that it wrote was lost, on either stream.
@@ -92,7 +107,7 @@ fn run(options: Options) -> u8 {
     write_output(report.as_json(merged))
   } else {
     write_output(merged.text)
-    for line in report.refusals(base, merged) { io.print_error(line) }
+    for line in report.refusals(base, merged) { write_refusal(line) }
   }
 
   if merged.is_clean() { 0 } else { exit_refused }
