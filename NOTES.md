@@ -8,12 +8,18 @@
   doesn't say, and "every order gives the same text" depends on it. We take it that the later edit
   overwrites the earlier one's wording. So overlapping suggestions merge when they all ask for the
   same wording, and a deletion that overlaps a replacement at all is a conflict.
+- **Should the same wording merge when the passages differ?** We merge it, so the result can be a
+  text that neither editor wanted. If one shortens the first "very very" of "very very very good" to
+  "very", and another the last, it becomes "very good". We could refuse all but deletions there.
 - **Does a suggestion to let a passage stand merge with an overlapping one in the same words?** Only
   if both are about the very same passage. Otherwise we refuse them, though every order gives one
   text. Merging them would turn "ha ha ha" into "ha ha" when two editors each let a "ha ha" stand.
 - **How far does a conflict reach?** We refuse every suggestion that's joined to it by a chain of
   overlaps, even one that agrees with its own neighbor. Applying that one would change part of a
   refused suggestion's passage, where the spec wants the base wording left intact.
+- **Should a suggestion say which words it's aimed at?** It gives only positions, so we can't tell
+  if they were counted in another draft, or without the byte-order mark. The edit then lands on the
+  wrong words, and the merge is called clean. Quoting the old words would let us refuse it.
 
 ## Rules that must always hold
 1. Overlapping suggestions are applied only if every order of applying them gives the same text.
@@ -32,3 +38,4 @@
   and CR LF as two.
 - A suggestion file that's malformed, has an unknown field or has a blank editor's name stops the
   command before any output, since the conflicts can't be known without it.
+- The library itself takes any editor's name, even a blank one.
