@@ -129,3 +129,33 @@ test "a reader that goes away ends the tool with 141" with scenarios {
     expect process.wait_for_exit(1m) == 141
   })
 }
+
+test "an editor who didn't count the byte-order mark is refused by her quotes" with scenarios {
+  miscounted = `
+    {"editor": "Ann", "suggestions": [
+      {"start": 4, "end": 9, "text": "slow", "was": "quick"},
+      {"start": 13, "end": 13, "text": "!", "follows": "fox"}
+    ]}
+    `
+
+  counted = `
+    {"editor": "Bob", "suggestions": [
+      {"start": 5, "end": 10, "text": "sly", "was": "quick", "follows": "The "}
+    ]}
+    `
+
+  with_tool(() => {
+    write_file("marked", "\u{feff}The quick fox")
+    write_file("miscounted", miscounted)
+    write_file("counted", counted)
+    expect run_command("marked miscounted counted") == CommandResult {
+      exit_code: 1,
+      stdout: "\u{feff}The sly fox",
+      stderr: """
+        invalid: "Ann" replaces 4..9 with "slow": the base text has other words there
+        invalid: "Ann" inserts "!" at 13: the base text has other words there
+
+        """,
+    }
+  })
+}
