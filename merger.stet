@@ -130,7 +130,7 @@ pub fn merge(base: Str, suggestions: [Suggestion]) -> Merge {
   }
 
   // Sorting first is what keeps the caller's order out of the result.
-  merge_sorted(base.char_list(), suggestions.sorted())
+  merge_sorted(base.char_list(), in_standard_order(suggestions))
 }
 
 // However the editors and their suggestions are listed, the whole result is the same.
@@ -139,7 +139,14 @@ pub proof fn listing_order_is_ignored(base: Str, one: [Suggestion], other: [Sugg
 
   claim merge(base, one) == merge(base, other)
 
-  prove identical(one.sorted(), other.sorted())
+  prove identical(in_standard_order(one), in_standard_order(other))
+}
+
+// A suggestion that misquotes the base changes nothing, and holds up nothing.
+pub proof fn misquotes_have_no_effect(base: Str, listed: [Suggestion]) {
+  spec others = listed.filter(suggestion => not suggestion.misquotes(chars_of(base)))
+  claim merge(base, listed).text == merge(base, others).text
+  claim merge(base, listed).passages == merge(base, others).passages
 }
 
 // A caller who reads `applied`, `conflicts` and `invalid` finds each suggestion exactly once.
@@ -209,6 +216,10 @@ pub proof fn what_is_let_stand_is_kept(base: [Char], merged: [Char], passage: Pa
 
   claim merged[passage.in_merged.start..passage.in_merged.end]
     == base[passage.in_base.start..passage.in_base.end]
+}
+
+fn in_standard_order(suggestions: [Suggestion]) -> List<Suggestion> {
+  suggestions.sorted_by(suggestion => suggestion.sort_key())
 }
 
 fn merge_sorted(base: [Char], sorted: [Suggestion]) -> Merge {

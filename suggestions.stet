@@ -19,11 +19,25 @@ pub fn Span.overlaps(self, other: Span) -> Bool {
 
 pub spec fn Span.precedes(self, other: Span) -> Bool { @end <= other.start and self != other }
 
-// An editor's request to put `text` in place of the base text from `start` to `end`.
-pub data Suggestion { start: Int, end: Int, editor: Text, text: Text }
+// An editor's request to put `text` in place of the base text from `start` to `end`. It may quote
+// the base text, so that it's refused if its positions were miscounted.
+pub data Suggestion {
+  start: Int,
+  end: Int,
+  editor: Text,
+  text: Text,
+  was: Text? = none,      // The base text from `start` to `end`.
+  follows: Text? = none,  // Base text that ends at `start`.
+}
 
-// Sorting compares every field, so different suggestions never tie. The position has to come first.
-Suggestion is Ordered
+// This has every field, so different suggestions never tie. The position has to come first.
+pub fn Suggestion.sort_key(self) -> (Int, Int, Str, Str, (Bool, Str), (Bool, Str)) {
+  (@start, @end, @editor, @text, quote_key(@was), quote_key(@follows))
+}
+
+fn quote_key(quote: Str?) -> (Bool, Str) {
+  if quote is some(words) { (true, words) } else { (false, "") }
+}
 
 pub fn Suggestion.insert(editor: Str, at: Int, text: Str) -> Suggestion {
   Suggestion { start: at, end: at, editor, text }
@@ -49,6 +63,17 @@ pub spec fn chars_of(text: Str) -> [Char] { text.chars.remaining() }
 // True if the suggestion replaces a passage with its own words, which asks to let it stand.
 pub spec fn Suggestion.lets_stand(self, base: [Char]) -> Bool {
   base.slice(@start, @end) is some(original) and original == chars_of(@text)
+}
+
+// True if the base text doesn't have the words that the suggestion quotes, where it says they are.
+pub spec fn Suggestion.misquotes(self, base: [Char]) -> Bool {
+  (@was is some(was) and not is_found_at(base, chars_of(was), @start, @end))
+    or (@follows is some(follows)
+      and not is_found_at(base, chars_of(follows), @start - chars_of(follows).size, @start))
+}
+
+spec fn is_found_at(base: [Char], words: [Char], start: Int, end: Int) -> Bool {
+  base.slice(start, end) is some(found) and found == words
 }
 
 // Why a suggestion can't be applied, whatever the other editors suggest.

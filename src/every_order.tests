@@ -65,6 +65,14 @@ fn contests_a_stand(base: Str, edits: [Suggestion]) -> Bool {
   stands.any(stand => edits.any(other => (other.start, other.end) != (stand.start, stand.end)))
 }
 
+fn misquotes(base: Str, it: Suggestion) -> Bool {
+  before = Text.from_chars(base.char_list()[..it.start])
+  within = Text.from_chars(base.char_list()[it.start..it.end])
+  (it.was is some(was) and was != within) or not before.ends_with(it.follows else "")
+}
+
+fn in_order(edits: [Suggestion]) -> List<Suggestion> { edits.sorted_by(it => it.sort_key()) }
+
 // What the spec asks for. Each chain of overlaps is sorted, and so is each list.
 pub data Outcome {
   text: Text,
@@ -75,10 +83,13 @@ pub data Outcome {
 
 pub fn outcome_of(base: Str, listed: [Suggestion]) -> Outcome {
   edits = listed.filter(it => {
-    0 <= it.start <= it.end <= base.char_count() and (it.start < it.end or it.text != "")
+    0 <= it.start <= it.end <= base.char_count()
+      and (it.start < it.end or it.text != "")
+      and not misquotes(base, it)
   })
 
-  var chains = edits.map(it => entangled_with(it, edits).sorted()).sorted()
+  var chains = edits.map(it => in_order(entangled_with(it, edits)))
+  chains.sort_by(chain => chain[0].sort_key())
   chains.dedup()
   applied =
     chains.filter(it => possible_texts(base, it).size == 1 and not contests_a_stand(base, it))
@@ -89,7 +100,7 @@ pub fn outcome_of(base: Str, listed: [Suggestion]) -> Outcome {
     text: texts[0],
     applied,
     conflicts: chains.filter(it => not applied.has(it)),
-    invalid: listed.filter(it => not edits.has(it)).sorted(),
+    invalid: in_order(listed.filter(it => not edits.has(it))),
   }
 }
 
@@ -136,5 +147,28 @@ type FewDrawn = List<Drawn> where it.size <= 5
 test "random edits, some of them invalid, merge as the model says" (drawn: FewDrawn) {
   expect_as_the_model("aéc🐺efg", drawn.map(it => {
     Suggestion.replace(it.editor.name, it.start, it.start + it.length, it.wording.text)
+  }))
+}
+
+// What an editor quotes: nothing, or the words that are `shift` places from the right ones.
+type Shift = Int where -1 <= it <= 1
+type Lead = Int where 0 <= it <= 3
+data Quoting { drawn: Drawn, was_shift: Shift?, follows_shift: Shift?, follows_length: Lead }
+type FewQuoting = List<Quoting> where it.size <= 4
+
+fn words_near(base: Str, start: Int, end: Int) -> Text {
+  Text.from_chars(base.char_list().slice(start, end) else ['?'])
+}
+
+test "random edits that quote the base, rightly or not, merge as the model says" (all: FewQuoting) {
+  base = "\u{feff}aa🐺aé🐺"
+  expect_as_the_model(base, all.map(it => {
+    (start, end) = (it.drawn.start, it.drawn.start + it.drawn.length)
+    lead = start - it.follows_length
+    Suggestion {
+      ..Suggestion.replace(it.drawn.editor.name, start, end, it.drawn.wording.text),
+      was: it.was_shift.map(shift => words_near(base, start + shift, end + shift)),
+      follows: it.follows_shift.map(shift => words_near(base, lead + shift, start + shift)),
+    }
   }))
 }

@@ -1,6 +1,8 @@
 // Returns each group's start, end and number of members.
 fn outline(spans: [(Int, Int)]) -> List<(Int, Int, Int)> {
-  sorted = spans.map(((start, end)) => Suggestion.replace("Ann", start, end, "x")).sorted()
+  sorted = spans
+    .map(((start, end)) => Suggestion.replace("Ann", start, end, "x"))
+    .sorted_by(it => it.sort_key())
   gather(sorted).map(group => (group.span.start, group.span.end, Int(group.members.size)))
 }
 
