@@ -17,9 +17,6 @@
 - **How far does a conflict reach?** We refuse every suggestion that's joined to it by a chain of
   overlaps, even one that agrees with its own neighbor. Applying that one would change part of a
   refused suggestion's passage, where the spec wants the base wording left intact.
-- **Should a suggestion say which words it's aimed at?** It gives only positions, so we can't tell
-  if they were counted in another draft, or without the byte-order mark. The edit then lands on the
-  wrong words, and the merge is called clean. Quoting the old words would let us refuse it.
 
 ## Rules that must always hold
 1. Overlapping suggestions are applied only if every order of applying them gives the same text.
@@ -28,6 +25,7 @@
 4. A conflict names its editors and its passage, and the base wording there is left intact.
 5. A conflict, or a faulty suggestion, doesn't hold up an unrelated edit.
 6. An applied edit lands on the words it was aimed at, and text that nobody edited never changes.
+7. A suggestion that misquotes the base changes nothing, and holds up nothing.
 
 ## Other rules that a user would notice
 - One editor's suggestions are treated like anyone else's, so they can conflict with each other. Two
@@ -38,4 +36,5 @@
   and CR LF as two.
 - A suggestion file that's malformed, has an unknown field or has a blank editor's name stops the
   command before any output, since the conflicts can't be known without it.
+- A quote that's `null` counts as not given. An empty one is given, and is checked.
 - The library itself takes any editor's name, even a blank one.

@@ -17,12 +17,18 @@ The merged text goes to standard output, and what was refused to standard error.
 standard output gets one object instead, with the `text` and the lists `applied`, `conflicts` and
 `invalid`, whose fields are the library's.
 
-The base is UTF-8 text. Each editor's file is JSON, and all its fields are required:
+The base is UTF-8 text. Each editor's file is JSON, and all these fields are required:
 
     {"editor": "Ann", "suggestions": [{"start": 41, "end": 44, "text": "the"}]}
 
 A suggestion puts `text` in place of the base text from `start` up to, but not including, `end`. An
 insertion has `start` equal to `end`, and a deletion has an empty `text`.
+
+A suggestion may also quote the base, so that it's refused if its positions were miscounted. `was`
+is exactly the base text from `start` to `end`. `follows` is text that ends exactly at `start`, which
+lets an insertion be checked too. Quotes play no other part, and `--json` shows only those given.
+
+    {"start": 41, "end": 44, "text": "the", "was": "teh", "follows": "over "}
 
 The exit code is 0 if every suggestion was applied, 1 if any was refused, 2 for a wrong command line
 or a file that can't be read or parsed, and 3 if the output or the list of refusals couldn't be
@@ -50,7 +56,9 @@ It's merger.stet and suggestions.stet, and does no input or output. Add it to yo
 
 `applied()` and `conflicts()` return passages. Each has its `suggestions`, its `base_wording`, its
 place `in_base`, and its rebased place `in_merged`. `invalid` lists the suggestions that end before
-they start, reach outside the text or insert nothing. Those are refused alone.
+they start, reach outside the text, insert nothing or misquote the base. Those are refused alone,
+for the first of these flaws that they have. To quote the base, write
+`Suggestion { ..Suggestion.delete("Ann", 4, 10), was: "quick ", follows: "The " }`.
 
 ## How edits combine
 
@@ -64,6 +72,11 @@ they start, reach outside the text or insert nothing. Those are refused alone.
 - **Replacing a passage with its own words asks to let it stand.** That conflicts with every
   overlapping edit, except another that lets the very same passage stand.
 
+## Limits
+
+- **A suggestion without quotes isn't checked.** If its positions were counted in another draft, or
+  without the byte-order mark, it lands on the wrong words and the merge is still called clean.
+
 ## What's proved, and what's only tested
 
 Proved of `merge`, for every base text and list of suggestions:
@@ -72,7 +85,7 @@ Proved of `merge`, for every base text and list of suggestions:
 - Each conflict has two orders that give different texts, unless it's there to let a passage stand.
 - Listing the suggestions in another order gives the very same result.
 - Each suggestion is reported once, in `applied()`, `conflicts()` or `invalid`, and it's invalid
-  exactly for the three reasons above. `is_clean()` is true exactly if all of them were applied.
+  exactly for the four reasons above. `is_clean()` is true exactly if all of them were applied.
 - `editors()` names everyone with a suggestion in the passage and nobody else, sorted, once each.
 - Each passage is exactly one chain of overlaps. It's a conflict exactly if its suggestions ask for
   different wordings, or if one lets a passage stand and another is about a different one. So no

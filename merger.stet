@@ -111,9 +111,9 @@ pub fn merge(base: Str, suggestions: [Suggestion]) -> Merge {
 
   // Each suggestion is reported once, and is called invalid exactly if it has a flaw.
   claim is_permutation(result.reported(), suggestions)
-  claim every entry in result.invalid { entry.suggestion.flaw(base.char_count()) == entry.flaw }
+  claim every entry in result.invalid { entry.suggestion.flaw(chars_of(base)) == entry.flaw }
   claim every passage in result.passages {
-    every suggestion in passage.suggestions { suggestion.flaw(base.char_count()) is none }
+    every suggestion in passage.suggestions { suggestion.flaw(chars_of(base)) is none }
   }
 
   // Each chain of overlaps is one passage, and gets its verdict from its own suggestions alone.
@@ -226,9 +226,9 @@ fn merge_sorted(base: [Char], sorted: [Suggestion]) -> Merge {
   proved require groups.is_in_text_order(sorted)
 
   claim is_permutation(result.reported(), sorted)
-  claim every entry in result.invalid { entry.suggestion.flaw(base.size) == entry.flaw }
+  claim every entry in result.invalid { entry.suggestion.flaw(base) == entry.flaw }
   claim every passage in result.passages {
-    every suggestion in passage.suggestions { suggestion.flaw(base.size) is none }
+    every suggestion in passage.suggestions { suggestion.flaw(base) is none }
   }
 
   claim every passage in result.passages { passage.is_judged_fairly(base) }
@@ -238,7 +238,7 @@ fn merge_sorted(base: [Char], sorted: [Suggestion]) -> Merge {
     is_gap_kept(base, chars_of(result.text), result.passages, index)
   }
 
-  valid = sorted.filter(suggestion => suggestion.flaw(base.size) is none)
+  valid = sorted.filter(suggestion => suggestion.flaw(base) is none)
   in_order = groups.gather(valid)
   (merged, passages) = apply_groups(base, in_order)
   proof flat_map_same(passages, passage => passage.suggestions, in_order, group => group.members)
@@ -248,17 +248,17 @@ fn merge_sorted(base: [Char], sorted: [Suggestion]) -> Merge {
     every member in group.members { valid.has(member) }
   }
 
-  Merge { text: text_of(merged), passages, invalid: find_invalid(sorted, base.size) }
+  Merge { text: text_of(merged), passages, invalid: find_invalid(base, sorted) }
 }
 
-fn find_invalid(suggestions: [Suggestion], base_length: Int) -> List<Invalid> {
+fn find_invalid(base: [Char], suggestions: [Suggestion]) -> List<Invalid> {
   claim result.map(entry => entry.suggestion)
-    == suggestions.filter(suggestion => suggestion.flaw(base_length) is not none)
-  claim every entry in result { entry.suggestion.flaw(base_length) == entry.flaw }
+    == suggestions.filter(suggestion => suggestion.flaw(base) is not none)
+  claim every entry in result { entry.suggestion.flaw(base) == entry.flaw }
 
   var invalid = List<Invalid>()
   for suggestion in suggestions {
-    if suggestion.flaw(base_length) is some(flaw) { invalid.push(Invalid { suggestion, flaw }) }
+    if suggestion.flaw(base) is some(flaw) { invalid.push(Invalid { suggestion, flaw }) }
   }
 
   invalid

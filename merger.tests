@@ -153,3 +153,10 @@ test "an invalid suggestion is refused alone" {
   expect merged.invalid == [Invalid { suggestion: too_long, flaw: :outside_text }]
   expect not merged.is_clean()
 }
+
+test "suggestions that differ only in their quotes agree, and are listed in one order" {
+  plain = Suggestion.insert("Ann", 9, ",")
+  quoting = [plain, Suggestion { ..plain, follows: "" }, Suggestion { ..plain, was: "" }]
+  expect_clean(fox, quoting, "The quick, brown fox")
+  expect merge(fox, quoting.reversed()) == merge(fox, quoting)
+}

@@ -81,14 +81,22 @@ pub table Flaw | message: Str {
   backwards    | "it ends before it starts"
   outside_text | "it reaches outside the base text"
   empty        | "it neither removes nor adds anything"
+  wrong_words  | "the base text has other words there"
 }
 
-// Returns none if the suggestion makes sense for a base text of `base_length` characters.
-pub fn Suggestion.flaw(self, base_length: Int) -> Flaw? {
-  claim (result is none) == (0 <= @start <= @end <= base_length and (@start < @end or @text != ""))
+// Returns none if the suggestion makes sense for this base text.
+pub fn Suggestion.flaw(self, base: [Char]) -> Flaw? {
+  spec is_an_edit = 0 <= @start <= @end <= base.size and (@start < @end or @text != "")
+  claim (result is none) == (is_an_edit and not @misquotes(base))
+  claim (result == :wrong_words) == (is_an_edit and @misquotes(base))
 
   if @end < @start { return :backwards }
-  if @start < 0 or @end > base_length { return :outside_text }
+  if @start < 0 or @end > base.size { return :outside_text }
   if @start == @end and @text.is_empty() { return :empty }
+  if @was is some(was) and base[@start..@end] != was.char_list() { return :wrong_words }
+  if @follows is some(lead) and not base[..@start].ends_with(lead.char_list()) {
+    return :wrong_words
+  }
+
   none
 }

@@ -24,15 +24,39 @@ test "a spot overlaps no other spot" {
   expect_overlap((2, 2), (at, at), at == 2)
 }
 
+const hello: List<Char> = "héllo".char_list()
+
 test "a suggestion may reach both ends of the text" {
-  expect Suggestion.delete("Ann", 0, 5).flaw(5) is none
-  expect Suggestion.insert("Ann", each(0, 5), "x").flaw(5) is none
-  expect Suggestion.insert("Ann", 0, "x").flaw(0) is none
+  expect Suggestion.delete("Ann", 0, 5).flaw(hello) is none
+  expect Suggestion.insert("Ann", each(0, 5), "x").flaw(hello) is none
+  expect Suggestion.insert("Ann", 0, "x").flaw([]) is none
 }
 
 test "each flaw is named" {
-  expect Suggestion.replace("Ann", 3, 2, "x").flaw(5) == :backwards
-  expect Suggestion.insert("Ann", each(-1, 6), "x").flaw(5) == :outside_text
-  expect Suggestion.delete("Ann", Int.min_value(), Int.max_value()).flaw(5) == :outside_text
-  expect Suggestion.insert("Ann", 2, "").flaw(5) == :empty
+  expect Suggestion.replace("Ann", 3, 2, "x").flaw(hello) == :backwards
+  expect Suggestion.insert("Ann", each(-1, 6), "x").flaw(hello) == :outside_text
+  expect Suggestion.delete("Ann", Int.min_value(), Int.max_value()).flaw(hello) == :outside_text
+  expect Suggestion.insert("Ann", 2, "").flaw(hello) == :empty
+}
+
+test "`was` has to be exactly the words that are replaced" {
+  was = each("él", "", "é", "éll", "hé", "el", "e\u{301}l")
+  flaw = Suggestion { ..Suggestion.delete("Ann", 1, 3), was }.flaw(hello)
+  expect flaw == if was == "él" { none } else { :wrong_words }
+}
+
+test "`follows` has to end exactly where the suggestion starts" {
+  follows = each("", "é", "hé", "h", "él", " hé")
+  flaw = Suggestion { ..Suggestion.insert("Ann", 2, "x"), was: "", follows }.flaw(hello)
+  expect flaw == if "hé".ends_with(follows) { none } else { :wrong_words }
+}
+
+test "the other flaws come before a wrong quote" {
+  flawed = each(
+    Suggestion.replace("Ann", 3, 2, "x"),
+    Suggestion.delete("Ann", 4, 6),
+    Suggestion.insert("Ann", 2, ""),
+  )
+
+  expect Suggestion { ..flawed, was: "?", follows: "?" }.flaw(hello) == flawed.flaw(hello)
 }

@@ -159,3 +159,21 @@ test "an editor who didn't count the byte-order mark is refused by her quotes" w
     }
   })
 }
+
+test "--json shows each quote only where it was given" with scenarios {
+  quoting = `
+    {"editor": "Di", "suggestions": [
+      {"start": 0, "end": 0, "text": "!", "was": ""},
+      {"start": 4, "end": 9, "text": "", "follows": "A "}
+    ]}
+    `
+
+  with_tool(() => {
+    write_file("di", quoting)
+    output = run_command("--json base di").stdout
+    expect output.contains(`[{"start":0,"end":0,"editor":"Di","text":"!","was":""}]`)
+    expect output.contains(
+      `{"start":4,"end":9,"editor":"Di","text":"","follows":"A "},"flaw":"wrong_words"}`
+    )
+  })
+}
