@@ -160,3 +160,22 @@ test "suggestions that differ only in their quotes agree, and are listed in one 
   expect_clean(fox, quoting, "The quick, brown fox")
   expect merge(fox, quoting.reversed()) == merge(fox, quoting)
 }
+
+// Each passage's verdict, its start and end in the base and in the merged text, and its editors.
+fn outline(merged: Merge) -> List<Text> {
+  merged.passages.map(it => {
+    places = "{it.in_base.start}..{it.in_base.end} at {it.in_merged.start}..{it.in_merged.end}"
+    "{it.verdict.name} {places}: {it.editors().join(", ")}"
+  })
+}
+
+test "the same wording over different passages is a conflict" {
+  merged = merge("the red fox ran", [
+    Suggestion.replace("Ann", 4, 11, "dog"),
+    Suggestion.replace("Bob", 8, 15, "dog"),
+    Suggestion.replace("Cy", 0, 3, "a"),
+  ])
+
+  expect merged.text == "a red fox ran"
+  expect outline(merged) == ["applied 0..3 at 0..1: Cy", "conflict 4..15 at 2..13: Ann, Bob"]
+}
