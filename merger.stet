@@ -6,7 +6,7 @@ pub module
 must not panic
 
 import ./src/groups { Group }
-import ./suggestions { Flaw, Span, Suggestion, chars_of }
+import ./suggestions { Flaw, Span, Suggestion, chars_of, with_wording }
 
 pub type Verdict = applied | conflict
 
@@ -91,6 +91,13 @@ pub spec fn Passage.is_written(self, base: [Char], merged: [Char]) -> Bool {
   }
 }
 
+// True if the passage reads as each of its editors wanted. Only deletions can add up to more.
+pub spec fn Passage.is_as_asked(self, base: [Char], merged: [Char]) -> Bool {
+  written = merged.slice(@in_merged.start, @in_merged.end) else return false
+  (written.is_empty() and every it in @suggestions { it.text == "" })
+    or every it in @suggestions { it.text_alone(base) == with_wording(base, @in_base, written) }
+}
+
 // True if the text between the passage at `index` and the one before it is the same in both. Before
 // the first passage and after the last, that reaches to the end of the text.
 pub spec fn is_gap_kept(base: [Char], merged: [Char], passages: [Passage], index: Int) -> Bool {
@@ -127,6 +134,11 @@ pub fn merge(base: Str, suggestions: [Suggestion]) -> Merge {
 
   claim every index in 0..=result.passages.size {
     is_gap_kept(chars_of(base), chars_of(result.text), result.passages, index)
+  }
+
+  // No applied passage has words that one of its editors didn't ask for.
+  claim every passage in result.passages {
+    if passage.verdict == :applied { passage.is_as_asked(chars_of(base), chars_of(result.text)) }
   }
 
   // Sorting first is what keeps the caller's order out of the result.

@@ -60,6 +60,19 @@ pub fn Suggestion.span(self) -> Span {
 
 pub spec fn chars_of(text: Str) -> [Char] { text.chars.remaining() }
 
+// The text that the suggestion would give if it were the only one.
+pub spec fn Suggestion.text_alone(self, base: [Char]) -> [Char] {
+  with_wording(base, @span(), chars_of(@text))
+}
+
+pub spec fn with_wording(base: [Char], span: Span, wording: [Char]) -> [Char] {
+  if 0 <= span.start <= span.end <= base.size {
+    base[..span.start] + wording + base[span.end..]
+  } else {
+    base
+  }
+}
+
 // True if the suggestion replaces a passage with its own words, which asks to let it stand.
 pub spec fn Suggestion.lets_stand(self, base: [Char]) -> Bool {
   base.slice(@start, @end) is some(original) and original == chars_of(@text)
