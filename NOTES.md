@@ -6,14 +6,7 @@
   comma don't want two commas.
 - **What does applying an edit do to an overlapping one that was applied before it?** The spec
   doesn't say, and "every order gives the same text" depends on it. We take it that the later edit
-  overwrites the earlier one's wording. So overlapping suggestions merge when they all ask for the
-  same wording, and a deletion that overlaps a replacement at all is a conflict.
-- **Should the same wording merge when the passages differ?** We merge it, so the result can be a
-  text that neither editor wanted. If one shortens the first "very very" of "very very very good" to
-  "very", and another the last, it becomes "very good". We could refuse all but deletions there.
-- **Does a suggestion to let a passage stand merge with an overlapping one in the same words?** Only
-  if both are about the very same passage. Otherwise we refuse them, though every order gives one
-  text. Merging them would turn "ha ha ha" into "ha ha" when two editors each let a "ha ha" stand.
+  overwrites the earlier one's wording. So a deletion that overlaps a replacement is a conflict.
 - **How far does a conflict reach?** We refuse every suggestion that's joined to it by a chain of
   overlaps, even one that agrees with its own neighbor. Applying that one would change part of a
   refused suggestion's passage, where the spec wants the base wording left intact.
@@ -26,6 +19,7 @@
 5. A conflict, or a faulty suggestion, doesn't hold up an unrelated edit.
 6. An applied edit lands on the words it was aimed at, and text that nobody edited never changes.
 7. A suggestion that misquotes the base changes nothing, and holds up nothing.
+8. An applied passage reads as each of its editors wanted. Only deletions can add up to more.
 
 ## Other rules that a user would notice
 - One editor's suggestions are treated like anyone else's, so they can conflict with each other. Two

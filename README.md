@@ -67,10 +67,11 @@ for the first of these flaws that they have. To quote the base, write
   both insert at the same spot.
 - **Edits that merely touch are independent,** and keep the order of the base text. An insertion at
   the start of a replaced or deleted passage goes before it, and one at its end goes after it.
-- **Edits joined by a chain of overlaps form one passage.** If they all ask for the same wording, as
-  deletions do, it's written once in place of the whole passage. Otherwise they're all refused.
-- **Replacing a passage with its own words asks to let it stand.** That conflicts with every
-  overlapping edit, except another that lets the very same passage stand.
+- **Edits joined by a chain of overlaps form one passage.** It's applied if they're all deletions,
+  or all have the same span and wording, or all let their passages stand. Otherwise they're all
+  refused, even if they put the same wording in place of different passages.
+- **Replacing a passage with its own words asks to let it stand.** That leaves the base wording, and
+  conflicts with any overlapping change.
 
 ## Limits
 

@@ -86,7 +86,7 @@ pub spec fn Passage.is_written(self, base: [Char], merged: [Char]) -> Bool {
   original = base.slice(@in_base.start, @in_base.end) else return false
   written = merged.slice(@in_merged.start, @in_merged.end) else return false
   chars_of(@base_wording) == original and match @verdict {
-    :applied => every suggestion in @suggestions { chars_of(suggestion.text) == written }
+    :applied => groups.ask_for(base, @in_base, @suggestions, written)
     :conflict => written == original
   }
 }
@@ -323,13 +323,13 @@ fn settle(base: [Char], group: Group, merged_start: Size) -> (List<Char>, Passag
     and result.1.in_merged.end == merged_start + result.0.size
   claim chars_of(result.1.base_wording) == base[group.span.start..group.span.end]
   claim match result.1.verdict {
-    :applied => every member in group.members { chars_of(member.text) == result.0 }
+    :applied => groups.ask_for(base, group.span, group.members, result.0)
     :conflict => result.0 == base[group.span.start..group.span.end]
   }
 
   original = base[group.span.start..group.span.end]
   (verdict, wording) = match group.agreed_wording(base) {
-    some(agreed) => (Verdict.applied, agreed.char_list())
+    some(agreed) => (Verdict.applied, agreed)
     none => (Verdict.conflict, copy original)
   }
 

@@ -33,9 +33,13 @@ test "the same insertion from two editors is written once" {
   expect merge(fox, both).applied().map(passage => passage.suggestions.size) == [2]
 }
 
-test "overlapping replacements with the same wording merge" {
-  both = [Suggestion.replace("Ann", 4, 15, "red"), Suggestion.replace("Bob", 10, 15, "red")]
-  expect_clean(fox, both, "The red fox")
+test "replacements with the same wording merge only if they have the same span" {
+  wide = Suggestion.replace("Ann", 4, 15, "red")
+  expect_clean(fox, [wide, Suggestion.replace("Bob", 4, 15, "red")], "The red fox")
+
+  both = [wide, Suggestion.replace("Bob", 10, 15, "red")]
+  expect merge(fox, both).text == fox
+  expect merge(fox, both).conflicts().map(passage => passage.suggestions) == [both]
 }
 
 test "different insertions at one spot are refused, and other edits go ahead" {
@@ -143,7 +147,18 @@ test "two editors who let overlapping passages stand don't change the text" {
   both = [Suggestion.replace("Ann", 0, 5, "ha ha"), Suggestion.replace("Bob", 3, 8, "ha ha")]
   merged = merge("ha ha ha", both)
   expect merged.text == "ha ha ha"
-  expect merged.conflicts().map(passage => passage.suggestions) == [both]
+  expect merged.applied().map(passage => passage.suggestions) == [both]
+}
+
+test "overlapping passages that are all let stand are applied, until one is changed" {
+  base = "the big dog"
+  stands = [Suggestion.replace("Ann", 4, 7, "big"), Suggestion.replace("Bob", 0, 11, base)]
+  expect_clean(base, stands, base)
+  expect outline(merge(base, stands)) == ["applied 0..11 at 0..11: Ann, Bob"]
+
+  contested = merge(base, stands + [Suggestion.replace("Cy", 8, 11, "cat")])
+  expect contested.text == base
+  expect outline(contested) == ["conflict 0..11 at 0..11: Ann, Bob, Cy"]
 }
 
 test "an invalid suggestion is refused alone" {

@@ -1,6 +1,5 @@
-// Compares the library with a slow model that takes the spec at its word: it applies suggestions
-// one at a time, in every order, and refuses those whose text depends on the order. The model calls
-// none of the library's logic.
+// Compares the library with a slow model that takes the rules at their word, and gets its text by
+// applying suggestions one at a time, in every order. The model calls none of the library's logic.
 import ../merger
 import ../suggestions { Suggestion }
 
@@ -45,24 +44,37 @@ fn orders(edits: [Suggestion]) -> List<List<Suggestion>> {
   found
 }
 
+fn overlap(a: Suggestion, b: Suggestion) -> Bool { share_a_slot(cell_of(a), cell_of(b)) }
+fn same_span(a: Suggestion, b: Suggestion) -> Bool { a.start == b.start and a.end == b.end }
+fn stands(base: Str, it: Suggestion) -> Bool { apply_in_turn(base, [it]) == base }
+
+// Letting a passage stand writes nothing, unless there's an earlier change there to undo.
+pub fn text_of_order(base: Str, order: [Suggestion]) -> Text {
+  var made = List<Suggestion>()
+  for at, next in order {
+    is_changed = order[..at].any(it => overlap(it, next) and not stands(base, it))
+    if is_changed or not stands(base, next) { made.push(next) }
+  }
+
+  apply_in_turn(base, made)
+}
+
 fn possible_texts(base: Str, edits: [Suggestion]) -> Set<Text> {
-  Set.of(orders(edits).map(order => apply_in_turn(base, order)))
+  Set.of(orders(edits).map(order => text_of_order(base, order)))
 }
 
 // Returns the edits that a chain of overlaps joins to `seed`, including itself.
 fn entangled_with(seed: Suggestion, edits: [Suggestion]) -> List<Suggestion> {
   var found: List<Suggestion> = [seed]
-  for _ in edits {
-    found = edits.filter(a => found.any(b => share_a_slot(cell_of(a), cell_of(b))))
-  }
+  for _ in edits { found = edits.filter(a => found.any(b => overlap(a, b))) }
 
   found
 }
 
-// NOTES.md adds one reason to refuse: a passage that's to stand overlaps a different one.
-fn contests_a_stand(base: Str, edits: [Suggestion]) -> Bool {
-  stands = edits.filter(it => apply_in_turn(base, [it]) == base)
-  stands.any(stand => edits.any(other => (other.start, other.end) != (stand.start, stand.end)))
+fn is_applied(base: Str, chain: [Suggestion]) -> Bool {
+  chain.all(it => it.text == "")
+    or chain.all(it => same_span(it, chain[0]) and it.text == chain[0].text)
+    or chain.all(it => stands(base, it))
 }
 
 fn misquotes(base: Str, it: Suggestion) -> Bool {
@@ -91,8 +103,7 @@ pub fn outcome_of(base: Str, listed: [Suggestion]) -> Outcome {
   var chains = edits.map(it => in_order(entangled_with(it, edits)))
   chains.sort_by(chain => chain[0].sort_key())
   chains.dedup()
-  applied =
-    chains.filter(it => possible_texts(base, it).size == 1 and not contests_a_stand(base, it))
+  applied = chains.filter(it => is_applied(base, it))
 
   texts = possible_texts(base, applied.flat_map(chain => chain)).keys()
   expect texts.size == 1

@@ -1,5 +1,5 @@
 // Gathers overlapping suggestions into groups, each of which is applied or refused as a whole.
-import ../suggestions { Span, Suggestion }
+import ../suggestions { Span, Suggestion, chars_of }
 
 // Suggestions that are joined by a chain of overlaps, and the span that they cover between them.
 pub data Group { span: Span, members: List<Suggestion> } where members.size > 0
@@ -24,6 +24,20 @@ pub spec fn all_agree(members: [Suggestion]) -> Bool {
   }
 }
 
+pub spec fn share_one_span(members: [Suggestion]) -> Bool {
+  every a in members {
+    every b in members { a.span() == b.span() }
+  }
+}
+
+pub spec fn all_delete(members: [Suggestion]) -> Bool {
+  every it in members { it.text == "" }
+}
+
+pub spec fn all_let_stand(base: [Char], members: [Suggestion]) -> Bool {
+  every it in members { it.lets_stand(base) }
+}
+
 // True if a member asks to let a passage stand, and another is about a different passage.
 pub spec fn has_contested_stand(base: [Char], members: [Suggestion]) -> Bool {
   any a in members {
@@ -32,7 +46,18 @@ pub spec fn has_contested_stand(base: [Char], members: [Suggestion]) -> Bool {
 }
 
 pub spec fn can_merge(base: [Char], members: [Suggestion]) -> Bool {
-  all_agree(members) and not has_contested_stand(base, members)
+  all_delete(members)
+    or (share_one_span(members) and all_agree(members))
+    or all_let_stand(base, members)
+}
+
+// True if this is the wording that members which can merge ask for in their span.
+pub spec fn ask_for(base: [Char], span: Span, members: [Suggestion], wording: [Char]) -> Bool {
+  if all_let_stand(base, members) {
+    base.slice(span.start, span.end) is some(original) and original == wording
+  } else {
+    every it in members { chars_of(it.text) == wording }
+  }
 }
 
 pub spec fn is_in_text_order(suggestions: [Suggestion]) -> Bool {
@@ -45,26 +70,23 @@ pub spec fn is_in_text_order(suggestions: [Suggestion]) -> Bool {
   }
 }
 
-// Returns the wording that every order of applying the members leaves in the group's span, or none
-// if the members conflict.
-//
-// An edit overwrites whatever an overlapping edit wrote before it, so a group ends up with the
-// wording of the member that's applied last. Any member can be last, so they all have to agree.
-pub fn Group.agreed_wording(self, base: [Char]) -> Str? {
-  proved require every member in @members { 0 <= member.start <= member.end <= base.size }
+// Returns the wording that the members ask for in the group's span, or none if they conflict.
+pub fn Group.agreed_wording(self, base: [Char]) -> List<Char>? {
+  proved require 0 <= @span.start <= @span.end <= base.size and is_chain(@span, @members)
 
   claim (result is not none) == can_merge(base, @members)
-  claim if result is some(agreed) {
-    every member in @members { member.text == agreed }
+  claim if result is some(agreed) { ask_for(base, @span, @members, agreed) }
+
+  first = @members[0]
+  if @members.all(it => it.text == first.text and (it.text == "" or it.span() == first.span())) {
+    return first.text.char_list()
   }
 
-  wording = @members[0].text
-  if @members.any(member => member.text != wording) { return none }
-  if @members.all(member => member.span() == @members[0].span()) { return wording }
+  if @members.all(it => base[it.start..it.end] == it.text.char_list()) {
+    return copy base[@span.start..@span.end]
+  }
 
-  // The words that let one passage stand are a change when they're written over another.
-  characters = wording.char_list()
-  if @members.any(member => base[member.start..member.end] == characters) { none } else { wording }
+  none
 }
 
 // Splits suggestions into groups, in the order of the text.

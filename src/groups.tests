@@ -31,8 +31,8 @@ fn group_of(wordings: [Str]) -> Group {
 }
 
 test "a wording is agreed only if every member asks for it" {
-  expect group_of(["x"]).agreed_wording(['a', 'b']) == "x"
-  expect group_of(["", "", ""]).agreed_wording(['a', 'b']) == ""
+  expect group_of(["x"]).agreed_wording(['a', 'b']) == ['x']
+  expect group_of(["", "", ""]).agreed_wording(['a', 'b']) == []
   expect group_of(["x", "x", "y"]).agreed_wording(['a', 'b']) is none
   expect group_of(["", "x"]).agreed_wording(['a', 'b']) is none
 }
