@@ -194,3 +194,57 @@ test "the same wording over different passages is a conflict" {
   expect merged.text == "a red fox ran"
   expect outline(merged) == ["applied 0..3 at 0..1: Cy", "conflict 4..15 at 2..13: Ann, Bob"]
 }
+
+const mat = "on the the mat"
+
+test "a word that two editors each delete once, in different places, is deleted once" {
+  (bob, passage) = each(((7, 11), "3..11 at 3..7"), ((6, 10), "3..10 at 3..6"))
+  edits = [
+    Suggestion.delete("Ann", 3, 7),
+    Suggestion.delete("Bob", bob.0, bob.1),
+    Suggestion.replace("Cy", 11, 14, "rug"),
+  ]
+
+  expect_clean(mat, edits, "on the rug")
+  expect outline(merge(mat, edits))
+    == ["applied {passage}: Ann, Bob", "applied 11..14 at 7..10: Cy"]
+}
+
+test "a missing letter is added once, however each editor goes about it" {
+  base = "a commitee"
+  letters = [Suggestion.insert("Ann", 7, "t"), Suggestion.insert("Bob", 8, "t")]
+  expect_clean(base, letters, "a committee")
+  expect outline(merge(base, letters)) == ["applied 7..8 at 7..9: Ann, Bob"]
+
+  with_word = letters[..] + [Suggestion.replace("Cy", 2, 10, "committee")]
+  expect_clean(base, with_word, "a committee")
+  expect outline(merge(base, with_word)) == ["applied 2..10 at 2..11: Ann, Bob, Cy"]
+}
+
+test "overlapping replacements that give the same text are made once" {
+  both = [Suggestion.replace("Ann", 0, 9, "very"), Suggestion.replace("Bob", 5, 14, "very")]
+  expect_clean("very very very good", both, "very very good")
+}
+
+test "an edit inside the passage of a fix conflicts with all of it" {
+  merged = merge(mat, [
+    Suggestion.delete("Ann", 3, 7),
+    Suggestion.delete("Bob", 7, 11),
+    Suggestion.insert("Cy", 7, "old "),
+  ])
+
+  expect merged.text == mat
+  expect outline(merged) == ["conflict 3..11 at 3..11: Ann, Bob, Cy"]
+}
+
+test "an editor who makes the same change in two places means both" {
+  base = "very very good"
+  edits = [
+    Suggestion.delete("Ann", 0, 5),
+    Suggestion.delete("Ann", 5, 10),
+    Suggestion.delete("Bob", 5, 10),
+  ]
+  expect_clean(base, edits, "good")
+  expect outline(merge(base, edits))
+    == ["applied 0..5 at 0..0: Ann", "applied 5..10 at 0..0: Ann, Bob"]
+}
