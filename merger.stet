@@ -161,6 +161,21 @@ pub proof fn misquotes_have_no_effect(base: Str, listed: [Suggestion]) {
   claim merge(base, listed).passages == merge(base, others).passages
 }
 
+// If several editors each make one suggestion, and each alone would give the same text, the merge
+// is clean and gives that text.
+pub proof fn editors_who_agree_get_their_text(base: Str, listed: [Suggestion], wanted: [Char]) {
+  require listed.size > 0
+  require every it in listed {
+    it.flaw(chars_of(base)) is none and it.text_alone(chars_of(base)) == wanted
+  }
+
+  require every j in 0..listed.size {
+    every i in 0..j { listed[i].editor != listed[j].editor }
+  }
+
+  claim merge(base, listed).is_clean() and chars_of(merge(base, listed).text) == wanted
+}
+
 // A caller who reads `applied`, `conflicts` and `invalid` finds each suggestion exactly once.
 pub proof fn none_goes_missing(base: Str, suggestions: [Suggestion]) {
   spec merged = merge(base, suggestions)

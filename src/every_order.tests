@@ -183,3 +183,36 @@ test "random edits that quote the base, rightly or not, merge as the model says"
     }
   }))
 }
+
+// With only two letters, most changes can be made in several places.
+type Letter = a | b
+type Word = List<Letter> where it.size <= 7
+
+fn spelled(word: [Letter]) -> Text { word.map(letter => Text(letter.name)).join("") }
+
+// Every suggestion that turns `base` into `wanted`, each from a different editor.
+fn ways_to_get(base: Str, wanted: Str) -> List<Suggestion> {
+  var ways = List<Suggestion>()
+  for start in 0..=base.size {
+    for end in start..=base.size {
+      text = wanted.strip_prefix(base[..start])?.strip_suffix(base[end..]) else continue
+      if start < end or text != "" {
+        ways.push(Suggestion.replace("{ways.size}", start, end, text))
+      }
+    }
+  }
+
+  ways
+}
+
+test "editors who each want the same text get it" (word: Word, at: Start, cut: Lead, added: Word) {
+  base = spelled(word)
+  start = at.clamp(0, base.size)
+  wanted = "{base[..start]}{spelled(added.first_items(2))}{base[min(start + cut, base.size)..]}"
+  ways = ways_to_get(base, wanted)
+  pairs = ways.flat_map(one => ways.map(other => [one, other].list()))
+  for listed in pairs + [ways] {
+    merged = merger.merge(base, listed)
+    expect (merged.text, merged.is_clean()) == (wanted, true)
+  }
+}
