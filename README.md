@@ -65,16 +65,26 @@ for the first of these flaws that they have. To quote the base, write
 - **Positions count Unicode code points from 0,** and always refer to the base text.
 - **Two edits overlap** if they share a character, if one inserts strictly inside the other, or if
   both insert at the same spot.
-- **Edits that merely touch are independent,** and keep the order of the base text. An insertion at
-  the start of a replaced or deleted passage goes before it, and one at its end goes after it.
-- **Edits joined by a chain of overlaps form one passage.** It's applied if they're all deletions,
-  or all have the same span and wording, or all let their passages stand. Otherwise they're all
-  refused, even if they put the same wording in place of different passages.
+- **The same fix is made once.** Suggestions that would each, alone, change the base into the same
+  text are *one fix* if they have more than one span among them, whether they overlap, touch or lie
+  apart. So two editors who each delete a different "the" of "the the" leave one. But if one editor
+  has two of those spans, that editor means both, and none of them count as one fix.
+- **A fix is one passage,** from its earliest start to its latest end. Anything else that overlaps
+  that passage or one of its suggestions, even a deletion or another fix's passage, puts them all in
+  one conflict.
+- **Other edits that merely touch are independent,** and keep the order of the base text. An
+  insertion at the start of a replaced or deleted passage goes before it, and one at its end goes
+  after it.
+- **Any other chain of overlaps is one passage too.** It's applied if its edits are all deletions,
+  or all have the same span and wording, which is written once, or all let their passages stand.
+  Otherwise they're all refused, even if they put the same wording in place of different passages.
 - **Replacing a passage with its own words asks to let it stand.** That leaves the base wording, and
   conflicts with any overlapping change.
 
 ## Limits
 
+- **A fix that's bundled with another change in one suggestion isn't recognized.** If Ann deletes
+  the first "the" of "on the the mat", and Bob replaces "the mat" with "rug", both go: "on rug".
 - **A suggestion without quotes isn't checked.** If its positions were counted in another draft, or
   without the byte-order mark, it lands on the wrong words and the merge is still called clean.
 

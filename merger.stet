@@ -5,12 +5,14 @@ pub module
 
 must not panic
 
+import ./src/fixes
 import ./src/groups { Group }
 import ./suggestions { Flaw, Span, Suggestion, chars_of, with_wording }
 
 pub type Verdict = applied | conflict
 
-// A part of the base text that one suggestion, or several overlapping ones, asked to change.
+// A part of the base text that one suggestion, or several that overlap or are one fix, asked to
+// change.
 pub data Passage {
   verdict: Verdict,
   in_base: Span,
@@ -62,31 +64,38 @@ pub spec fn suggestions_in(passages: [Passage]) -> [Suggestion] {
   passages.flat_map(passage => passage.suggestions)
 }
 
+pub spec fn Merge.valid(self) -> [Suggestion] { suggestions_in(@passages) }
+
 // Every suggestion that the result reports, whether it was applied or refused.
 pub spec fn Merge.reported(self) -> [Suggestion] {
-  suggestions_in(@passages) + @invalid.map(entry => entry.suggestion)
+  @valid() + @invalid.map(entry => entry.suggestion)
 }
 
-// True if the passage is one chain of overlaps, which is applied exactly if its suggestions can
-// merge.
-pub spec fn Passage.is_judged_fairly(self, base: [Char]) -> Bool {
-  groups.is_chain(@in_base, @suggestions)
-    and (@verdict == :applied) == groups.can_merge(base, @suggestions)
+// True if the passage can't be cut in two, and is applied exactly if its suggestions can merge.
+// Whether they're in a fix depends on all the `valid` suggestions.
+pub spec fn Passage.is_judged_fairly(self, base: [Char], valid: [Suggestion]) -> Bool {
+  groups.is_extent(@in_base, @suggestions)
+    and groups.are_joined(base, valid, @suggestions)
+    and (@verdict == :applied) == groups.can_merge(base, valid, @suggestions)
 }
 
-// True if each passage lies wholly before the later ones, so that no overlap is split between two.
-pub spec fn are_apart(passages: [Passage]) -> Bool {
+// True if each passage lies wholly before the later ones, and no overlap or fix is split between
+// two.
+pub spec fn are_apart(base: [Char], valid: [Suggestion], passages: [Passage]) -> Bool {
   every j in 0..passages.size {
-    every i in 0..j { passages[i].in_base.precedes(passages[j].in_base) }
+    every i in 0..j {
+      passages[i].in_base.precedes(passages[j].in_base)
+        and groups.are_separate(base, valid, passages[i].suggestions, passages[j].suggestions)
+    }
   }
 }
 
 // True if the merged text has the suggested wording here, or the base wording after a conflict.
-pub spec fn Passage.is_written(self, base: [Char], merged: [Char]) -> Bool {
+pub spec fn Passage.is_written(self, base: [Char], valid: [Suggestion], merged: [Char]) -> Bool {
   original = base.slice(@in_base.start, @in_base.end) else return false
   written = merged.slice(@in_merged.start, @in_merged.end) else return false
   chars_of(@base_wording) == original and match @verdict {
-    :applied => groups.ask_for(base, @in_base, @suggestions, written)
+    :applied => groups.ask_for(base, valid, @in_base, @suggestions, written)
     :conflict => written == original
   }
 }
@@ -123,13 +132,16 @@ pub fn merge(base: Str, suggestions: [Suggestion]) -> Merge {
     every suggestion in passage.suggestions { suggestion.flaw(chars_of(base)) is none }
   }
 
-  // Each chain of overlaps is one passage, and gets its verdict from its own suggestions alone.
-  claim every passage in result.passages { passage.is_judged_fairly(chars_of(base)) }
-  claim are_apart(result.passages)
+  // Each chain of overlaps and fixes is one passage, and gets the verdict that the rules give it.
+  claim every passage in result.passages {
+    passage.is_judged_fairly(chars_of(base), result.valid())
+  }
+
+  claim are_apart(chars_of(base), result.valid(), result.passages)
 
   // The passages and the gaps between them make up the whole of the merged text.
   claim every passage in result.passages {
-    passage.is_written(chars_of(base), chars_of(result.text))
+    passage.is_written(chars_of(base), result.valid(), chars_of(result.text))
   }
 
   claim every index in 0..=result.passages.size {
@@ -214,32 +226,55 @@ proof fn verdicts_share_out(passages: [Passage]) {
 // The next three lemmas require only what `merge` claims, so they hold of each of its results.
 
 // No editor's wording wins over another's: an applied suggestion overlaps no valid one that asks
-// for something else.
-pub proof fn nobody_is_overruled(base: [Char], passages: [Passage], i: Int, j: Int) {
-  require are_apart(passages) and every passage in passages { passage.is_judged_fairly(base) }
+// for another text, unless both are deletions.
+pub proof fn nobody_is_overruled(
+  base: [Char],
+  valid: [Suggestion],
+  passages: [Passage],
+  i: Int,
+  j: Int,
+) {
+  require are_apart(base, valid, passages)
+  require every passage in passages { passage.is_judged_fairly(base, valid) }
   require 0 <= i < passages.size and 0 <= j < passages.size and passages[i].verdict == :applied
 
   claim every mine in passages[i].suggestions {
     every theirs in passages[j].suggestions {
-      if mine.span().overlaps(theirs.span()) { mine.text == theirs.text }
+      if mine.span().overlaps(theirs.span()) {
+        mine.text_alone(base) == theirs.text_alone(base) or (mine.text == "" and theirs.text == "")
+      }
     }
   }
 }
 
-// Nobody is held up by edits elsewhere: each suggestion in a conflict overlaps another one in it.
-pub proof fn no_bystander_is_refused(base: [Char], conflict: Passage, i: Int) {
-  require conflict.is_judged_fairly(base) and conflict.verdict == :conflict
+// Nobody is held up by edits elsewhere: each suggestion in a conflict overlaps another one in it,
+// or lies in the passage of a fix.
+pub proof fn no_bystander_is_refused(base: [Char], valid: [Suggestion], conflict: Passage, i: Int) {
+  require conflict.is_judged_fairly(base, valid) and conflict.verdict == :conflict
   require 0 <= i < conflict.suggestions.size
 
-  claim any j, theirs in conflict.suggestions {
-    i != j and conflict.suggestions[i].span().overlaps(theirs.span())
+  spec all = conflict.suggestions
+  spec overlaps_another = any j, theirs in all { i != j and all[i].span().overlaps(theirs.span()) }
+  spec is_within_a_fix = any a in all {
+    any b in all {
+      fixes.are_one_fix(base, valid, a, b) and a.start <= all[i].start <= b.start
+    }
   }
+
+  claim overlaps_another or is_within_a_fix
 }
 
 // If any editor asks to let a passage stand, the merged text has the base wording there.
-pub proof fn what_is_let_stand_is_kept(base: [Char], merged: [Char], passage: Passage) {
-  require passage.is_judged_fairly(base) and passage.is_written(base, merged)
-  require any suggestion in passage.suggestions { suggestion.lets_stand(base) }
+pub proof fn what_is_let_stand_is_kept(
+  base: [Char],
+  valid: [Suggestion],
+  merged: [Char],
+  passage: Passage,
+) {
+  require passage.is_judged_fairly(base, valid) and passage.is_written(base, valid, merged)
+  require any suggestion in passage.suggestions {
+    suggestion.flaw(base) is none and suggestion.lets_stand(base)
+  }
 
   claim merged[passage.in_merged.start..passage.in_merged.end]
     == base[passage.in_base.start..passage.in_base.end]
@@ -258,15 +293,18 @@ fn merge_sorted(base: [Char], sorted: [Suggestion]) -> Merge {
     every suggestion in passage.suggestions { suggestion.flaw(base) is none }
   }
 
-  claim every passage in result.passages { passage.is_judged_fairly(base) }
-  claim are_apart(result.passages)
-  claim every passage in result.passages { passage.is_written(base, chars_of(result.text)) }
+  claim every passage in result.passages { passage.is_judged_fairly(base, result.valid()) }
+  claim are_apart(base, result.valid(), result.passages)
+  claim every passage in result.passages {
+    passage.is_written(base, result.valid(), chars_of(result.text))
+  }
+
   claim every index in 0..=result.passages.size {
     is_gap_kept(base, chars_of(result.text), result.passages, index)
   }
 
   valid = sorted.filter(suggestion => suggestion.flaw(base) is none)
-  in_order = groups.gather(valid)
+  in_order = groups.gather(base, valid)
   (merged, passages) = apply_groups(base, in_order)
   proof flat_map_same(passages, passage => passage.suggestions, in_order, group => group.members)
 
@@ -291,30 +329,36 @@ fn find_invalid(base: [Char], suggestions: [Suggestion]) -> List<Invalid> {
   invalid
 }
 
-spec fn Passage.reports(self, base: [Char], group: Group) -> Bool {
+spec fn Passage.reports(self, group: Group) -> Bool {
   @in_base == group.span
     and @suggestions == group.members
-    and (@verdict == :applied) == groups.can_merge(base, group.members)
+    and (@verdict == :applied) == (group.wording is not none)
+}
+
+// True if the merged text has the group's wording here, or the base wording if it has none.
+spec fn Passage.shows(self, base: [Char], merged: [Char], group: Group) -> Bool {
+  original = base.slice(@in_base.start, @in_base.end) else return false
+  written = merged.slice(@in_merged.start, @in_merged.end) else return false
+  chars_of(@base_wording) == original
+    and written == if group.wording is some(agreed) { agreed } else { original }
 }
 
 // Builds the merged text from left to right, so its length so far is each group's rebased start.
 fn apply_groups(base: [Char], in_order: [Group]) -> (List<Char>, List<Passage>) {
   proved require every group in in_order { 0 <= group.span.start <= group.span.end <= base.size }
-  proved require every group in in_order { groups.is_chain(group.span, group.members) }
   proved require every i in 1..in_order.size { in_order[i - 1].span.end <= in_order[i].span.start }
 
   claim result.1.size == in_order.size
-  claim every i, passage in result.1 { passage.reports(base, in_order[i]) }
-  claim every passage in result.1 { passage.is_written(base, result.0) }
+  claim every i, passage in result.1 { passage.reports(in_order[i]) }
+  claim every i, passage in result.1 { passage.shows(base, result.0, in_order[i]) }
   claim every index in 0..=result.1.size { is_gap_kept(base, result.0, result.1, index) }
 
   var merged = List<Char>(), passages = List<Passage>(), base_at = 0
   for at, group in in_order {
-    invariant passages.size == at
-      and every i, passage in passages { passage.reports(base, in_order[i]) }
+    invariant passages.size == at and every i, passage in passages { passage.reports(in_order[i]) }
     invariant base_at == (passages.last()?.in_base.end else 0)
     invariant merged.size == (passages.last()?.in_merged.end else 0)
-    invariant every passage in passages { passage.is_written(base, merged) }
+    invariant every i, passage in passages { passage.shows(base, merged, in_order[i]) }
     invariant every index in 0..at { is_gap_kept(base, merged, passages, index) }
 
     merged.extend(base[base_at..group.span.start])
@@ -328,22 +372,21 @@ fn apply_groups(base: [Char], in_order: [Group]) -> (List<Char>, List<Passage>) 
   (merged, passages)
 }
 
-// Decides one group, and returns what to write for it at `merged_start`, along with its report.
+// Returns what to write for one group at `merged_start`, along with its report.
 fn settle(base: [Char], group: Group, merged_start: Size) -> (List<Char>, Passage) {
   proved require 0 <= group.span.start <= group.span.end <= base.size
-  proved require groups.is_chain(group.span, group.members)
 
-  claim result.1.reports(base, group)
+  claim result.1.reports(group)
   claim result.1.in_merged.start == merged_start
     and result.1.in_merged.end == merged_start + result.0.size
   claim chars_of(result.1.base_wording) == base[group.span.start..group.span.end]
-  claim match result.1.verdict {
-    :applied => groups.ask_for(base, group.span, group.members, result.0)
-    :conflict => result.0 == base[group.span.start..group.span.end]
+  claim match group.wording {
+    some(agreed) => result.0 == agreed
+    none => result.0 == base[group.span.start..group.span.end]
   }
 
   original = base[group.span.start..group.span.end]
-  (verdict, wording) = match group.agreed_wording(base) {
+  (verdict, wording) = match group.wording {
     some(agreed) => (Verdict.applied, agreed)
     none => (Verdict.conflict, copy original)
   }

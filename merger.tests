@@ -248,3 +248,37 @@ test "an editor who makes the same change in two places means both" {
   expect outline(merge(base, edits))
     == ["applied 0..5 at 0..0: Ann", "applied 5..10 at 0..0: Ann, Bob"]
 }
+
+test "an insertion at the edge of a fix conflicts only if the fix inserts there too" {
+  at = each(7, 8)
+  letters = [Suggestion.insert("Ann", 7, "t"), Suggestion.insert("Bob", 8, "t")]
+  merged = merge("a commitee", letters[..] + [Suggestion.insert(each("Al", "Cy"), at, "-")])
+  expect merged.text == "a commitee"
+  expect merged.conflicts().map(passage => passage.suggestions.size) == [3]
+
+  edges = [
+    Suggestion.delete("Ann", 3, 7),
+    Suggestion.delete("Bob", 7, 11),
+    Suggestion.insert("Cy", 3, "<"),
+    Suggestion.insert("Cy", 11, ">"),
+  ]
+
+  expect_clean(mat, edges, "on <the >mat")
+}
+
+test "a deletion in the passage of a fix conflicts with it, and so does another fix" {
+  fix = [Suggestion.delete("Ann", 0, 1), Suggestion.delete("Bob", 4, 5)]
+  expect outline(merge("aaaaaaa", fix[..] + [Suggestion.delete("Cy", 2, 4)]))
+    == ["conflict 0..5 at 0..5: Ann, Bob, Cy"]
+
+  other_fix = [Suggestion.insert("Cy", 2, "a"), Suggestion.insert("Di", 7, "a")]
+  expect outline(merge("aaaaaaa", fix[..] + other_fix))
+    == ["conflict 0..7 at 0..7: Ann, Bob, Cy, Di"]
+}
+
+test "a misquoted suggestion neither joins a fix nor undoes one" {
+  misquoted = Suggestion { ..Suggestion.delete(each("Ann", "Cy"), 2, 6), was: "the " }
+  merged = merge(mat, [Suggestion.delete("Ann", 3, 7), Suggestion.delete("Bob", 7, 11), misquoted])
+  expect merged.text == "on the mat"
+  expect outline(merged) == ["applied 3..11 at 3..7: Ann, Bob"]
+}

@@ -48,10 +48,21 @@ fn overlap(a: Suggestion, b: Suggestion) -> Bool { share_a_slot(cell_of(a), cell
 fn same_span(a: Suggestion, b: Suggestion) -> Bool { a.start == b.start and a.end == b.end }
 fn stands(base: Str, it: Suggestion) -> Bool { apply_in_turn(base, [it]) == base }
 
-// Letting a passage stand writes nothing, unless there's an earlier change there to undo.
-pub fn text_of_order(base: Str, order: [Suggestion]) -> Text {
+// Returns all the suggestions of the fix that this one is in, or an empty list.
+fn fix_of(base: Str, valid: [Suggestion], suggestion: Suggestion) -> List<Suggestion> {
+  wanted = apply_in_turn(base, [suggestion])
+  alike = valid.filter(it => apply_in_turn(base, [it]) == wanted)
+  has_two_spans = alike.any(it => not same_span(it, suggestion))
+  means_both = alike.any(a => alike.any(b => a.editor == b.editor and not same_span(a, b)))
+  if wanted != base and has_two_spans and not means_both { alike } else { [] }
+}
+
+// A fix that's already made isn't made again. Letting a passage stand writes nothing, unless
+// there's an earlier change there to undo.
+pub fn text_of_order(base: Str, valid: [Suggestion], order: [Suggestion]) -> Text {
   var made = List<Suggestion>()
   for at, next in order {
+    if fix_of(base, valid, next).any(it => order[..at].has(it)) { continue }
     is_changed = order[..at].any(it => overlap(it, next) and not stands(base, it))
     if is_changed or not stands(base, next) { made.push(next) }
   }
@@ -59,19 +70,35 @@ pub fn text_of_order(base: Str, order: [Suggestion]) -> Text {
   apply_in_turn(base, made)
 }
 
-fn possible_texts(base: Str, edits: [Suggestion]) -> Set<Text> {
-  Set.of(orders(edits).map(order => text_of_order(base, order)))
+fn possible_texts(base: Str, valid: [Suggestion], edits: [Suggestion]) -> Set<Text> {
+  Set.of(orders(edits).map(order => text_of_order(base, valid, order)))
+}
+
+// What a suggestion lays claim to: itself, and if it's in a fix, the others and their passage.
+fn stakes(base: Str, valid: [Suggestion], suggestion: Suggestion) -> List<Suggestion> {
+  fix = fix_of(base, valid, suggestion)
+  start = fix.map(it => it.start).min() else return [suggestion]
+  end = fix.map(it => it.end).max() else panic("it has a start")
+  fix + [Suggestion.delete("", start, end)]
 }
 
 // Returns the edits that a chain of overlaps joins to `seed`, including itself.
-fn entangled_with(seed: Suggestion, edits: [Suggestion]) -> List<Suggestion> {
-  var found: List<Suggestion> = [seed]
-  for _ in edits { found = edits.filter(a => found.any(b => overlap(a, b))) }
+fn entangled_with(base: Str, valid: [Suggestion], seed: Suggestion) -> List<Suggestion> {
+  staked = valid.map(it => (it, stakes(base, valid, it)))
+  var found = staked.filter(it => it.0 == seed)
+  for _ in valid {
+    taken = found.flat_map(it => it.1)
+    found = staked.filter(it => it.1.any(a => taken.any(b => overlap(a, b))))
+  }
 
-  found
+  found.map(it => it.0)
 }
 
-fn is_applied(base: Str, chain: [Suggestion]) -> Bool {
+fn is_applied(base: Str, valid: [Suggestion], chain: [Suggestion]) -> Bool {
+  if chain.any(it => fix_of(base, valid, it).size > 0) {
+    return fix_of(base, valid, chain[0]).size == chain.size
+  }
+
   chain.all(it => it.text == "")
     or chain.all(it => same_span(it, chain[0]) and it.text == chain[0].text)
     or chain.all(it => stands(base, it))
@@ -100,12 +127,12 @@ pub fn outcome_of(base: Str, listed: [Suggestion]) -> Outcome {
       and not misquotes(base, it)
   })
 
-  var chains = edits.map(it => in_order(entangled_with(it, edits)))
+  var chains = edits.map(it => in_order(entangled_with(base, edits, it)))
   chains.sort_by(chain => chain[0].sort_key())
   chains.dedup()
-  applied = chains.filter(it => is_applied(base, it))
+  applied = chains.filter(it => is_applied(base, edits, it))
 
-  texts = possible_texts(base, applied.flat_map(chain => chain)).keys()
+  texts = possible_texts(base, edits, applied.flat_map(chain => chain)).keys()
   expect texts.size == 1
   Outcome {
     text: texts[0],
@@ -214,5 +241,41 @@ test "editors who each want the same text get it" (word: Word, at: Start, cut: L
   for listed in pairs + [ways] {
     merged = merger.merge(base, listed)
     expect (merged.text, merged.is_clean()) == (wanted, true)
+  }
+}
+
+// Each edit removes a few letters, adds a few, or both, so that many of them are the same change.
+type Author = ann | bob | cy | di
+type Place = Int where 0 <= it <= 6
+type Few = Int where 0 <= it <= 2
+type Letters = List<Letter> where it.size <= 2
+pub data Tweak { author: Author, start: Place, removed: Few, added: Letters }
+pub type FewTweaks = List<Tweak> where it.size <= 5
+
+pub fn Tweak.suggestion(self) -> Suggestion {
+  Suggestion.replace(@author.name, @start, @start + @removed, spelled(@added))
+}
+
+test "random edits of a repetitive text merge as the model says" (tweaks: FewTweaks) {
+  base = each("aaaaaa", "ababab", "aabaab")
+  expect_as_the_model(base, tweaks.map(it => it.suggestion()))
+}
+
+test "every three editors' edits of a repetitive text merge as the model says" {
+  base = each("aaa", "aba")
+  var edits = List<Suggestion>()
+  for start in 0..=3 {
+    for end in start..=3 {
+      for text in ["", "a", "ab"] { edits.push(Suggestion.replace("Ann", start, end, text)) }
+    }
+  }
+
+  for i in 0..edits.size {
+    for j in i..edits.size {
+      for k in j..edits.size {
+        bobs = Suggestion { ..edits[j], editor: "Bob" }
+        expect_as_the_model(base, [edits[i], bobs, Suggestion { ..edits[k], editor: "Cy" }])
+      }
+    }
   }
 }

@@ -2,32 +2,30 @@
 import ./differences
 import ../suggestions { Suggestion }
 
-// True if each of the two, applied alone, would change the base into one and the same text.
-pub spec fn make_one_change(base: [Char], a: Suggestion, b: Suggestion) -> Bool {
-  a.text_alone(base) == b.text_alone(base) and a.text_alone(base) != base
-}
-
-// True if the valid suggestions that make this one's change have more than one span among them, and
-// no editor has two of those spans. An editor who does means both.
-pub spec fn is_in_a_fix(base: [Char], valid: [Suggestion], suggestion: Suggestion) -> Bool {
-  has_another_span = any other in valid {
-    make_one_change(base, suggestion, other) and other.span() != suggestion.span()
+// True if the valid suggestions that would each, alone, change the base into this text are one fix.
+// They have more than one span among them, and no editor has two of those, which would mean both.
+pub spec fn is_a_fix(base: [Char], valid: [Suggestion], text: [Char]) -> Bool {
+  has_two_spans = any a in valid {
+    any b in valid { are_two_ways_to(base, text, a, b) }
   }
 
   is_meant_twice = any a in valid {
-    any b in valid {
-      make_one_change(base, suggestion, a)
-        and make_one_change(base, suggestion, b)
-        and a.editor == b.editor
-        and a.span() != b.span()
-    }
+    any b in valid { are_two_ways_to(base, text, a, b) and a.editor == b.editor }
   }
 
-  has_another_span and not is_meant_twice
+  text != base and has_two_spans and not is_meant_twice
+}
+
+spec fn are_two_ways_to(base: [Char], text: [Char], a: Suggestion, b: Suggestion) -> Bool {
+  a.text_alone(base) == text and b.text_alone(base) == text and a.span() != b.span()
+}
+
+pub spec fn is_in_a_fix(base: [Char], valid: [Suggestion], suggestion: Suggestion) -> Bool {
+  is_a_fix(base, valid, suggestion.text_alone(base))
 }
 
 pub spec fn are_one_fix(base: [Char], valid: [Suggestion], a: Suggestion, b: Suggestion) -> Bool {
-  is_in_a_fix(base, valid, a) and make_one_change(base, a, b)
+  is_in_a_fix(base, valid, a) and a.text_alone(base) == b.text_alone(base)
 }
 
 // Returns each suggestion's fix, if it's in one. A fix is known by the index of its last

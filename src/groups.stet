@@ -1,21 +1,54 @@
-// Gathers overlapping suggestions into groups, each of which is applied or refused as a whole.
-import ../suggestions { Span, Suggestion, chars_of }
+// Gathers suggestions into groups, each of which is applied or refused as a whole.
+import ./fixes { are_one_fix, is_in_a_fix }
+import ../suggestions { Span, Suggestion, with_wording }
 
-// Suggestions that are joined by a chain of overlaps, and the span that they cover between them.
-pub data Group { span: Span, members: List<Suggestion> } where members.size > 0
+// Suggestions that are joined by overlaps and fixes, and the span that they cover between them.
+pub data Group {
+  span: Span,
+  members: List<Suggestion>,
+  wording: List<Char>?,  // What they ask for in that span, or none if they conflict.
+}
 
-// True if a chain of overlaps joins all the members, and the span is just what they cover.
-pub spec fn is_chain(span: Span, members: [Suggestion]) -> Bool {
-  is_covered = every member in members {
-    span.start <= member.start <= member.end <= span.end and span.overlaps(member.span())
+pub spec fn has_a_fix(base: [Char], valid: [Suggestion], members: [Suggestion]) -> Bool {
+  any it in members { is_in_a_fix(base, valid, it) }
+}
+
+pub spec fn is_one_fix(base: [Char], valid: [Suggestion], members: [Suggestion]) -> Bool {
+  every a in members {
+    every b in members { are_one_fix(base, valid, a, b) }
   }
+}
 
-  is_joined = every i in 1..members.size {
-    any j in 0..i { members[j].span().overlaps(members[i].span()) }
+// True if the span is just what the members cover.
+pub spec fn is_extent(span: Span, members: [Suggestion]) -> Bool {
+  is_covered = every it in members { span.start <= it.start <= it.end <= span.end }
+  reaches_end = any it in members { it.end == span.end }
+  members.size > 0 and span.start == members[0].start and reaches_end and is_covered
+}
+
+// True if the members are in the order of the text, and can't be cut in two: each overlaps an
+// earlier one, or else a fix reaches across the cut before it.
+pub spec fn are_joined(base: [Char], valid: [Suggestion], members: [Suggestion]) -> Bool {
+  is_in_text_order(members) and every i in 1..members.size {
+    any j in 0..i {
+      members[j].span().overlaps(members[i].span())
+        or any k in i..members.size { are_one_fix(base, valid, members[j], members[k]) }
+    }
   }
+}
 
-  reaches_end = any member in members { member.end == span.end }
-  members.size > 0 and span.start == members[0].start and reaches_end and is_covered and is_joined
+// True if the earlier suggestions all lie before the later ones, and share no fix with them.
+pub spec fn are_separate(
+  base: [Char],
+  valid: [Suggestion],
+  earlier: [Suggestion],
+  later: [Suggestion],
+) -> Bool {
+  every a in earlier {
+    every b in later {
+      a.span().precedes(b.span()) and not are_one_fix(base, valid, a, b)
+    }
+  }
 }
 
 pub spec fn all_agree(members: [Suggestion]) -> Bool {
@@ -45,19 +78,24 @@ pub spec fn has_contested_stand(base: [Char], members: [Suggestion]) -> Bool {
   }
 }
 
-pub spec fn can_merge(base: [Char], members: [Suggestion]) -> Bool {
+pub spec fn can_merge(base: [Char], valid: [Suggestion], members: [Suggestion]) -> Bool {
+  if has_a_fix(base, valid, members) { return is_one_fix(base, valid, members) }
   all_delete(members)
     or (share_one_span(members) and all_agree(members))
     or all_let_stand(base, members)
 }
 
-// True if this is the wording that members which can merge ask for in their span.
-pub spec fn ask_for(base: [Char], span: Span, members: [Suggestion], wording: [Char]) -> Bool {
-  if all_let_stand(base, members) {
-    base.slice(span.start, span.end) is some(original) and original == wording
-  } else {
-    every it in members { chars_of(it.text) == wording }
-  }
+// True if this is the wording that members which can merge ask for in their span. Deletions add up,
+// unless they're one fix. Anything else gives what each member would give alone.
+pub spec fn ask_for(
+  base: [Char],
+  valid: [Suggestion],
+  span: Span,
+  members: [Suggestion],
+  wording: [Char],
+) -> Bool {
+  if all_delete(members) and not has_a_fix(base, valid, members) { return wording.is_empty() }
+  every it in members { it.text_alone(base) == with_wording(base, span, wording) }
 }
 
 pub spec fn is_in_text_order(suggestions: [Suggestion]) -> Bool {
@@ -70,42 +108,32 @@ pub spec fn is_in_text_order(suggestions: [Suggestion]) -> Bool {
   }
 }
 
-// Returns the wording that the members ask for in the group's span, or none if they conflict.
-pub fn Group.agreed_wording(self, base: [Char]) -> List<Char>? {
-  proved require 0 <= @span.start <= @span.end <= base.size and is_chain(@span, @members)
-
-  claim (result is not none) == can_merge(base, @members)
-  claim if result is some(agreed) { ask_for(base, @span, @members, agreed) }
-
-  first = @members[0]
-  if @members.all(it => it.text == first.text and (it.text == "" or it.span() == first.span())) {
-    return first.text.char_list()
+// True if the group can't be cut in two, and has the wording that the rules give it.
+pub spec fn Group.is_right(self, base: [Char], valid: [Suggestion]) -> Bool {
+  is_extent(@span, @members) and are_joined(base, valid, @members) and match @wording {
+    some(wording) =>
+      can_merge(base, valid, @members) and ask_for(base, valid, @span, @members, wording)
+    none => not can_merge(base, valid, @members)
   }
-
-  if @members.all(it => base[it.start..it.end] == it.text.char_list()) {
-    return copy base[@span.start..@span.end]
-  }
-
-  none
 }
 
-// Splits suggestions into groups, in the order of the text.
-pub fn gather(sorted: [Suggestion]) -> List<Group> {
-  proved require is_in_text_order(sorted) and every it in sorted { it.start <= it.end }
+// Splits all the valid suggestions into groups, in the order of the text.
+pub fn gather(base: [Char], valid: [Suggestion]) -> List<Group> {
+  proved require is_in_text_order(valid)
+  proved require every it in valid { 0 <= it.start <= it.end <= base.size }
 
-  claim result.flat_map(group => group.members) == sorted
-  claim every group in result { is_chain(group.span, group.members) }
+  claim result.flat_map(group => group.members) == valid
+  claim every group in result { group.is_right(base, valid) }
   claim every j in 0..result.size {
-    every i in 0..j { result[i].span.precedes(result[j].span) }
+    every i in 0..j {
+      are_separate(base, valid, result[i].members, result[j].members)
+    }
   }
 
+  fix_of = fixes.find(base, valid)
   var groups = List<Group>(), first = 0
-  while first < sorted.size {
-    invariant every done in groups {
-      every k in first..sorted.size { done.span.precedes(sorted[k].span()) }
-    }
-
-    group = leading_group(sorted[first..])
+  while first < valid.size {
+    group = group_from(base, valid, fix_of, first)
     first += group.members.size
     groups.push(group)
   }
@@ -113,20 +141,48 @@ pub fn gather(sorted: [Suggestion]) -> List<Group> {
   groups
 }
 
-// Returns the group of the first suggestion. Since they're sorted, its members are adjacent.
-fn leading_group(sorted: [Suggestion]) -> Group {
-  proved require sorted.size > 0
-  proved require is_in_text_order(sorted) and every it in sorted { it.start <= it.end }
-
-  claim result.members.size <= sorted.size and result.members == sorted[..result.members.size]
-  claim is_chain(result.span, result.members)
-  claim every k in result.members.size..sorted.size { result.span.precedes(sorted[k].span()) }
-
-  var span = sorted[0].span(), count = 1
-  while count < sorted.size and span.overlaps(sorted[count].span()) {
-    span.end = max(span.end, sorted[count].end)
-    count += 1
+// Returns the group that begins with `valid[first]`.
+fn group_from(base: [Char], valid: [Suggestion], fix_of: [Int?], first: Int) -> Group {
+  (span, end) = reach_of_group(valid, fix_of, first)
+  members = valid[first..end]
+  wording = if fix_of[first..end].all(fix => fix is none) {
+    wording_of_chain(base, span, members)
+  } else if fix_of[first..end].all(fix => fix == fix_of[first]) {
+    // Any one of a fix's suggestions makes it.
+    some(members[0].text.char_list() + base[members[0].end..span.end])
+  } else {
+    none
   }
 
-  Group { span, members: copy sorted[..count] }
+  Group { span, members, wording }
+}
+
+// Returns the span of the group that begins with `sorted[first]`, and the index where it ends. Its
+// members are adjacent, since whatever is sorted between two of a fix's suggestions overlaps that
+// fix's passage or one of the two.
+fn reach_of_group(sorted: [Suggestion], fix_of: [Int?], first: Int) -> (Span, Int) {
+  // A span alone wouldn't tell us whether there's an insertion at its very end, so we keep the
+  // member that reaches furthest.
+  var furthest = sorted[first].span(), last_of_a_fix = first, end = first
+  while end < sorted.size and (end <= last_of_a_fix or furthest.overlaps(sorted[end].span())) {
+    if sorted[end].end >= furthest.end { furthest = sorted[end].span() }
+    if fix_of[end] is some(last) { last_of_a_fix = max(last_of_a_fix, last) }
+    end += 1
+  }
+
+  (Span { start: sorted[first].start, end: furthest.end }, end)
+}
+
+// Returns the wording that a chain of overlaps asks for, if there's no fix in it and it can merge.
+fn wording_of_chain(base: [Char], span: Span, members: [Suggestion]) -> List<Char>? {
+  first = members[0]
+  if members.all(it => it.text == first.text and (it.text == "" or it.span() == first.span())) {
+    return first.text.char_list()
+  }
+
+  if members.all(it => base[it.start..it.end] == it.text.char_list()) {
+    return copy base[span.start..span.end]
+  }
+
+  none
 }

@@ -3,10 +3,11 @@ fn outline(spans: [(Int, Int)]) -> List<(Int, Int, Int)> {
   sorted = spans
     .map(((start, end)) => Suggestion.replace("Ann", start, end, "x"))
     .sorted_by(it => it.sort_key())
-  gather(sorted).map(group => (group.span.start, group.span.end, Int(group.members.size)))
+  gather("abcdefghi".char_list(), sorted)
+    .map(group => (group.span.start, group.span.end, Int(group.members.size)))
 }
 
-test "no suggestions make no groups" { expect gather([]).is_empty() }
+test "no suggestions make no groups" { expect gather([], []).is_empty() }
 
 test "a chain of overlaps is one group, though its ends are apart" {
   expect outline([(0, 3), (2, 6), (5, 8)]) == [(0, 8, 3)]
@@ -25,14 +26,15 @@ test "insertions at one spot are a group without the passage that starts there" 
   expect outline([(2, 2), (2, 4), (2, 2)]) == [(2, 2, 2), (2, 4, 1)]
 }
 
-fn group_of(wordings: [Str]) -> Group {
-  members = wordings.map(text => Suggestion.replace("Ann", 0, 2, text))
-  Group { span: Span { start: 0, end: 2 }, members }
+fn agreed(wordings: [Str]) -> Text? {
+  groups = gather(['a', 'b'], wordings.map(text => Suggestion.replace("Ann", 0, 2, text)))
+  expect groups.size == 1
+  groups[0].wording.map(wording => Text.from_chars(wording))
 }
 
 test "a wording is agreed only if every member asks for it" {
-  expect group_of(["x"]).agreed_wording(['a', 'b']) == ['x']
-  expect group_of(["", "", ""]).agreed_wording(['a', 'b']) == []
-  expect group_of(["x", "x", "y"]).agreed_wording(['a', 'b']) is none
-  expect group_of(["", "x"]).agreed_wording(['a', 'b']) is none
+  expect agreed(["x"]) == "x"
+  expect agreed(["", "", ""]) == ""
+  expect agreed(["x", "x", "y"]) is none
+  expect agreed(["", "x"]) is none
 }

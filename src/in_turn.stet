@@ -1,13 +1,36 @@
 // Says what it means to apply edits one at a time, which is what "every order gives the same text"
-// is about. It's only for proofs, and shares nothing with the way that the merger works.
+// is about. It's only for proofs, and shares only the meaning of "one fix" with the merger.
+import ./fixes
 import ../suggestions { Span, Suggestion, chars_of }
 
 // A part of the base text that has been overwritten, and the words that stand there now.
 pub data Rewrite { span: Span, text: Text }
 
-// The text after the edits have been applied in the order given.
-pub spec fn text_after(base: [Char], edits: [Suggestion]) -> [Char] {
-  text_up_to(base, rewrites_after(edits), base.size)
+// The text after the edits have been applied in the order given. Which of them are one fix depends
+// on all the `valid` suggestions.
+pub spec fn text_after(base: [Char], valid: [Suggestion], edits: [Suggestion]) -> [Char] {
+  text_up_to(base, rewrites_after(made(base, valid, edits)), base.size)
+}
+
+// The edits that have something to write when their turn comes.
+pub spec fn made(base: [Char], valid: [Suggestion], edits: [Suggestion]) -> [Suggestion] {
+  last = edits.last() else return []
+  earlier = edits[..edits.size - 1]
+  if is_needless(base, valid, earlier, last) { return made(base, valid, earlier) }
+  made(base, valid, earlier) + [last]
+}
+
+// A fix that's already made isn't made again. Letting a passage stand writes nothing, unless
+// there's an earlier change there to undo.
+pub spec fn is_needless(
+  base: [Char],
+  valid: [Suggestion],
+  earlier: [Suggestion],
+  next: Suggestion,
+) -> Bool {
+  is_made = any it in earlier { fixes.are_one_fix(base, valid, it, next) }
+  is_changed = any it in earlier { it.span().overlaps(next.span()) and not it.lets_stand(base) }
+  is_made or (next.lets_stand(base) and not is_changed)
 }
 
 // The parts that the edits have overwritten, in the order of the text.

@@ -1,13 +1,15 @@
 // The proofs of rule 1 are only as good as `text_after`, so these tests check what it says.
-import ./every_order
+import ./every_order { FewTweaks }
+
+spec fn in_order(base: Str, edits: [Suggestion]) -> [Char] {
+  text_after(chars_of(base), edits, edits)
+}
 
 test "a later edit is shifted past an earlier one, or overwrites it" {
   longer = Suggestion.replace("Ann", 0, 2, "XYZ")
-  claim text_after(chars_of("abcd"), [longer, Suggestion.delete("Bob", 2, 3)]) == chars_of("XYZd")
-  claim text_after(chars_of("abcd"), [longer, Suggestion.replace("Bob", 1, 3, "!")])
-    == chars_of("!d")
-  claim text_after(chars_of("abcd"), [Suggestion.replace("Bob", 1, 3, "!"), longer])
-    == chars_of("XYZd")
+  claim in_order("abcd", [longer, Suggestion.delete("Bob", 2, 3)]) == chars_of("XYZd")
+  claim in_order("abcd", [longer, Suggestion.replace("Bob", 1, 3, "!")]) == chars_of("!d")
+  claim in_order("abcd", [Suggestion.replace("Bob", 1, 3, "!"), longer]) == chars_of("XYZd")
 }
 
 type Start = Int where 0 <= it <= 5
@@ -20,6 +22,11 @@ test "any edits in any order give the same text as the tests' own model" (spans:
     Suggestion.replace("Ann", start, start + length, "<{i}>")
   })
 
-  claim text_after(chars_of("abcdefgh"), edits)
-    == chars_of(every_order.apply_in_turn("abcdefgh", edits))
+  claim in_order("abcdefgh", edits) == chars_of(every_order.apply_in_turn("abcdefgh", edits))
+}
+
+test "so do edits that repeat a fix, or let a passage stand" (tweaks: FewTweaks) {
+  base = "aaababaa"
+  edits = tweaks.map(it => it.suggestion())
+  claim in_order(base, edits) == chars_of(every_order.text_of_order(base, edits, edits))
 }
