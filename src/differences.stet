@@ -1,4 +1,5 @@
 // Tells which suggestions would give the same text, without building that text for each of them.
+import ./repeats { Repeats }
 import ../suggestions { Span, Suggestion, with_wording }
 
 // What a suggestion really changes: the shortest edit that gives its text, placed as late as it can
@@ -15,14 +16,29 @@ pub spec fn Difference.is_tight(self, base: [Char]) -> Bool {
     and (start == end or @wording.is_empty() or base[end - 1] != @wording[@wording.size - 1])
 }
 
-// Returns none if the suggestion would leave the text as it is.
-pub fn difference(base: [Char], suggestion: Suggestion) -> Difference? {
-  proved require 0 <= suggestion.start <= suggestion.end <= base.size
-
-  claim match result {
-    some(found) => found.is_tight(base) and found.text(base) == suggestion.text_alone(base)
+// True if this is the suggestion's difference, or is none where it leaves the text as it is.
+pub spec fn is_difference_of(base: [Char], suggestion: Suggestion, found: Difference?) -> Bool {
+  match found {
+    some(it) => it.is_tight(base) and it.text(base) == suggestion.text_alone(base)
     none => suggestion.text_alone(base) == base
   }
+}
+
+pub fn find(base: [Char], valid: [Suggestion]) -> List<Difference?> {
+  proved require every it in valid { 0 <= it.start <= it.end <= base.size }
+
+  claim result.size == valid.size
+  claim every i, suggestion in valid { is_difference_of(base, suggestion, result[i]) }
+
+  var repeats = Repeats.new(base), found = List<Difference?>()
+  for suggestion in valid { found.push(difference(base, edit repeats, suggestion)) }
+  found
+}
+
+fn difference(base: [Char], edit repeats: Repeats, suggestion: Suggestion) -> Difference? {
+  proved require repeats.text == base and 0 <= suggestion.start <= suggestion.end <= base.size
+
+  claim repeats.text == base and is_difference_of(base, suggestion, result)
 
   wording = suggestion.text.char_list()
   kept = wording.common_prefix(base[suggestion.start..]).size
@@ -31,7 +47,7 @@ pub fn difference(base: [Char], suggestion: Suggestion) -> Difference? {
   if start == suggestion.end { return none }
 
   // It only removes or repeats base text, so it can slide along for as long as that text recurs.
-  slide = base[start..].common_prefix(base[suggestion.end..]).size
+  slide = repeats.match_length(start, suggestion.end)
   trimmed(base, start + slide, suggestion.end + slide, [])
 }
 

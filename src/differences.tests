@@ -1,5 +1,5 @@
 fn outline(base: Str, suggestion: Suggestion) -> (Int, Int, Text)? {
-  found = try difference(base.char_list(), suggestion)
+  found = try find(base.char_list(), [suggestion])[0]
   (found.span.start, found.span.end, Text.from_chars(found.wording))
 }
 
@@ -23,7 +23,7 @@ test "two edits of a short text have the same difference exactly if they give th
     for end in start..=base.size {
       for text in ["", "a", "b", "aa", "ab", "ba", "aba", "bab"] {
         suggestion = Suggestion.replace("Ann", start, end, text)
-        found.push(("{base[..start]}{text}{base[end..]}", difference(base.char_list(), suggestion)))
+        found.push(("{base[..start]}{text}{base[end..]}", find(base.char_list(), [suggestion])[0]))
       }
     }
   }

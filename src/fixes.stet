@@ -33,7 +33,7 @@ pub spec fn are_one_fix(base: [Char], valid: [Suggestion], a: Suggestion, b: Sug
 pub fn find(base: [Char], valid: [Suggestion]) -> List<Int?> {
   proved require every it in valid { 0 <= it.start <= it.end <= base.size }
 
-  found = valid.map(suggestion => differences.difference(base, suggestion))
+  found = differences.find(base, valid)
   change = last_alike(found)
   editors_change = last_alike(List.filled_by(valid.size, i => (change[i], valid[i].editor[..])))
 

@@ -49,3 +49,22 @@ run = merge({"Ann": [(0, COUNT * len(SENTENCE), str(n)) for n in range(COUNT)]})
 assert run.returncode == 1
 assert run.stdout == SENTENCE * COUNT
 assert len(run.stderr.splitlines()) == 1 + COUNT
+
+# In a text of one letter, every edit could be made anywhere, whatever its length.
+SIZE = 4_000_000
+with open("base", "w", encoding="utf-8") as file:
+    file.write("a" * SIZE)
+
+# One editor means every one of these.
+run = merge({"Ann": [(at, at + 1, "") for at in range(0, SIZE, 16)]
+             + [(at, at, "aa") for at in range(8, SIZE, 16)]})
+assert (run.returncode, run.stdout, run.stderr) == (0, "a" * (SIZE + SIZE // 16), "")
+
+# The two ends of the text make one fix, and many such fixes make one conflict.
+run = merge({"Ann": [(0, 7, "")], "Bob": [(SIZE - 7, SIZE, "")]})
+assert (run.returncode, run.stdout, run.stderr) == (0, "a" * (SIZE - 7), "")
+
+lengths = range(1, 250_001)
+run = merge({"Ann": [(0, n, "") for n in lengths], "Bob": [(SIZE - n, SIZE, "") for n in lengths]})
+assert (run.returncode, run.stdout) == (1, "a" * SIZE)
+assert len(run.stderr.splitlines()) == 1 + 2 * len(lengths)

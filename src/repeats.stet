@@ -1,0 +1,73 @@
+// Finds how far the text at one position goes on to match the text at another.
+//
+// In a repetitive text that can be millions of characters, for each of many suggestions. So a long
+// match is followed a block at a time, by comparing numbers that name the blocks. Names are only
+// worked out once a match runs on into a block, so ordinary prose doesn't pay for them.
+
+// A block is about the square root of a long text, which keeps both kinds of comparison short.
+const stride = 32
+const block_size = stride * stride
+
+// How many items are compared at once.
+const chunk_size = 64
+
+pub type Repeats {
+  pub readonly text: [Char],
+  names: Map<[Char], u32>,  // Blocks are numbered as they're first seen.
+  rows: List<List<u32>>,    // The names of the blocks that follow on from each offset, once needed.
+}
+
+pub fn Repeats.new(text: [Char]) -> Repeats {
+  Repeats { text, names: Map(), rows: List.filled(block_size, []) }
+}
+
+// Returns how many characters are the same, reading on from each of the two positions.
+pub fn Repeats.match_length(edit self, one: Int, other: Int) -> Int {
+  proved require 0 <= one <= @text.size and 0 <= other <= @text.size
+
+  claim @text == old @text
+  claim is_match_length(@text[one..], @text[other..], result)
+
+  // This brings `one` to an offset below `stride`, and `other` to a multiple of `stride`. So there
+  // are never more than twice that many rows, wherever the matches are.
+  lead = ((one - other).floor_mod(stride) - one).floor_mod(block_size)
+  near = shared_length(@text[one..].first_items(lead + chunk_size), @text[other..])
+  if near < lead + chunk_size { return near }
+
+  far = lead + block_size * @matching_blocks(one + lead, other + lead)
+  far + shared_length(@text[one + far..], @text[other + far..])
+}
+
+pub spec fn is_match_length<T: Exact>(a: [T], b: [T], length: Int) -> Bool {
+  0 <= length <= min(a.size, b.size)
+    and a[..length] == b[..length]
+    and (length == min(a.size, b.size) or a[length] != b[length])
+}
+
+fn Repeats.matching_blocks(edit self, one: Int, other: Int) -> Int {
+  @fill_row(one % block_size)
+  @fill_row(other % block_size)
+  shared_length(
+    @rows[one % block_size][one / block_size..],
+    @rows[other % block_size][other / block_size..],
+  )
+}
+
+fn Repeats.fill_row(edit self, offset: Int) {
+  if not @rows[offset].is_empty() { return }
+  for index in 0..(@text.size - offset) / block_size {
+    start = offset + index * block_size
+    @rows[offset].push(@names.get_or_insert(@text[start..start + block_size], u32(@names.size)))
+  }
+}
+
+// This is the size of `common_prefix`, but several times faster on a long match.
+fn shared_length<T: Equal + Any>(a: [T], b: [T]) -> Int {
+  var length = 0
+  while length + chunk_size <= min(a.size, b.size) {
+    if a[length..length + chunk_size] != b[length..length + chunk_size] { break }
+    length += chunk_size
+  }
+
+  length + a[length..].common_prefix(b[length..]).size
+}
