@@ -153,8 +153,11 @@ pub fn merge(base: Str, suggestions: [Suggestion]) -> Merge {
     if passage.verdict == :applied { passage.is_as_asked(chars_of(base), chars_of(result.text)) }
   }
 
-  // Sorting first is what keeps the caller's order out of the result.
-  merge_sorted(base.char_list(), in_standard_order(suggestions))
+  characters = base.char_list()
+  valid = in_standard_order(suggestions.filter(it => it.flaw(characters) is none))
+  flawed = in_standard_order(suggestions.filter(it => it.flaw(characters) is not none))
+  (text, passages) = merge_valid(characters, valid)
+  Merge { text, passages, invalid: find_invalid(characters, flawed) }
 }
 
 // However the editors and their suggestions are listed, the whole result is the same.
@@ -162,8 +165,6 @@ pub proof fn listing_order_is_ignored(base: Str, one: [Suggestion], other: [Sugg
   require is_permutation(one, other)
 
   claim merge(base, one) == merge(base, other)
-
-  prove identical(in_standard_order(one), in_standard_order(other))
 }
 
 // A suggestion that misquotes the base changes nothing, and holds up nothing.
@@ -280,40 +281,26 @@ pub proof fn what_is_let_stand_is_kept(
     == base[passage.in_base.start..passage.in_base.end]
 }
 
-fn in_standard_order(suggestions: [Suggestion]) -> List<Suggestion> {
-  suggestions.sorted_by(suggestion => suggestion.sort_key())
+// Sorting is what keeps the caller's order out of the result.
+fn in_standard_order(take suggestions: List<Suggestion>) -> List<Suggestion> {
+  suggestions.sort_by(suggestion => suggestion.sort_key())
+  suggestions
 }
 
-fn merge_sorted(base: [Char], sorted: [Suggestion]) -> Merge {
-  proved require groups.is_in_text_order(sorted)
+fn merge_valid(base: [Char], valid: [Suggestion]) -> (Text, List<Passage>) {
+  proved require groups.is_in_text_order(valid)
+  proved require every it in valid { 0 <= it.start <= it.end <= base.size }
 
-  claim is_permutation(result.reported(), sorted)
-  claim every entry in result.invalid { entry.suggestion.flaw(base) == entry.flaw }
-  claim every passage in result.passages {
-    every suggestion in passage.suggestions { suggestion.flaw(base) is none }
-  }
+  spec text = result.0
+  spec passages = result.1
+  claim suggestions_in(passages) == valid
+  claim every passage in passages { passage.is_judged_fairly(base, valid) }
+  claim are_apart(base, valid, passages)
+  claim every passage in passages { passage.is_written(base, valid, chars_of(text)) }
+  claim every index in 0..=passages.size { is_gap_kept(base, chars_of(text), passages, index) }
 
-  claim every passage in result.passages { passage.is_judged_fairly(base, result.valid()) }
-  claim are_apart(base, result.valid(), result.passages)
-  claim every passage in result.passages {
-    passage.is_written(base, result.valid(), chars_of(result.text))
-  }
-
-  claim every index in 0..=result.passages.size {
-    is_gap_kept(base, chars_of(result.text), result.passages, index)
-  }
-
-  valid = sorted.filter(suggestion => suggestion.flaw(base) is none)
-  in_order = groups.gather(base, valid)
-  (merged, passages) = apply_groups(base, in_order)
-  proof flat_map_same(passages, passage => passage.suggestions, in_order, group => group.members)
-
-  // Without this step, the proof that no passage holds a flawed suggestion needs a long search.
-  prove every group in in_order {
-    every member in group.members { valid.has(member) }
-  }
-
-  Merge { text: text_of(merged), passages, invalid: find_invalid(base, sorted) }
+  (merged, reports) = apply_groups(base, groups.gather(base, valid))
+  (text_of(merged), reports)
 }
 
 fn find_invalid(base: [Char], suggestions: [Suggestion]) -> List<Invalid> {
@@ -344,28 +331,29 @@ spec fn Passage.shows(self, base: [Char], merged: [Char], group: Group) -> Bool 
 }
 
 // Builds the merged text from left to right, so its length so far is each group's rebased start.
-fn apply_groups(base: [Char], in_order: [Group]) -> (List<Char>, List<Passage>) {
+fn apply_groups(base: [Char], take in_order: List<Group>) -> (List<Char>, List<Passage>) {
   proved require every group in in_order { 0 <= group.span.start <= group.span.end <= base.size }
   proved require every i in 1..in_order.size { in_order[i - 1].span.end <= in_order[i].span.start }
 
-  claim result.1.size == in_order.size
-  claim every i, passage in result.1 { passage.reports(in_order[i]) }
-  claim every i, passage in result.1 { passage.shows(base, result.0, in_order[i]) }
+  claim result.1.size == (old in_order).size
+  claim every i, passage in result.1 { passage.reports((old in_order)[i]) }
+  claim every i, passage in result.1 { passage.shows(base, result.0, (old in_order)[i]) }
   claim every index in 0..=result.1.size { is_gap_kept(base, result.0, result.1, index) }
 
   var merged = List<Char>(), passages = List<Passage>(), base_at = 0
-  for at, group in in_order {
-    invariant passages.size == at and every i, passage in passages { passage.reports(in_order[i]) }
+  for at, group in take in_order {
+    invariant passages.size == at
+      and every i, passage in passages { passage.reports((old in_order)[i]) }
     invariant base_at == (passages.last()?.in_base.end else 0)
     invariant merged.size == (passages.last()?.in_merged.end else 0)
-    invariant every i, passage in passages { passage.shows(base, merged, in_order[i]) }
+    invariant every i, passage in passages { passage.shows(base, merged, (old in_order)[i]) }
     invariant every index in 0..at { is_gap_kept(base, merged, passages, index) }
 
     merged.extend(base[base_at..group.span.start])
+    base_at = group.span.end
     (wording, passage) = settle(base, group, merged.size)
     merged.extend(wording)
     passages.push(passage)
-    base_at = group.span.end
   }
 
   merged.extend(base[base_at..])
@@ -373,7 +361,7 @@ fn apply_groups(base: [Char], in_order: [Group]) -> (List<Char>, List<Passage>) 
 }
 
 // Returns what to write for one group at `merged_start`, along with its report.
-fn settle(base: [Char], group: Group, merged_start: Size) -> (List<Char>, Passage) {
+fn settle(base: [Char], take group: Group, merged_start: Size) -> (List<Char>, Passage) {
   proved require 0 <= group.span.start <= group.span.end <= base.size
 
   claim result.1.reports(group)
@@ -386,7 +374,7 @@ fn settle(base: [Char], group: Group, merged_start: Size) -> (List<Char>, Passag
   }
 
   original = base[group.span.start..group.span.end]
-  (verdict, wording) = match group.wording {
+  (verdict, wording) = match take group.wording {
     some(agreed) => (Verdict.applied, agreed)
     none => (Verdict.conflict, copy original)
   }
@@ -396,7 +384,7 @@ fn settle(base: [Char], group: Group, merged_start: Size) -> (List<Char>, Passag
     in_base: group.span,
     in_merged: Span { start: merged_start, end: merged_start + wording.size },
     base_wording: text_of(original),
-    suggestions: group.members,
+    suggestions: take group.members,
   }
 
   (wording, passage)
