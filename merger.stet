@@ -8,6 +8,7 @@ must not panic
 import ./src/fixes
 import ./src/groups { Group }
 import ./suggestions { Flaw, Span, Suggestion, chars_of, with_wording }
+import ./src/wordings { different_characters, no_change_is_a_stand, wording_is_kept }
 
 pub type Verdict = applied | conflict
 
@@ -154,10 +155,13 @@ pub fn merge(base: Str, suggestions: [Suggestion]) -> Merge {
   }
 
   characters = base.char_list()
-  valid = in_standard_order(suggestions.filter(it => it.flaw(characters) is none))
-  flawed = in_standard_order(suggestions.filter(it => it.flaw(characters) is not none))
+  valid = valid_in(characters, suggestions)
   (text, passages) = merge_valid(characters, valid)
-  Merge { text, passages, invalid: find_invalid(characters, flawed) }
+  prove every passage in passages {
+    every suggestion in passage.suggestions { valid.has(suggestion) }
+  }
+
+  Merge { text, passages, invalid: find_invalid(characters, flawed_in(characters, suggestions)) }
 }
 
 // However the editors and their suggestions are listed, the whole result is the same.
@@ -165,6 +169,21 @@ pub proof fn listing_order_is_ignored(base: Str, one: [Suggestion], other: [Sugg
   require is_permutation(one, other)
 
   claim merge(base, one) == merge(base, other)
+
+  spec characters = chars_of(base)
+  prove identical(valid_in(characters, one), valid_in(characters, other)) by {
+    sorting_forgets_order(
+      one.filter(it => it.flaw(characters) is none),
+      other.filter(it => it.flaw(characters) is none),
+    )
+  }
+
+  prove identical(flawed_in(characters, one), flawed_in(characters, other)) by {
+    sorting_forgets_order(
+      one.filter(it => it.flaw(characters) is not none),
+      other.filter(it => it.flaw(characters) is not none),
+    )
+  }
 }
 
 // A suggestion that misquotes the base changes nothing, and holds up nothing.
@@ -172,6 +191,10 @@ pub proof fn misquotes_have_no_effect(base: Str, listed: [Suggestion]) {
   spec others = listed.filter(suggestion => not suggestion.misquotes(chars_of(base)))
   claim merge(base, listed).text == merge(base, others).text
   claim merge(base, listed).passages == merge(base, others).passages
+
+  spec characters = chars_of(base)
+  misquotes_are_not_valid(characters, listed)
+  prove identical(valid_in(characters, listed), valid_in(characters, others))
 }
 
 // If several editors each make one suggestion, and each alone would give the same text, the merge
@@ -187,6 +210,111 @@ pub proof fn editors_who_agree_get_their_text(base: Str, listed: [Suggestion], w
   }
 
   claim merge(base, listed).is_clean() and chars_of(merge(base, listed).text) == wanted
+
+  spec merged = merge(base, listed)
+  spec valid = merged.valid()
+  prove every entry in merged.invalid { merged.reported().has(entry.suggestion) }
+  prove merged.invalid.is_empty()
+  prove is_permutation(valid, listed)
+  prove every it in valid { listed.has(it) }
+  prove every a in valid {
+    every b in valid { a == b or a.editor != b.editor }
+  }
+
+  prove every passage in merged.passages {
+    every it in passage.suggestions { valid.has(it) }
+  }
+
+  if wanted == chars_of(base) {
+    prove every it in valid { it.lets_stand(wanted) } by { no_change_is_a_stand(wanted, it) }
+    prove every passage in merged.passages { passage.verdict == :applied } by {
+      prove groups.all_let_stand(wanted, passage.suggestions)
+      prove not groups.has_a_fix(wanted, valid, passage.suggestions)
+    }
+
+    prove every passage in merged.passages {
+      passage.is_unchanged(wanted, chars_of(merged.text))
+    } by {
+      what_is_let_stand_is_kept(wanted, valid, chars_of(merged.text), passage)
+    }
+
+    unchanged_so_far(wanted, chars_of(merged.text), merged.passages, merged.passages.size)
+    prove is_gap_kept(wanted, chars_of(merged.text), merged.passages, merged.passages.size)
+  } else {
+    prove merged.passages.size > 0
+    one_change_is_one_passage(chars_of(base), valid, merged.passages, wanted)
+    prove is_gap_kept(chars_of(base), chars_of(merged.text), merged.passages, 0)
+    prove is_gap_kept(chars_of(base), chars_of(merged.text), merged.passages, 1)
+    spec only = merged.passages[0]
+    spec written = chars_of(merged.text)[only.in_merged.start..only.in_merged.end]
+    prove chars_of(merged.text) == with_wording(chars_of(base), only.in_base, written)
+    prove only.suggestions[0].text_alone(chars_of(base))
+      == with_wording(chars_of(base), only.in_base, written)
+  }
+}
+
+proof fn misquotes_are_not_valid(base: [Char], listed: [Suggestion]) {
+  claim listed.filter(it => it.flaw(base) is none)
+    == listed.filter(it => not it.misquotes(base)).filter(it => it.flaw(base) is none)
+
+  if listed.size > 0 { misquotes_are_not_valid(base, listed[..listed.size - 1]) }
+}
+
+spec fn Passage.is_unchanged(self, base: [Char], merged: [Char]) -> Bool {
+  original = base.slice(@in_base.start, @in_base.end) else return false
+  written = merged.slice(@in_merged.start, @in_merged.end) else return false
+  written == original
+}
+
+proof fn unchanged_so_far(base: [Char], merged: [Char], passages: [Passage], count: Int) {
+  require every passage in passages { passage.is_unchanged(base, merged) }
+  require every index in 0..=passages.size { is_gap_kept(base, merged, passages, index) }
+  require 0 <= count <= passages.size
+
+  claim if passages.get(count - 1) is some(last) {
+    merged[..last.in_merged.end] == base[..last.in_base.end]
+  }
+
+  if count > 0 {
+    unchanged_so_far(base, merged, passages, count - 1)
+    prove is_gap_kept(base, merged, passages, count - 1)
+  }
+}
+
+proof fn one_change_is_one_passage(
+  base: [Char],
+  valid: [Suggestion],
+  passages: [Passage],
+  wanted: [Char],
+) {
+  require wanted != base and every it in valid { it.text_alone(base) == wanted }
+  require every a in valid {
+    every b in valid { a == b or a.editor != b.editor }
+  }
+
+  require are_apart(base, valid, passages) and passages.size > 0
+  require every passage in passages {
+    passage.is_judged_fairly(base, valid) and every it in passage.suggestions { valid.has(it) }
+  }
+
+  claim passages.size == 1 and passages[0].verdict == :applied
+  claim fixes.is_a_fix(base, valid, wanted) or groups.share_one_span(passages[0].suggestions)
+
+  prove fixes.is_a_fix(base, valid, wanted) or groups.share_one_span(valid)
+
+  if passages.size > 1 {
+    prove passages[0].suggestions[0].span().precedes(passages[1].suggestions[0].span())
+    prove not fixes.are_one_fix(base, valid, passages[0].suggestions[0], passages[1].suggestions[0])
+  }
+
+  prove every a in valid {
+    every b in valid {
+      if a.span() == b.span() { a.text == b.text }
+    }
+  } by {
+    wording_is_kept(base, a.span(), chars_of(a.text), chars_of(b.text))
+    if a.text != b.text { different_characters(a.text, b.text) }
+  }
 }
 
 // A caller who reads `applied`, `conflicts` and `invalid` finds each suggestion exactly once.
@@ -246,6 +374,10 @@ pub proof fn nobody_is_overruled(
       }
     }
   }
+
+  prove every it in passages[i].suggestions {
+    if it.lets_stand(base) { it.text_alone(base) == base }
+  }
 }
 
 // Nobody is held up by edits elsewhere: each suggestion in a conflict overlaps another one in it,
@@ -281,6 +413,22 @@ pub proof fn what_is_let_stand_is_kept(
     == base[passage.in_base.start..passage.in_base.end]
 }
 
+fn valid_in(base: [Char], suggestions: [Suggestion]) -> List<Suggestion> {
+  claim every it in result { it.flaw(base) is none }
+
+  in_standard_order(suggestions.filter(it => it.flaw(base) is none))
+}
+
+fn flawed_in(base: [Char], suggestions: [Suggestion]) -> List<Suggestion> {
+  in_standard_order(suggestions.filter(it => it.flaw(base) is not none))
+}
+
+proof fn sorting_forgets_order(one: List<Suggestion>, other: List<Suggestion>) {
+  require is_permutation(one, other)
+
+  claim identical(in_standard_order(one), in_standard_order(other))
+}
+
 // Sorting is what keeps the caller's order out of the result.
 fn in_standard_order(take suggestions: List<Suggestion>) -> List<Suggestion> {
   suggestions.sort_by(suggestion => suggestion.sort_key())
@@ -299,7 +447,21 @@ fn merge_valid(base: [Char], valid: [Suggestion]) -> (Text, List<Passage>) {
   claim every passage in passages { passage.is_written(base, valid, chars_of(text)) }
   claim every index in 0..=passages.size { is_gap_kept(base, chars_of(text), passages, index) }
 
-  (merged, reports) = apply_groups(base, groups.gather(base, valid))
+  in_order = groups.gather(base, valid)
+  spec gathered = in_order
+  prove every j in 0..gathered.size {
+    every i in 0..j { gathered[i].span.precedes(gathered[j].span) }
+  } by {
+    groups.spans_keep_order(
+      gathered[i].span,
+      gathered[i].members,
+      gathered[j].span,
+      gathered[j].members,
+    )
+  }
+
+  (merged, reports) = apply_groups(base, in_order)
+  proof flat_map_same(reports, passage => passage.suggestions, gathered, group => group.members)
   (text_of(merged), reports)
 }
 

@@ -1,6 +1,6 @@
 // Gathers suggestions into groups, each of which is applied or refused as a whole.
 import ./fixes { are_one_fix, is_in_a_fix }
-import ../suggestions { Span, Suggestion, with_wording }
+import ../suggestions { Span, Suggestion, chars_of, with_wording }
 
 // Suggestions that are joined by overlaps and fixes, and the span that they cover between them.
 pub data Group {
@@ -51,6 +51,17 @@ pub spec fn are_separate(
   }
 }
 
+pub proof fn spans_keep_order(one: Span, earlier: [Suggestion], other: Span, later: [Suggestion]) {
+  require is_extent(one, earlier) and is_extent(other, later)
+  require every a in earlier {
+    every b in later { a.span().precedes(b.span()) }
+  }
+
+  claim one.precedes(other)
+
+  prove every a in earlier { a.span().precedes(later[0].span()) }
+}
+
 pub spec fn all_agree(members: [Suggestion]) -> Bool {
   every a in members {
     every b in members { a.text == b.text }
@@ -80,6 +91,10 @@ pub spec fn has_contested_stand(base: [Char], members: [Suggestion]) -> Bool {
 
 pub spec fn can_merge(base: [Char], valid: [Suggestion], members: [Suggestion]) -> Bool {
   if has_a_fix(base, valid, members) { return is_one_fix(base, valid, members) }
+  can_merge_as_chain(base, members)
+}
+
+pub spec fn can_merge_as_chain(base: [Char], members: [Suggestion]) -> Bool {
   all_delete(members)
     or (share_one_span(members) and all_agree(members))
     or all_let_stand(base, members)
@@ -133,6 +148,15 @@ pub fn gather(base: [Char], valid: [Suggestion]) -> List<Group> {
   fix_of = fixes.find(base, valid)
   var groups = List<Group>(), first = 0
   while first < valid.size {
+    invariant groups.flat_map(done => done.members) == valid[..first]
+    invariant every done in groups { done.is_right(base, valid) }
+    invariant every done in groups { are_separate(base, valid, done.members, valid[first..]) }
+    invariant every j in 0..groups.size {
+      every i in 0..j {
+        are_separate(base, valid, groups[i].members, groups[j].members)
+      }
+    }
+
     group = group_from(base, valid, fix_of, first)
     first += group.members.size
     groups.push(group)
@@ -143,8 +167,26 @@ pub fn gather(base: [Char], valid: [Suggestion]) -> List<Group> {
 
 // Returns the group that begins with `valid[first]`.
 fn group_from(base: [Char], valid: [Suggestion], fix_of: [Int?], first: Int) -> Group {
+  proved require 0 <= first < valid.size and is_in_text_order(valid)
+  proved require every it in valid { 0 <= it.start <= it.end <= base.size }
+  proved require fixes.are_fixes_of(base, valid, fix_of)
+
+  spec after = first + result.members.size
+  claim first < after <= valid.size and result.members == valid[first..after]
+  claim result.is_right(base, valid)
+  claim are_separate(base, valid, result.members, valid[after..])
+
   (span, end) = reach_of_group(valid, fix_of, first)
   members = valid[first..end]
+  prove are_joined(base, valid, members)
+  prove are_separate(base, valid, members, valid[end..])
+  prove has_a_fix(base, valid, members) == not fix_of[first..end].all(fix => fix is none)
+  prove if has_a_fix(base, valid, members) {
+    is_one_fix(base, valid, members) == fix_of[first..end].all(fix => fix == fix_of[first])
+  }
+
+  prove members[0].text_alone(base)
+    == with_wording(base, span, chars_of(members[0].text) + base[members[0].end..span.end])
   wording = if fix_of[first..end].all(fix => fix is none) {
     wording_of_chain(base, span, members)
   } else if fix_of[first..end].all(fix => fix == fix_of[first]) {
@@ -161,10 +203,34 @@ fn group_from(base: [Char], valid: [Suggestion], fix_of: [Int?], first: Int) -> 
 // members are adjacent, since whatever is sorted between two of a fix's suggestions overlaps that
 // fix's passage or one of the two.
 fn reach_of_group(sorted: [Suggestion], fix_of: [Int?], first: Int) -> (Span, Int) {
+  proved require 0 <= first < sorted.size and fix_of.size == sorted.size
+  proved require is_in_text_order(sorted) and every it in sorted { it.start <= it.end }
+  proved require every fix in fix_of { (fix else 0) < sorted.size }
+
+  spec after = result.1
+  claim first < after <= sorted.size and is_extent(result.0, sorted[first..after])
+  claim every i in first + 1..after { is_held(sorted, fix_of, first, i) }
+  claim every i in first..after {
+    (fix_of[i] else 0) < after
+      and every k in after..sorted.size { sorted[i].span().precedes(sorted[k].span()) }
+  }
+
   // A span alone wouldn't tell us whether there's an insertion at its very end, so we keep the
   // member that reaches furthest.
   var furthest = sorted[first].span(), last_of_a_fix = first, end = first
   while end < sorted.size and (end <= last_of_a_fix or furthest.overlaps(sorted[end].span())) {
+    invariant first <= end <= sorted.size and first <= last_of_a_fix < sorted.size
+    invariant (end == first and furthest == sorted[first].span())
+      or any i in first..end { sorted[i].span() == furthest }
+    invariant last_of_a_fix == first or any i in first..end { fix_of[i] == last_of_a_fix }
+    invariant every i in first..end {
+      (fix_of[i] else 0) <= last_of_a_fix
+        and (sorted[i].end < furthest.end
+          or (sorted[i].end == furthest.end and sorted[i].start <= furthest.start))
+    }
+
+    invariant every i in first + 1..end { is_held(sorted, fix_of, first, i) }
+
     if sorted[end].end >= furthest.end { furthest = sorted[end].span() }
     if fix_of[end] is some(last) { last_of_a_fix = max(last_of_a_fix, last) }
     end += 1
@@ -173,8 +239,26 @@ fn reach_of_group(sorted: [Suggestion], fix_of: [Int?], first: Int) -> (Span, In
   (Span { start: sorted[first].start, end: furthest.end }, end)
 }
 
+// True if an earlier member overlaps the one at `index`, or is in a fix that goes on that far.
+spec fn is_held(sorted: [Suggestion], fix_of: [Int?], first: Int, index: Int) -> Bool {
+  0 <= first <= index < min(sorted.size, fix_of.size) and any j in first..index {
+    sorted[j].span().overlaps(sorted[index].span()) or (fix_of[j] is some(last) and index <= last)
+  }
+}
+
 // Returns the wording that a chain of overlaps asks for, if there's no fix in it and it can merge.
 fn wording_of_chain(base: [Char], span: Span, members: [Suggestion]) -> List<Char>? {
+  proved require 0 <= span.start and span.end <= base.size and is_extent(span, members)
+
+  claim (result is not none) == can_merge_as_chain(base, members)
+  claim if result is some(wording) {
+    if all_delete(members) {
+      wording.is_empty()
+    } else {
+      every it in members { it.text_alone(base) == with_wording(base, span, wording) }
+    }
+  }
+
   first = members[0]
   if members.all(it => it.text == first.text and (it.text == "" or it.span() == first.span())) {
     return first.text.char_list()

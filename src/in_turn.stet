@@ -125,3 +125,35 @@ pub proof fn each_edit_is_written(edits: [Suggestion]) {
     }
   }
 }
+
+// Of each fix just one suggestion is made, and every other change is.
+pub proof fn what_is_made(base: [Char], valid: [Suggestion], edits: [Suggestion]) {
+  spec done = made(base, valid, edits)
+  claim every it in done { edits.has(it) }
+  claim every a in done {
+    every b in done {
+      if fixes.are_one_fix(base, valid, a, b) { a == b }
+    }
+  }
+
+  claim every it in edits {
+    done.has(it)
+      or it.lets_stand(base)
+      or any other in done { fixes.are_one_fix(base, valid, other, it) }
+  }
+
+  claim every it in done {
+    if it.lets_stand(base) {
+      any other in edits {
+        other.span().overlaps(it.span()) and not other.lets_stand(base)
+      }
+    }
+  }
+
+  if edits.size > 0 {
+    what_is_made(base, valid, edits[..edits.size - 1])
+    prove every it in edits {
+      if it.lets_stand(base) { it.text_alone(base) == base }
+    }
+  }
+}
