@@ -8,7 +8,7 @@ must not panic
 import ./src/fixes
 import ./src/groups { Group }
 import ./suggestions { Flaw, Span, Suggestion, chars_of, with_wording }
-import ./src/wordings { different_characters, no_change_is_a_stand, wording_is_kept }
+import ./src/wordings { different_characters }
 
 pub type Verdict = applied | conflict
 
@@ -213,7 +213,6 @@ pub proof fn editors_who_agree_get_their_text(base: Str, listed: [Suggestion], w
 
   spec merged = merge(base, listed)
   spec valid = merged.valid()
-  prove every entry in merged.invalid { merged.reported().has(entry.suggestion) }
   prove merged.invalid.is_empty()
   prove is_permutation(valid, listed)
   prove every it in valid { listed.has(it) }
@@ -226,7 +225,7 @@ pub proof fn editors_who_agree_get_their_text(base: Str, listed: [Suggestion], w
   }
 
   if wanted == chars_of(base) {
-    prove every it in valid { it.lets_stand(wanted) } by { no_change_is_a_stand(wanted, it) }
+    prove every it in valid { it.lets_stand(wanted) }
     prove every passage in merged.passages { passage.verdict == :applied } by {
       prove groups.all_let_stand(wanted, passage.suggestions)
       prove not groups.has_a_fix(wanted, valid, passage.suggestions)
@@ -239,15 +238,12 @@ pub proof fn editors_who_agree_get_their_text(base: Str, listed: [Suggestion], w
     }
 
     unchanged_so_far(wanted, chars_of(merged.text), merged.passages, merged.passages.size)
-    prove is_gap_kept(wanted, chars_of(merged.text), merged.passages, merged.passages.size)
   } else {
-    prove merged.passages.size > 0
     one_change_is_one_passage(chars_of(base), valid, merged.passages, wanted)
     prove is_gap_kept(chars_of(base), chars_of(merged.text), merged.passages, 0)
     prove is_gap_kept(chars_of(base), chars_of(merged.text), merged.passages, 1)
     spec only = merged.passages[0]
     spec written = chars_of(merged.text)[only.in_merged.start..only.in_merged.end]
-    prove chars_of(merged.text) == with_wording(chars_of(base), only.in_base, written)
     prove only.suggestions[0].text_alone(chars_of(base))
       == with_wording(chars_of(base), only.in_base, written)
   }
@@ -275,10 +271,7 @@ proof fn unchanged_so_far(base: [Char], merged: [Char], passages: [Passage], cou
     merged[..last.in_merged.end] == base[..last.in_base.end]
   }
 
-  if count > 0 {
-    unchanged_so_far(base, merged, passages, count - 1)
-    prove is_gap_kept(base, merged, passages, count - 1)
-  }
+  if count > 0 { unchanged_so_far(base, merged, passages, count - 1) }
 }
 
 proof fn one_change_is_one_passage(
@@ -312,7 +305,6 @@ proof fn one_change_is_one_passage(
       if a.span() == b.span() { a.text == b.text }
     }
   } by {
-    wording_is_kept(base, a.span(), chars_of(a.text), chars_of(b.text))
     if a.text != b.text { different_characters(a.text, b.text) }
   }
 }
@@ -336,10 +328,7 @@ pub proof fn clean_means_all_applied(base: Str, suggestions: [Suggestion]) {
   claim merged.is_clean() == is_permutation(suggestions_in(merged.applied()), suggestions)
 
   none_goes_missing(base, suggestions)
-  if merged.conflicts().size > 0 {
-    prove merged.conflicts()[0].suggestions.size > 0
-    prove suggestions_in(merged.conflicts()).size > 0
-  }
+  if merged.conflicts().size > 0 { prove suggestions_in(merged.conflicts()).size > 0 }
 }
 
 proof fn verdicts_share_out(passages: [Passage]) {

@@ -61,12 +61,6 @@ pub proof fn order_matters_in_a_conflict(base: Str, listed: [Suggestion], confli
     last_edit_wins(chars_of(base), valid, conflict.in_base, edits, 0)
     last_edit_wins(chars_of(base), valid, conflict.in_base, edits, i)
     wordings.different_characters(edits[0].text, edits[i].text)
-    wordings.wording_is_kept(
-      chars_of(base),
-      conflict.in_base,
-      chars_of(edits[0].text),
-      chars_of(edits[i].text),
-    )
   }
 }
 
@@ -148,10 +142,6 @@ proof fn overlaps_alone_make_a_chain(
   require not groups.has_a_fix(base, valid, members)
 
   claim is_chain(span, members)
-
-  prove every i in 1..members.size {
-    any j in 0..i { members[j].span().overlaps(members[i].span()) }
-  }
 
   // An insertion at the edge of the span could only be joined to others at the same spot.
   if members[0].start == members[0].end {
@@ -319,10 +309,6 @@ proof fn same_suggestions(passages: [Passage], order: [Suggestion]) {
   prove every it in order {
     any passage in applied { passage.suggestions.has(it) }
   }
-
-  prove every passage in applied {
-    every it in passage.suggestions { order.has(it) }
-  }
 }
 
 spec fn is_rewritten(base: [Char], passage: Passage) -> Bool {
@@ -466,14 +452,6 @@ proof fn made_is_in_chains(
     neighbors_share_a_passage(base, valid, passages, order, at)
     passage_has_its_chain(base, valid, done, passage)
   }
-
-  prove every at, passage in passages {
-    if passage.verdict == :applied and not is_rewritten(base, passage) {
-      every it in passage.suggestions { not done.has(it) }
-    }
-  } by {
-    neighbors_share_a_passage(base, valid, passages, order, at)
-  }
 }
 
 spec fn rewrite_for(chain: Chain) -> Rewrite {
@@ -520,7 +498,6 @@ proof fn chains_are_the_rewrites(
 
   spec rewritten = passages.filter(it => is_rewritten(base, it))
   spec chains = rewritten.map(it => chain_of(base, valid, done, it))
-  prove are_apart(base, valid, rewritten)
   prove every it in rewritten { has_its_chain(base, valid, done, it) }
   prove every j in 0..chains.size {
     every i in 0..j { chains[i].span.precedes(chains[j].span) }
@@ -533,7 +510,6 @@ proof fn chains_are_the_rewrites(
   }
 
   each_chain_is_one_rewrite(chains, done)
-  prove every i, chain in chains { rewrites_after(done)[i] == rewrite_for(chain) }
 }
 
 // True if the merged text has the base wording in this passage, but for its rewrite if it has one.

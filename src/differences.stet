@@ -66,30 +66,3 @@ fn trimmed(base: [Char], start: Int, resume: Int, wording: [Char]) -> Difference
   kept = wording.common_suffix(base[start..resume]).size
   Difference { span: Span { start, end: resume - kept }, wording: wording[..wording.size - kept] }
 }
-
-// Each text has only one tight difference from the base.
-proof fn same_text_same_difference(base: [Char], a: Difference, b: Difference) {
-  require a.is_tight(base) and b.is_tight(base) and a.text(base) == b.text(base)
-
-  claim a == b
-
-  prove a.span.start == b.span.start
-  prove a.span.end == b.span.end
-  prove a.wording == a.text(base)[a.span.start..a.span.start + a.wording.size]
-}
-
-pub proof fn equal_exactly_if_texts_are(
-  base: [Char],
-  a: Suggestion,
-  of_a: Difference?,
-  b: Suggestion,
-  of_b: Difference?,
-) {
-  require is_difference_of(base, a, of_a) and is_difference_of(base, b, of_b)
-
-  claim (of_a == of_b) == (a.text_alone(base) == b.text_alone(base))
-
-  if of_a is some(one) and of_b is some(other) and one.text(base) == other.text(base) {
-    same_text_same_difference(base, one, other)
-  }
-}

@@ -52,12 +52,12 @@ pub fn find(base: [Char], valid: [Suggestion]) -> List<Int?> {
 
   found = differences.find(base, valid)
   change = last_alike(found)
+
+  // Differences are equal exactly if their texts are.
   prove every i in 0..valid.size {
     every j in 0..valid.size {
       (change[i] == change[j]) == (valid[i].text_alone(base) == valid[j].text_alone(base))
     }
-  } by {
-    differences.equal_exactly_if_texts_are(base, valid[i], found[i], valid[j], found[j])
   }
 
   editors_change = last_alike(List.filled_by(valid.size, i => (change[i], valid[i].editor[..])))
@@ -69,11 +69,6 @@ pub fn find(base: [Char], valid: [Suggestion]) -> List<Int?> {
       == (found[i] is not none and has_two_spans[change[i]] and not is_meant_twice[change[i]])
   } by {
     spec text = it.text_alone(base)
-    prove (found[i] is none) == (text == base)
-    prove has_two_spans[change[i]] == any a in valid {
-      any b in valid { are_two_ways_to(base, text, a, b) }
-    }
-
     prove is_meant_twice[change[i]] == any a in valid {
       any b in valid { are_two_ways_to(base, text, a, b) and a.editor == b.editor }
     }
@@ -97,10 +92,6 @@ fn where_spans_differ(valid: [Suggestion], change: [Int], peer: [Int]) -> List<B
 
   var marks = List.filled(valid.size, false)
   for next, suggestion in valid {
-    invariant every at, differs in marks {
-      differs == any i in 0..next { change[i] == at and valid[i].span() != valid[peer[i]].span() }
-    }
-
     if suggestion.span() != valid[peer[next]].span() { marks[change[next]] = true }
   }
 

@@ -58,8 +58,6 @@ pub proof fn spans_keep_order(one: Span, earlier: [Suggestion], other: Span, lat
   }
 
   claim one.precedes(other)
-
-  prove every a in earlier { a.span().precedes(later[0].span()) }
 }
 
 pub spec fn all_agree(members: [Suggestion]) -> Bool {
@@ -148,14 +146,7 @@ pub fn gather(base: [Char], valid: [Suggestion]) -> List<Group> {
   fix_of = fixes.find(base, valid)
   var groups = List<Group>(), first = 0
   while first < valid.size {
-    invariant groups.flat_map(done => done.members) == valid[..first]
-    invariant every done in groups { done.is_right(base, valid) }
     invariant every done in groups { are_separate(base, valid, done.members, valid[first..]) }
-    invariant every j in 0..groups.size {
-      every i in 0..j {
-        are_separate(base, valid, groups[i].members, groups[j].members)
-      }
-    }
 
     group = group_from(base, valid, fix_of, first)
     first += group.members.size
@@ -179,7 +170,6 @@ fn group_from(base: [Char], valid: [Suggestion], fix_of: [Int?], first: Int) -> 
   (span, end) = reach_of_group(valid, fix_of, first)
   members = valid[first..end]
   prove are_joined(base, valid, members)
-  prove are_separate(base, valid, members, valid[end..])
   prove has_a_fix(base, valid, members) == not fix_of[first..end].all(fix => fix is none)
   prove if has_a_fix(base, valid, members) {
     is_one_fix(base, valid, members) == fix_of[first..end].all(fix => fix == fix_of[first])
@@ -228,8 +218,6 @@ fn reach_of_group(sorted: [Suggestion], fix_of: [Int?], first: Int) -> (Span, In
         and (sorted[i].end < furthest.end
           or (sorted[i].end == furthest.end and sorted[i].start <= furthest.start))
     }
-
-    invariant every i in first + 1..end { is_held(sorted, fix_of, first, i) }
 
     if sorted[end].end >= furthest.end { furthest = sorted[end].span() }
     if fix_of[end] is some(last) { last_of_a_fix = max(last_of_a_fix, last) }

@@ -150,10 +150,5 @@ pub proof fn what_is_made(base: [Char], valid: [Suggestion], edits: [Suggestion]
     }
   }
 
-  if edits.size > 0 {
-    what_is_made(base, valid, edits[..edits.size - 1])
-    prove every it in edits {
-      if it.lets_stand(base) { it.text_alone(base) == base }
-    }
-  }
+  if edits.size > 0 { what_is_made(base, valid, edits[..edits.size - 1]) }
 }

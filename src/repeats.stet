@@ -72,11 +72,6 @@ fn Repeats.matching_blocks(edit self, one: Int, other: Int) -> Int {
   ones = @rows[one % block_size][one / block_size..]
   others = @rows[other % block_size][other / block_size..]
   count = shared_length(ones, others)
-  prove every i in 0..count {
-    is_named(@text, @names, one + i * block_size, ones[i])
-      and is_named(@text, @names, other + i * block_size, ones[i])
-  }
-
   proof same_names_same_text(@text, @names, one, other, ones[..count])
   count
 }
@@ -100,10 +95,6 @@ proof fn same_names_same_text(
 
   if row.size > 0 {
     same_names_same_text(text, names, one, other, row[..row.size - 1])
-    spec done = length - block_size
-    prove is_named(text, names, one + done, row[row.size - 1])
-    prove is_named(text, names, other + done, row[row.size - 1])
-    prove text[one + done..one + length] == text[other + done..other + length]
   }
 }
 

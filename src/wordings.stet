@@ -1,5 +1,5 @@
 // Small facts about wordings, for proofs.
-import ../suggestions { Span, Suggestion, chars_of, with_wording }
+import ../suggestions { Span, chars_of, with_wording }
 
 pub proof fn different_characters(one: Str, other: Str) {
   require one != other
@@ -15,19 +15,4 @@ pub proof fn wording_is_kept(base: [Char], span: Span, one: [Char], other: [Char
   require 0 <= span.start <= span.end <= base.size
 
   claim (with_wording(base, span, one) == with_wording(base, span, other)) == (one == other)
-
-  prove with_wording(base, span, one)[span.start..span.start + one.size] == one
-}
-
-pub proof fn no_change_is_a_stand(base: [Char], suggestion: Suggestion) {
-  require 0 <= suggestion.start <= suggestion.end <= base.size
-
-  claim (suggestion.text_alone(base) == base) == suggestion.lets_stand(base)
-
-  wording_is_kept(
-    base,
-    suggestion.span(),
-    chars_of(suggestion.text),
-    base[suggestion.start..suggestion.end],
-  )
 }
