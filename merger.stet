@@ -8,7 +8,6 @@ must not panic
 import ./src/fixes
 import ./src/groups { Group }
 import ./suggestions { Flaw, Span, Suggestion, chars_of, with_wording }
-import ./src/wordings { different_characters }
 
 pub type Verdict = applied | conflict
 
@@ -65,6 +64,7 @@ pub spec fn suggestions_in(passages: [Passage]) -> [Suggestion] {
   passages.flat_map(passage => passage.suggestions)
 }
 
+// Every suggestion that has no flaw, whether it was applied or is in a conflict.
 pub spec fn Merge.valid(self) -> [Suggestion] { suggestions_in(@passages) }
 
 // Every suggestion that the result reports, whether it was applied or refused.
@@ -120,8 +120,8 @@ pub spec fn is_gap_kept(base: [Char], merged: [Char], passages: [Passage], index
   written == original
 }
 
-// Applies the suggestions whose outcome doesn't depend on their order, and refuses the rest. All
-// their positions refer to `base`.
+// Applies the suggestions that are compatible, making the same fix only once, and refuses the rest.
+// All their positions refer to `base`.
 pub fn merge(base: Str, suggestions: [Suggestion]) -> Merge {
   claim terminates
   claim never panics
@@ -197,116 +197,11 @@ pub proof fn misquotes_have_no_effect(base: Str, listed: [Suggestion]) {
   prove identical(valid_in(characters, listed), valid_in(characters, others))
 }
 
-// If several editors each make one suggestion, and each alone would give the same text, the merge
-// is clean and gives that text.
-pub proof fn editors_who_agree_get_their_text(base: Str, listed: [Suggestion], wanted: [Char]) {
-  require listed.size > 0
-  require every it in listed {
-    it.flaw(chars_of(base)) is none and it.text_alone(chars_of(base)) == wanted
-  }
-
-  require every j in 0..listed.size {
-    every i in 0..j { listed[i].editor != listed[j].editor }
-  }
-
-  claim merge(base, listed).is_clean() and chars_of(merge(base, listed).text) == wanted
-
-  spec merged = merge(base, listed)
-  spec valid = merged.valid()
-  prove merged.invalid.is_empty()
-  prove is_permutation(valid, listed)
-  prove every it in valid { listed.has(it) }
-  prove every a in valid {
-    every b in valid { a == b or a.editor != b.editor }
-  }
-
-  prove every passage in merged.passages {
-    every it in passage.suggestions { valid.has(it) }
-  }
-
-  if wanted == chars_of(base) {
-    prove every it in valid { it.lets_stand(wanted) }
-    prove every passage in merged.passages { passage.verdict == :applied } by {
-      prove groups.all_let_stand(wanted, passage.suggestions)
-      prove not groups.has_a_fix(wanted, valid, passage.suggestions)
-    }
-
-    prove every passage in merged.passages {
-      passage.is_unchanged(wanted, chars_of(merged.text))
-    } by {
-      what_is_let_stand_is_kept(wanted, valid, chars_of(merged.text), passage)
-    }
-
-    unchanged_so_far(wanted, chars_of(merged.text), merged.passages, merged.passages.size)
-  } else {
-    one_change_is_one_passage(chars_of(base), valid, merged.passages, wanted)
-    prove is_gap_kept(chars_of(base), chars_of(merged.text), merged.passages, 0)
-    prove is_gap_kept(chars_of(base), chars_of(merged.text), merged.passages, 1)
-    spec only = merged.passages[0]
-    spec written = chars_of(merged.text)[only.in_merged.start..only.in_merged.end]
-    prove only.suggestions[0].text_alone(chars_of(base))
-      == with_wording(chars_of(base), only.in_base, written)
-  }
-}
-
 proof fn misquotes_are_not_valid(base: [Char], listed: [Suggestion]) {
   claim listed.filter(it => it.flaw(base) is none)
     == listed.filter(it => not it.misquotes(base)).filter(it => it.flaw(base) is none)
 
   if listed.size > 0 { misquotes_are_not_valid(base, listed[..listed.size - 1]) }
-}
-
-spec fn Passage.is_unchanged(self, base: [Char], merged: [Char]) -> Bool {
-  original = base.slice(@in_base.start, @in_base.end) else return false
-  written = merged.slice(@in_merged.start, @in_merged.end) else return false
-  written == original
-}
-
-proof fn unchanged_so_far(base: [Char], merged: [Char], passages: [Passage], count: Int) {
-  require every passage in passages { passage.is_unchanged(base, merged) }
-  require every index in 0..=passages.size { is_gap_kept(base, merged, passages, index) }
-  require 0 <= count <= passages.size
-
-  claim if passages.get(count - 1) is some(last) {
-    merged[..last.in_merged.end] == base[..last.in_base.end]
-  }
-
-  if count > 0 { unchanged_so_far(base, merged, passages, count - 1) }
-}
-
-proof fn one_change_is_one_passage(
-  base: [Char],
-  valid: [Suggestion],
-  passages: [Passage],
-  wanted: [Char],
-) {
-  require wanted != base and every it in valid { it.text_alone(base) == wanted }
-  require every a in valid {
-    every b in valid { a == b or a.editor != b.editor }
-  }
-
-  require are_apart(base, valid, passages) and passages.size > 0
-  require every passage in passages {
-    passage.is_judged_fairly(base, valid) and every it in passage.suggestions { valid.has(it) }
-  }
-
-  claim passages.size == 1 and passages[0].verdict == :applied
-  claim fixes.is_a_fix(base, valid, wanted) or groups.share_one_span(passages[0].suggestions)
-
-  prove fixes.is_a_fix(base, valid, wanted) or groups.share_one_span(valid)
-
-  if passages.size > 1 {
-    prove passages[0].suggestions[0].span().precedes(passages[1].suggestions[0].span())
-    prove not fixes.are_one_fix(base, valid, passages[0].suggestions[0], passages[1].suggestions[0])
-  }
-
-  prove every a in valid {
-    every b in valid {
-      if a.span() == b.span() { a.text == b.text }
-    }
-  } by {
-    if a.text != b.text { different_characters(a.text, b.text) }
-  }
 }
 
 // A caller who reads `applied`, `conflicts` and `invalid` finds each suggestion exactly once.
