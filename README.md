@@ -1,8 +1,8 @@
 # Suggestion merger
 
 A Stet library, with a small command, that merges several editors' suggestions into the base text
-that they all marked up. Compatible edits are shifted into place. Overlapping edits whose outcome
-would depend on their order are refused, and the base wording stays there.
+that they all marked up. Compatible edits are shifted into place, and the same fix from several
+editors is made once. Edits that conflict are refused, and the base wording stays there.
 
 ## The command
 
@@ -25,8 +25,8 @@ A suggestion puts `text` in place of the base text from `start` up to, but not i
 insertion has `start` equal to `end`, and a deletion has an empty `text`.
 
 A suggestion may also quote the base, so that it's refused if its positions were miscounted. `was`
-is exactly the base text from `start` to `end`. `follows` is text that ends exactly at `start`, which
-lets an insertion be checked too. Quotes play no other part, and `--json` shows only those given.
+is exactly the base text from `start` to `end`. `follows` is text that ends exactly at `start`, so
+an insertion can be checked too. Quotes play no other part, and `--json` shows only those given.
 
     {"start": 41, "end": 44, "text": "the", "was": "teh", "follows": "over "}
 
@@ -93,16 +93,22 @@ for the first of these flaws that they have. To quote the base, write
 Proved of `merge`, for every base text and list of suggestions:
 - It always returns, unless memory runs out: it can't panic or loop forever.
 - Applying the accepted suggestions one at a time, in any order, gives exactly the merged text.
-- Each conflict has two orders that give different texts, unless it's there to let a passage stand.
+- Each conflict has two orders that give different texts, with three exceptions: it has a fix in it,
+  it lets a passage stand that overlaps a different one, or its suggestions all have one wording for
+  different passages.
+- If several editors each make one valid suggestion, and each alone would give the same text, the
+  merge is clean and gives that text.
+- Leaving out the suggestions that misquote the base gives the same text and the same passages.
 - Listing the suggestions in another order gives the very same result.
 - Each suggestion is reported once, in `applied()`, `conflicts()` or `invalid`, and it's invalid
   exactly for the four reasons above. `is_clean()` is true exactly if all of them were applied.
 - `editors()` names everyone with a suggestion in the passage and nobody else, sorted, once each.
-- Each passage is exactly one chain of overlaps. It's a conflict exactly if its suggestions ask for
-  different wordings, or if one lets a passage stand and another is about a different one. So no
-  editor overrules another, what's let stand is kept, and a conflict holds up nothing outside it.
-- The merged text has the suggested wording in each applied passage, and the base wording in each
-  conflict, at the places reported. The text before, between and after the passages is unchanged.
+- Each passage is exactly one chain of overlaps and fixes, and is applied or refused just as "How
+  edits combine" says. So no editor overrules another, what's let stand is kept, and a conflict
+  holds up nothing outside it.
+- An applied passage is empty if it's deletions that aren't one fix. Any other reads as each of its
+  suggestions would alone. A conflict has the base wording. They're all at the places reported, and
+  the text before, between and after the passages is unchanged.
 
 Proved of the command:
 - It can't panic.
@@ -116,15 +122,19 @@ Proved of the command:
 
 Where the proofs stop:
 - "One at a time" means what src/in_turn.stet says: an edit overwrites its own passage, and the
-  whole of each earlier edit that it overlaps. That's our reading of the spec (see NOTES.md).
+  whole of each earlier edit that it overlaps. But a fix that's already made isn't made again, and
+  letting a passage stand writes nothing unless there's an earlier change there to undo.
 - They trust the claims of Stet's standard library, including its JSON, and the operating system.
 
 Only tested:
 - That src/in_turn.stet agrees with a second model. The library is compared with that model too, in
-  every order of every three edits of a three-letter text with three wordings, and of random sets of
-  up to five. So are the command's two reports and its exit code, on random files.
-- `Suggestion.insert` and `Suggestion.delete`, and which reason is given for an invalid suggestion.
+  every order of every three edits of some three-letter texts with three wordings, and of random
+  sets of up to five, on repetitive texts and with quotes too. So are the command's two reports and
+  its exit code, on random files without quotes.
+- `Suggestion.insert` and `Suggestion.delete`, and which of the first three reasons is given for
+  an invalid suggestion.
 - The command line, and that a run with good files succeeds. Which files count as malformed.
-- The JSON field names, the rest of the report's wording and its order, how control characters are
-  escaped in it, and which failure exits with 2 and which with 3.
-- Size. Half a million suggestions on four million characters take about a second and 300 MB.
+- The JSON field names, that a quote is only shown if it was given, the rest of the report's wording
+  and its order, how control characters are escaped in it, and which failure exits with 2 or 3.
+- Size. Half a million suggestions on four million characters take under a second and 400 MB, even
+  if the text is one letter repeated.

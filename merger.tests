@@ -282,3 +282,8 @@ test "a misquoted suggestion neither joins a fix nor undoes one" {
   expect merged.text == "on the mat"
   expect outline(merged) == ["applied 3..11 at 3..7: Ann, Bob"]
 }
+
+test "a fix that's bundled with another change isn't recognized, as the README says" {
+  bundled = Suggestion.replace("Bob", 7, 14, "rug")
+  expect_clean(mat, [Suggestion.delete("Ann", 3, 7), bundled], "on rug")
+}
