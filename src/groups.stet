@@ -7,7 +7,7 @@ pub data Group {
   span: Span,
   members: List<Suggestion>,
   wording: List<Char>?,  // What they ask for in that span, or none if they conflict.
-}
+} where members.size > 0
 
 pub spec fn has_a_fix(base: [Char], valid: [Suggestion], members: [Suggestion]) -> Bool {
   any it in members { is_in_a_fix(base, valid, it) }
