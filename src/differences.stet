@@ -25,6 +25,7 @@ pub spec fn is_difference_of(base: [Char], suggestion: Suggestion, found: Differ
 }
 
 pub fn find(base: [Char], valid: [Suggestion]) -> List<Difference?> {
+  require every it in valid { 0 <= it.start <= it.end <= base.size }
   proved require every it in valid { 0 <= it.start <= it.end <= base.size }
 
   claim result.size == valid.size

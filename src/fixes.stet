@@ -45,7 +45,9 @@ pub spec fn are_fixes_of(base: [Char], valid: [Suggestion], fix_of: [Int?]) -> B
 
 // Returns each suggestion's fix, if it's in one. A fix is known by the index of its last
 // suggestion.
+// allow(slow-guard): it goes through the suggestions anyway
 pub fn find(base: [Char], valid: [Suggestion]) -> List<Int?> {
+  require every it in valid { 0 <= it.start <= it.end <= base.size }
   proved require every it in valid { 0 <= it.start <= it.end <= base.size }
 
   claim are_fixes_of(base, valid, result)
