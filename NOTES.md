@@ -7,15 +7,21 @@ None.
 1. Overlapping suggestions are applied only if every order of applying them gives the same text. A
    later edit overwrites an earlier one that it overlaps, but a fix that's already made isn't made
    again, and letting a passage stand writes nothing unless there's a change to undo.
-2. The order in which editors or suggestions are listed never changes the result.
-3. No suggestion goes missing: each is reported once, as applied or as refused.
-4. A conflict names its editors and its passage, and the base wording there is left intact.
-5. A conflict, or a faulty suggestion, doesn't hold up an unrelated edit.
+2. The order in which editors, suggestions or rulings are listed never changes the result.
+3. No suggestion goes missing: each is reported once, as applied, accepted, rejected, in an open
+   conflict or invalid.
+4. An open conflict names its editors and its passage, and the base wording there is left intact.
+5. An open conflict, or a faulty suggestion, doesn't hold up an unrelated edit.
 6. An applied edit lands on the words it was aimed at, and text that nobody edited never changes.
 7. A suggestion that misquotes the base changes nothing, and holds up nothing.
 8. An applied passage reads as each of its editors wanted. Only deletions can add up to more.
 9. If several editors each make one suggestion, and each alone would give the same text, the merge
    is clean and gives that text.
+10. A ruling never decides a suggestion that it doesn't list, and changes no text outside its own
+    conflict. Conflicts are found before any ruling.
+11. A passage that's settled by marks reads as it would if the suggestions that its ruling accepts
+    were the only ones in the merge. One that's settled by a wording reads as that wording.
+12. A ruling that's undecided or refused changes nothing, and holds up no ruling on another conflict.
 
 ## Other rules that a user would notice
 - One editor's suggestions can conflict with each other.
@@ -26,3 +32,9 @@ None.
   command before any output, since the conflicts can't be known without it.
 - A quote that's `null` counts as not given. An empty one is given, and is checked.
 - The library itself takes any editor's name, even a blank one.
+- Each ruling is judged alone. Suggestions that two different rulings accept are never one fix.
+- A suggestion that's in a conflict twice has two marks, and they may differ.
+- Refused rulings with the same span are listed as stale, then repeated, then clash.
+- In a rulings file, `line` and `context` may hold any JSON value, and a blank editor's name only
+  makes its entry stale.
+- Giving `--rulings` twice is a wrong command line, since one of the files would be ignored.
