@@ -7,9 +7,12 @@ must not panic
 
 import ./src/fixes
 import ./src/groups { Group }
+import ./src/settling { Docket }
+import ./rulings { Ruling }
 import ./suggestions { Flaw, Span, Suggestion, chars_of, with_wording }
 
-pub type Verdict = applied | conflict
+// A `conflict` is an open one, which no ruling has settled.
+pub type Verdict = applied | conflict | settled
 
 // A part of the base text that one suggestion, or several that overlap or are one fix, asked to
 // change.
@@ -38,8 +41,23 @@ pub fn Passage.editors(self) -> List<Text> {
 // A suggestion that was refused for a flaw of its own.
 pub data Invalid { suggestion: Suggestion, flaw: Flaw }
 
+// A passage that a ruling settled, with its suggestions divided as the ruling decided.
+pub data Settled {
+  verdict: Verdict,
+  in_base: Span,
+  in_merged: Span,
+  base_wording: Text,
+  accepted: List<Suggestion>,
+  rejected: List<Suggestion>,
+}
+
 // Each suggestion is in one of the passages, which are in the order of the text, or is invalid.
-pub data Merge { text: Text, passages: List<Passage>, invalid: List<Invalid> }
+pub data Merge {
+  text: Text,
+  passages: List<Passage>,
+  invalid: List<Invalid>,
+  settled: List<Settled> = [],  // What was decided in each of the passages that are settled.
+}
 
 pub fn Merge.applied(self) -> List<Passage> {
   claim result == @passages.filter(passage => passage.verdict == :applied)
@@ -53,11 +71,11 @@ pub fn Merge.conflicts(self) -> List<Passage> {
   @passages.filter(passage => passage.verdict == :conflict)
 }
 
-// True if no suggestion was refused.
+// True if there's no open conflict or invalid suggestion.
 pub fn Merge.is_clean(self) -> Bool {
   claim result == (@conflicts().is_empty() and @invalid.is_empty())
 
-  @invalid.is_empty() and @passages.all(passage => passage.verdict == :applied)
+  @invalid.is_empty() and @passages.all(passage => passage.verdict != :conflict)
 }
 
 pub spec fn suggestions_in(passages: [Passage]) -> [Suggestion] {
@@ -98,6 +116,7 @@ pub spec fn Passage.is_written(self, base: [Char], valid: [Suggestion], merged: 
   chars_of(@base_wording) == original and match @verdict {
     :applied => groups.ask_for(base, valid, @in_base, @suggestions, written)
     :conflict => written == original
+    :settled => true
   }
 }
 
@@ -120,9 +139,9 @@ pub spec fn is_gap_kept(base: [Char], merged: [Char], passages: [Passage], index
   written == original
 }
 
-// Applies the suggestions that are compatible, making the same fix only once, and refuses the rest.
-// All their positions refer to `base`.
-pub fn merge(base: Str, suggestions: [Suggestion]) -> Merge {
+// Applies the suggestions that are compatible, making the same fix only once, and refuses the rest
+// unless a ruling settles their conflict. All their positions refer to `base`.
+pub fn merge(base: Str, suggestions: [Suggestion], rulings: [Ruling] = []) -> Merge {
   claim terminates
   claim never panics
 
@@ -156,12 +175,15 @@ pub fn merge(base: Str, suggestions: [Suggestion]) -> Merge {
 
   characters = base.char_list()
   valid = valid_in(characters, suggestions)
-  (text, passages) = merge_valid(characters, valid)
+  docket = Docket.new(rulings)
+  (text, passages) = merge_valid(characters, valid, docket)
   prove every passage in passages {
     every suggestion in passage.suggestions { valid.has(suggestion) }
   }
 
-  Merge { text, passages, invalid: find_invalid(characters, flawed_in(characters, suggestions)) }
+  invalid = find_invalid(characters, flawed_in(characters, suggestions))
+  settled = find_settled(passages, docket)
+  Merge { text, passages, invalid, settled }
 }
 
 // However the editors and their suggestions are listed, the whole result is the same.
@@ -319,7 +341,7 @@ fn in_standard_order(take suggestions: List<Suggestion>) -> List<Suggestion> {
   suggestions
 }
 
-fn merge_valid(base: [Char], valid: [Suggestion]) -> (Text, List<Passage>) {
+fn merge_valid(base: [Char], valid: [Suggestion], docket: Docket) -> (Text, List<Passage>) {
   proved require groups.is_in_text_order(valid)
   proved require every it in valid { 0 <= it.start <= it.end <= base.size }
 
@@ -331,7 +353,7 @@ fn merge_valid(base: [Char], valid: [Suggestion]) -> (Text, List<Passage>) {
   claim every passage in passages { passage.is_written(base, valid, chars_of(text)) }
   claim every index in 0..=passages.size { is_gap_kept(base, chars_of(text), passages, index) }
 
-  in_order = groups.gather(base, valid)
+  var in_order = groups.gather(base, valid)
   spec gathered = in_order
   prove every j in 0..gathered.size {
     every i in 0..j { gathered[i].span.precedes(gathered[j].span) }
@@ -344,6 +366,7 @@ fn merge_valid(base: [Char], valid: [Suggestion]) -> (Text, List<Passage>) {
     )
   }
 
+  settling.settle(base, edit in_order, docket)
   (merged, reports) = apply_groups(base, in_order)
   proof flat_map_same(reports, passage => passage.suggestions, gathered, group => group.members)
   (text_of(merged), reports)
@@ -360,6 +383,22 @@ fn find_invalid(base: [Char], suggestions: [Suggestion]) -> List<Invalid> {
   }
 
   invalid
+}
+
+fn find_settled(passages: [Passage], docket: Docket) -> List<Settled> {
+  passages.filter_map(passage => {
+    if passage.verdict != :settled { return none }
+
+    ruling = try docket.only_on(passage.suggestions)
+    Settled {
+      verdict: passage.verdict,
+      in_base: passage.in_base,
+      in_merged: passage.in_merged,
+      base_wording: passage.base_wording,
+      accepted: ruling.accepted(),
+      rejected: ruling.rejected(),
+    }
+  })
 }
 
 spec fn Passage.reports(self, group: Group) -> Bool {
@@ -397,7 +436,7 @@ fn apply_groups(base: [Char], take in_order: List<Group>) -> (List<Char>, List<P
 
     merged.extend(base[base_at..group.span.start])
     base_at = group.span.end
-    (wording, passage) = settle(base, group, merged.size)
+    (wording, passage) = write_group(base, group, merged.size)
     merged.extend(wording)
     passages.push(passage)
   }
@@ -407,7 +446,7 @@ fn apply_groups(base: [Char], take in_order: List<Group>) -> (List<Char>, List<P
 }
 
 // Returns what to write for one group at `merged_start`, along with its report.
-fn settle(base: [Char], take group: Group, merged_start: Size) -> (List<Char>, Passage) {
+fn write_group(base: [Char], take group: Group, merged_start: Size) -> (List<Char>, Passage) {
   proved require 0 <= group.span.start <= group.span.end <= base.size
 
   claim result.1.reports(group)
@@ -421,6 +460,7 @@ fn settle(base: [Char], take group: Group, merged_start: Size) -> (List<Char>, P
 
   original = base[group.span.start..group.span.end]
   (verdict, wording) = match take group.wording {
+    some(ruled) if group.is_settled => (Verdict.settled, ruled)
     some(agreed) => (Verdict.applied, agreed)
     none => (Verdict.conflict, copy original)
   }

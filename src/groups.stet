@@ -6,7 +6,8 @@ import ../suggestions { Span, Suggestion, chars_of, with_wording }
 pub data Group {
   span: Span,
   members: List<Suggestion>,
-  wording: List<Char>?,  // What they ask for in that span, or none if they conflict.
+  wording: List<Char>?,      // What they ask for in that span, or none if they conflict.
+  is_settled: Bool = false,  // True if they conflict, and the wording is a ruling's.
 } where members.size > 0
 
 pub spec fn has_a_fix(base: [Char], valid: [Suggestion], members: [Suggestion]) -> Bool {

@@ -1,0 +1,97 @@
+import ../merger { Merge, Settled, merge }
+import ../rulings { Mark }
+
+fn by_marks(accepted: [Suggestion], rejected: [Suggestion]) -> Ruling {
+  Ruling.new(
+    accepted.map(it => Mark { suggestion: it, accept: true })
+      + rejected.map(it => Mark { suggestion: it, accept: false })
+  )
+}
+
+fn unmarked(listed: [Suggestion], wording: Text? = none) -> Ruling {
+  Ruling.new(listed.map(it => Mark { suggestion: it }), wording)
+}
+
+fn expect_clean(merged: Merge, text: Str) {
+  expect (merged.text, merged.is_clean()) == (text, true)
+}
+
+const dog = "the big red dog ran"
+const pronoun = Suggestion.replace("Ann", 0, 15, "it")
+const small = Suggestion.replace("Bob", 4, 7, "small")
+const brown = Suggestion.replace("Cy", 8, 11, "brown")
+const bang = Suggestion.insert("Cy", 19, "!")
+
+test "accepted suggestions are merged, and shift what comes after them" {
+  merged = merge(dog, [pronoun, small, brown, bang], [by_marks([brown, small], [pronoun])])
+  expect_clean(merged, "the small brown dog ran!")
+  expect merged.conflicts().is_empty()
+  expect merged.settled == [
+    Settled {
+      verdict: :settled,
+      in_base: Span { start: 0, end: 15 },
+      in_merged: Span { start: 0, end: 19 },
+      base_wording: "the big red dog",
+      accepted: [small, brown],
+      rejected: [pronoun],
+    },
+  ]
+
+  expect merged.applied().map(it => (it.suggestions, it.in_merged))
+    == [([bang], Span { start: 23, end: 24 })]
+}
+
+test "rejecting every suggestion keeps the base wording" {
+  expect_clean(merge(dog, [pronoun, small], [by_marks([], [pronoun, small])]), dog)
+}
+
+test "a wording replaces the whole passage, and rejects all its suggestions" {
+  wording = each("a hound", "")
+  merged = merge(dog, [pronoun, small, brown, bang], [unmarked([pronoun, small, brown], wording)])
+  expect_clean(merged, "{wording} ran!")
+  expect merged.settled.map(it => (it.accepted, it.rejected)) == [([], [pronoun, small, brown])]
+}
+
+test "an undecided ruling settles nothing" {
+  half = Ruling.new([Mark { suggestion: pronoun, accept: true }, Mark { suggestion: small }])
+  expect merge(dog, [pronoun, small], [each(half, unmarked([pronoun, small]))])
+    == merge(dog, [pronoun, small])
+}
+
+const mat = "on the the mat"
+const first_the = Suggestion.delete("Ann", 3, 7)
+const second_the = Suggestion.delete("Bob", 7, 11)
+const old_the = Suggestion.insert("Cy", 7, "old ")
+
+test "accepted suggestions that are one fix are made once" {
+  listed = [first_the, second_the, old_the]
+  merged = merge(mat, listed, [by_marks([first_the, second_the], [old_the])])
+  expect_clean(merged, "on the mat")
+  expect merged.settled.map(it => (it.in_base, it.in_merged))
+    == [(Span { start: 3, end: 11 }, Span { start: 3, end: 7 })]
+  expect_clean(merge(mat, listed, [by_marks([first_the, old_the], [second_the])]), "on old the mat")
+}
+
+test "accepted suggestions are one fix even if only a rejected one kept them from it" {
+  others = [Suggestion.delete("Ann", 7, 11), Suggestion.replace("Cy", 0, 14, "here")]
+  ruling = by_marks([first_the, second_the], others)
+  expect_clean(merge(mat, ruling.suggestions(), [ruling]), "on the mat")
+}
+
+test "suggestions that different rulings accept aren't one fix" {
+  rulings = [
+    by_marks([Suggestion.delete("Ann", 0, 1)], [Suggestion.replace("Cy", 0, 1, "x")]),
+    by_marks(
+      [Suggestion.delete("Bob", 3, 4)],
+      [Suggestion.delete("Ann", 3, 4), Suggestion.replace("Cy", 3, 4, "y")],
+    ),
+  ]
+
+  expect_clean(merge("aaaa", rulings.flat_map(it => it.suggestions()), rulings), "aa")
+}
+
+test "a suggestion that's there twice can be accepted once and rejected once" {
+  merged = merge(dog, [small, pronoun, small], [by_marks([small], [small, pronoun])])
+  expect_clean(merged, "the small red dog ran")
+  expect merged.settled.map(it => (it.accepted, it.rejected)) == [([small], [pronoun, small])]
+}
