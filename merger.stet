@@ -8,7 +8,7 @@ must not panic
 import ./src/fixes
 import ./src/groups { Group }
 import ./src/settling { Docket }
-import ./rulings { Ruling }
+import ./rulings { RefusedRuling, Ruling }
 import ./suggestions { Flaw, Span, Suggestion, chars_of, with_wording }
 
 // A `conflict` is an open one, which no ruling has settled.
@@ -57,6 +57,7 @@ pub data Merge {
   passages: List<Passage>,
   invalid: List<Invalid>,
   settled: List<Settled> = [],  // What was decided in each of the passages that are settled.
+  refused_rulings: List<RefusedRuling> = [],
 }
 
 pub fn Merge.applied(self) -> List<Passage> {
@@ -71,11 +72,13 @@ pub fn Merge.conflicts(self) -> List<Passage> {
   @passages.filter(passage => passage.verdict == :conflict)
 }
 
-// True if there's no open conflict or invalid suggestion.
+// True if there's no open conflict, invalid suggestion or refused ruling.
 pub fn Merge.is_clean(self) -> Bool {
-  claim result == (@conflicts().is_empty() and @invalid.is_empty())
+  claim result == (@conflicts().is_empty() and @invalid.is_empty() and @refused_rulings.is_empty())
 
-  @invalid.is_empty() and @passages.all(passage => passage.verdict != :conflict)
+  @invalid.is_empty()
+    and @refused_rulings.is_empty()
+    and @passages.all(passage => passage.verdict != :conflict)
 }
 
 pub spec fn suggestions_in(passages: [Passage]) -> [Suggestion] {
@@ -183,7 +186,8 @@ pub fn merge(base: Str, suggestions: [Suggestion], rulings: [Ruling] = []) -> Me
 
   invalid = find_invalid(characters, flawed_in(characters, suggestions))
   settled = find_settled(passages, docket)
-  Merge { text, passages, invalid, settled }
+  refused_rulings = settling.find_refused(passages, rulings, docket)
+  Merge { text, passages, invalid, settled, refused_rulings }
 }
 
 // However the editors and their suggestions are listed, the whole result is the same.

@@ -47,3 +47,12 @@ pub fn Ruling.span(self) -> Span {
   for mark in @marks { end = max(end, mark.suggestion.end) }
   Span { start: @marks[0].suggestion.start, end }
 }
+
+// Why a decided ruling is refused. It's the first of these that applies.
+pub table RulingFlaw | message: Str {
+  stale              | "no conflict has just these suggestions"
+  repeated           | "another ruling is on the same conflict"
+  clash              | "what it accepts still conflicts"
+}
+
+pub data RefusedRuling { in_base: Span, flaw: RulingFlaw }

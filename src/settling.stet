@@ -1,6 +1,7 @@
-// Finds the conflict that each ruling belongs to, and settles those that can be.
+// Finds the conflict that each ruling belongs to, and settles it or refuses the ruling.
 import ./groups { Group }
-import ../rulings { Ruling }
+import ../merger { Passage }
+import ../rulings { RefusedRuling, Ruling, RulingFlaw }
 import ../suggestions { Span, Suggestion }
 
 // The rulings, looked up by the suggestions that they list.
@@ -46,4 +47,33 @@ fn wording_of(base: [Char], span: Span, ruling: Ruling) -> List<Char>? {
 
   written.extend(base[base_at..span.end])
   written
+}
+
+// Returns the decided rulings that settled none of the passages, sorted by span and then by flaw.
+pub fn find_refused(passages: [Passage], rulings: [Ruling], docket: Docket) -> List<RefusedRuling> {
+  if rulings.is_empty() { return [] }
+
+  var is_settled = Map<[Suggestion], Bool>()
+  for passage in passages {
+    if passage.verdict != :applied {
+      is_settled[passage.suggestions] = passage.verdict == :settled
+    }
+  }
+
+  var refused = rulings.filter_map(ruling => {
+    RefusedRuling { in_base: ruling.span(), flaw: try flaw_of(ruling, is_settled, docket) }
+  })
+
+  refused.sort_by(it => (it.in_base.start, it.in_base.end, Int(it.flaw)))
+  refused
+}
+
+// `is_settled` has every conflict, by its suggestions.
+fn flaw_of(ruling: Ruling, is_settled: Map<[Suggestion], Bool>, docket: Docket) -> RulingFlaw? {
+  if not ruling.is_decided() { return none }
+
+  listed = ruling.suggestions()
+  has_settled = is_settled.get(listed) else return :stale
+  if docket.only_on(listed) is none { return :repeated }
+  if has_settled { none } else { :clash }
 }

@@ -95,3 +95,79 @@ test "a suggestion that's there twice can be accepted once and rejected once" {
   expect_clean(merged, "the small red dog ran")
   expect merged.settled.map(it => (it.accepted, it.rejected)) == [([small], [pronoun, small])]
 }
+
+fn refusals(merged: Merge) -> List<Text> {
+  merged.refused_rulings.map(it => "{it.flaw.name} {it.in_base.start}..{it.in_base.end}")
+}
+
+test "a ruling clashes if what it accepts conflicts, or if it has a wording too" {
+  ruling = each(
+    by_marks([pronoun, small], [brown]),
+    Ruling.new(
+      [
+        Mark { suggestion: pronoun },
+        Mark { suggestion: small, accept: true },
+        Mark { suggestion: brown },
+      ],
+      "a hound",
+    ),
+  )
+
+  merged = merge(dog, [pronoun, small, brown, bang], [ruling])
+  expect merged.text == "the big red dog ran!"
+  expect merged.conflicts().size == 1
+  expect refusals(merged) == ["clash 0..15"]
+}
+
+const fox = "The quick fox"
+const a_fox = Suggestion.replace("Ann", 0, 3, "A")
+const one_fox = Suggestion.replace("Bob", 0, 3, "One")
+const sly = Suggestion.insert("Ann", 10, "sly ")
+const aged = Suggestion.insert("Bob", 10, "old ")
+
+fn for_ann() -> List<Ruling> { [by_marks([a_fox], [one_fox]), by_marks([sly], [aged])] }
+
+test "a late suggestion reopens its own conflict, and no other" {
+  listed = [a_fox, one_fox, sly, aged].list()
+  expect_clean(merge(fox, listed, for_ann()), "A quick sly fox")
+
+  merged = merge(fox, listed + [Suggestion.insert("Dee", 10, "red ")], for_ann())
+  expect merged.text == "A quick fox"
+  expect merged.conflicts().map(it => (it.editors(), it.in_merged))
+    == [(["Ann", "Bob", "Dee"], Span { start: 8, end: 8 })]
+  expect refusals(merged) == ["stale 10..10"]
+}
+
+test "a ruling is stale unless it has the same quotes, and each suggestion as many times" {
+  listed = each([sly, aged, aged].list(), [sly, Suggestion { ..aged, was: "" }])
+  merged = merge(fox, listed, [by_marks([sly], [aged])])
+  expect (merged.text, refusals(merged)) == (fox, ["stale 10..10"])
+}
+
+test "a ruling can't reject suggestions that aren't in conflict" {
+  merged = merge(fox, [sly], [by_marks([], [sly]), by_marks([], [sly]), unmarked([sly])])
+  expect (merged.text, merged.is_clean()) == ("The quick sly fox", false)
+  expect refusals(merged) == ["stale 10..10", "stale 10..10"]
+}
+
+test "a second ruling on a conflict leaves it open, even if it agrees or is undecided" {
+  (second, refused) = each((for_ann()[0], 2), (unmarked([a_fox, one_fox]), 1))
+  merged = merge(fox, [a_fox, one_fox, sly, aged], for_ann() + [second])
+  expect merged.text == "The quick sly fox"
+  expect merged.conflicts().map(it => it.in_base) == [Span { start: 0, end: 3 }]
+  expect refusals(merged) == List.filled(refused, "repeated 0..3")
+}
+
+test "refused rulings are sorted by span, and then by flaw" {
+  wild = Suggestion.delete("Di", Int.max_value(), Int.min_value())
+  rulings = [
+    by_marks([wild], []),
+    by_marks([sly, aged], []),
+    by_marks([sly], []),
+    by_marks([a_fox, one_fox], []),
+    unmarked([a_fox, one_fox]),
+  ].list()
+
+  expect refusals(merge(fox, [a_fox, one_fox, sly, aged], each(rulings, rulings.reversed())))
+    == ["repeated 0..3", "stale 10..10", "clash 10..10", "stale {wild.start}..{wild.end}"]
+}
