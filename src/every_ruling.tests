@@ -1,0 +1,161 @@
+// Compares the library with a slow model of rulings, which is built on the model in every_order. It
+// merges what a ruling accepts over the whole base, and calls none of the library's logic.
+import ./every_order { FewTweaks, outcome_of, text_of_order }
+import ../merger
+import ../rulings { Mark, RefusedRuling, Ruling, RulingFlaw }
+import ../suggestions { Span, Suggestion }
+
+// A ruling as it was written, with its marks in any order.
+data Entry { marks: List<Mark>, wording: Text? }
+
+fn Entry.listed(self) -> List<Suggestion> { @marks.map(it => it.suggestion) }
+
+fn Entry.accepted(self) -> List<Suggestion> {
+  Entry { ..self, marks: @marks.filter(it => it.accept == true) }.listed()
+    .sorted_by(it => it.sort_key())
+}
+
+fn Entry.is_decided(self) -> Bool {
+  @wording is not none or not @marks.any(it => it.accept is none)
+}
+
+fn Entry.belongs_to(self, chain: [Suggestion]) -> Bool {
+  (@listed() + chain).all(one => @listed().count(it => it == one) == chain.count(it => it == one))
+}
+
+fn span_of(chain: [Suggestion]) -> Span {
+  Span {
+    start: chain.map(it => it.start).min() else panic("it isn't empty"),
+    end: chain.map(it => it.end).max() else panic("it isn't empty"),
+  }
+}
+
+fn flaw_in(base: Str, conflicts: [List<Suggestion>], all: [Entry], entry: Entry) -> RulingFlaw? {
+  if not entry.is_decided() { return none }
+
+  chain = conflicts.first_where(it => entry.belongs_to(it)) else return :stale
+  if all.count(it => it.belongs_to(chain)) > 1 { return :repeated }
+  if entry.wording is not none and entry.accepted().size > 0 { return :clash }
+  if outcome_of(base, entry.accepted()).conflicts.size > 0 { :clash } else { none }
+}
+
+// What stands in the span, in a text that's the same as the base outside it. The base is ASCII.
+fn within(base: Str, span: Span, text: Str) -> Text {
+  text.strip_prefix(base[..span.start])?.strip_suffix(base[span.end..])
+    else panic("the text outside the span has changed")
+}
+
+data Rewrite { span: Span, wording: Text }
+
+fn expect_as_the_model(base: Str, listed: [Suggestion], entries: [Entry]) {
+  today = outcome_of(base, listed)
+  valid = listed.filter(it => not today.invalid.has(it))
+  var rewrites = today.applied.map(chain => {
+    span = span_of(chain)
+    Rewrite { span, wording: within(base, span, text_of_order(base, valid, chain)) }
+  })
+
+  var open = copy today.conflicts, refused = List<RefusedRuling>()
+  var settled = List<(Span, List<Suggestion>, Text)>()
+  for entry in entries.filter(it => it.is_decided()) {
+    span = span_of(entry.listed())
+    if flaw_in(base, today.conflicts, entries, entry) is some(flaw) {
+      refused.push(RefusedRuling { in_base: span, flaw })
+      continue
+    }
+
+    wording = entry.wording else within(base, span, outcome_of(base, entry.accepted()).text)
+    rewrites.push(Rewrite { span, wording })
+    settled.push((span, entry.accepted(), wording))
+    open.retain(chain => not entry.belongs_to(chain))
+  }
+
+  var text = Text(base)
+  for _, it in reverse rewrites.sorted_by(it => (it.span.start, it.span.end)) {
+    text = "{text[..it.span.start]}{it.wording}{text[it.span.end..]}"
+  }
+
+  merged = merger.merge(base, listed, entries.map(ruling_of))
+  expect merged.text == text
+  expect merged.applied().map(it => it.suggestions) == today.applied
+  expect merged.conflicts().map(it => it.suggestions) == open
+  expect merged.invalid.map(it => it.suggestion) == today.invalid
+  expect merged.refused_rulings
+    == refused.sorted_by(it => (it.in_base.start, it.in_base.end, Int(it.flaw)))
+  expect merged.settled.map(
+    it => (it.in_base, it.accepted, Text(text[it.in_merged.start..it.in_merged.end]))
+  ) == settled.sorted_by(it => (it.0.start, it.0.end))
+  expect merged.settled.all(
+    it => today.conflicts.has((it.accepted + it.rejected).sorted_by(one => one.sort_key()))
+  )
+  expect merged.is_clean() == (open.size + today.invalid.size + refused.size == 0)
+
+  backward = entries.reversed().map(it => ruling_of(Entry { ..it, marks: it.marks.reversed() }))
+  expect merger.merge(base, listed.reversed(), backward) == merged
+}
+
+fn ruling_of(entry: Entry) -> Ruling { Ruling.new(entry.marks, entry.wording) }
+
+// Accepts the suggestions whose bits are set, and rejects the rest.
+fn marked(chain: [Suggestion], bits: Int) -> List<Mark> {
+  List.filled_by(chain.size, i => Mark { suggestion: chain[i], accept: (bits >> i) % 2 == 1 })
+}
+
+test "every way to mark a conflict that covers a short text is as the model says" {
+  base = each("aaa", "aba")
+  var edits = List<Suggestion>()
+  for start in 0..=3 {
+    for end in start..=3 {
+      for text in ["", "a"] { edits.push(Suggestion.replace("Ann", start, end, text)) }
+    }
+  }
+
+  for i in 0..edits.size {
+    for j in i..edits.size {
+      listed = [
+        edits[i],
+        Suggestion { ..edits[j], editor: "Bob" },
+        Suggestion.replace("Cy", 0, 3, "x"),
+      ]
+      for chain in outcome_of(base, listed).conflicts {
+        for bits in 0..1 << chain.size {
+          expect_as_the_model(base, listed, [Entry { marks: marked(chain, bits), wording: none }])
+        }
+      }
+    }
+  }
+}
+
+// How a drawn ruling departs from plain marks on all of a passage's suggestions.
+type Twist = plain | one_unmarked | worded | one_dropped | one_doubled | one_quoted
+type Bits = Int where 0 <= it < 32
+type Which = Int where 0 <= it <= 2
+data Drawn { which: Which, bits: Bits, twist: Twist }
+type FewDrawn = List<Drawn> where it.size <= 3
+
+fn Drawn.entry(self, chain: [Suggestion]) -> Entry {
+  var entry = Entry { marks: marked(chain, @bits), wording: none }
+  match @twist {
+    :plain => {}
+    :one_unmarked => entry.marks[0].accept = none
+    :worded => entry = Entry { marks: marked(chain, @bits % 2), wording: "w".repeat(@bits % 3) }
+    :one_dropped => if chain.size > 1 { entry.marks.remove(0) }
+    :one_doubled => entry.marks.push(entry.marks[0])
+    :one_quoted => entry.marks[0].suggestion.follows = ""
+  }
+
+  entry
+}
+
+test "random rulings on random edits are as the model says" (tweaks: FewTweaks, drawn: FewDrawn) {
+  base = each("aaaaaaa", "abababa")
+
+  // This rival makes sure that most runs have a conflict to rule on.
+  var listed = tweaks.first_items(4).map(it => it.suggestion())
+  if listed.first() is some(first) { listed.push(Suggestion { ..first, editor: "Ed", text: "x" }) }
+
+  today = outcome_of(base, listed)
+  chains = today.conflicts + today.applied
+  entries = drawn.filter_map(it => it.entry(try chains.get(it.which % max(chains.size, 1))))
+  expect_as_the_model(base, listed, entries)
+}
