@@ -1,4 +1,4 @@
-// merge-suggestions [--json] BASE SUGGESTIONS...
+// merge-suggestions [--json] [--rulings FILE] BASE SUGGESTIONS...
 //
 // Writes the merged text to standard output, and what was refused to standard error. With --json,
 // standard output gets both, along with what was applied.
@@ -8,8 +8,10 @@ import cli
 import io
 import merger
 import system
+import merger/rulings { Ruling }
 import merger/suggestions { Suggestion }
 import ./report
+import ./rulings_file
 import ./suggestion_file
 
 const program_name = "merge-suggestions"
@@ -18,14 +20,22 @@ const exit_refused: u8 = 1
 const exit_bad_input: u8 = 2
 const exit_output_lost: u8 = 3
 
+// As a plain option, a second file of rulings would silently take the place of the first.
+type RulingsFiles = List<cli.File> where it.size <= 1, "was given twice"
+
 // Merges editors' suggestions into a base text, and refuses those that conflict.
 data Options {
   json: Bool,             // print the text and the fate of every suggestion as JSON
+  rulings: RulingsFiles,  // settle conflicts by the rulings in this JSON file
   base: cli.File,         // the text that all the editors marked up, in UTF-8
   files: List<cli.File>,  // a JSON file of suggestions from each editor
 }
 
-Options is cli.Cli { base as "BASE", files as "SUGGESTIONS" }
+Options is cli.Cli {
+  rulings as "--rulings FILE", base as "BASE", files as "SUGGESTIONS"
+}
+
+fn Options.has_rulings(self) -> Bool { not @rulings.is_empty() }
 
 // The ways that a run can fail. Each one holds the message for the user.
 type Failure = bad_input(Text) | output_lost(Text)
@@ -41,6 +51,17 @@ fn read_suggestions(file: cli.File) -> List<Suggestion> {
 
   contents = io.read(file.path()) catch e { fail Failure.bad_input("{e}") }
   suggestion_file.parse(contents) catch e { fail Failure.bad_input("\"{file.text()}\": {e}") }
+}
+
+fn read_rulings(file: cli.File) -> List<Ruling> {
+  claim if succeeds {
+    any io.read(path, _) returned contents {
+      path == file.path() and rulings_file.parse(contents) == result
+    }
+  }
+
+  contents = io.read(file.path()) catch e { fail Failure.bad_input("{e}") }
+  rulings_file.parse(contents) catch e { fail Failure.bad_input("\"{file.text()}\": {e}") }
 }
 
 fn write_output(output: Str) {
@@ -67,11 +88,17 @@ fn write_refusal(line: Str) {
 fn run(options: Options) -> u8 {
   // What's merged is the base file's text, and all the suggestions of all the files.
   claim before read_suggestions(file) { options.files.get(read_suggestions.calls.size) == file }
-  claim before merger.merge(text, listed) {
+  claim before merger.merge(text, listed, _) {
     read_suggestions never failed
       and read_suggestions.calls.size == options.files.size
       and listed == read_suggestions.calls.flat_map(call => call.result else [])
       and any io.read_text(path, _) returned read { path == options.base.path() and read == text }
+  }
+
+  // Its rulings are those of the file that was named, if there's one.
+  claim before read_rulings(file) { options.rulings.first() == file }
+  claim before merger.merge(_, _, rulings) {
+    if options.rulings.is_empty() { rulings.is_empty() } else { read_rulings returned rulings }
   }
 
   // The output and the exit code are that merge's.
@@ -79,7 +106,12 @@ fn run(options: Options) -> u8 {
   claim before write_output(_) { merger.merge returned _ }
   claim if succeeds {
     any merger.merge returned merged {
-      expected = if options.json { report.as_json(merged) } else { merged.text }
+      expected = if options.json {
+        report.as_json(merged, options.has_rulings())
+      } else {
+        merged.text
+      }
+
       io.printed() == expected.bytes and result == if merged.is_clean() { 0 } else { 1 }
     }
   }
@@ -101,10 +133,12 @@ fn run(options: Options) -> u8 {
   }
 
   base = io.read_text(options.base.path()) catch e { fail Failure.bad_input("{e}") }
-  merged = merger.merge(base, options.files.flat_map(file => read_suggestions(file)))
+  listed = options.files.flat_map(file => read_suggestions(file))
+  rulings = options.rulings.flat_map(file => read_rulings(file))
+  merged = merger.merge(base, listed, rulings)
 
   if options.json {
-    write_output(report.as_json(merged))
+    write_output(report.as_json(merged, options.has_rulings()))
   } else {
     write_output(merged.text)
     for line in report.refusals(base, merged) { write_refusal(line) }

@@ -1,6 +1,7 @@
 // Describes a merge for the command's user.
 import json { Json }
-import merger { Invalid, Merge, Passage }
+import merger { Invalid, Merge, Passage, Settled }
+import merger/rulings { RefusedRuling }
 import merger/suggestions { Span, Suggestion }
 
 // How many characters of the base text are shown on each side of a conflict, to help find it.
@@ -11,29 +12,40 @@ data Document is Json {
   applied: List<Passage>,
   conflicts: List<Passage>,
   invalid: List<Invalid>,
+  settled: List<Settled>? = none,
+  refused_rulings: List<RefusedRuling>? = none,
 }
 
-// Returns the merged text and the fate of every suggestion, for another program to read.
-pub fn as_json(merged: Merge) -> Text {
+// Returns the merged text and the fate of every suggestion, for another program to read. The
+// lists about rulings are left out unless a file of them was given, though it may be empty.
+pub fn as_json(merged: Merge, has_rulings: Bool) -> Text {
   // Nothing is lost on the way out: a JSON reader gets all of it back.
   claim json.try_decode<Document>(result) is some(read_back)
     and read_back.text == merged.text
     and read_back.applied == merged.applied()
     and read_back.conflicts == merged.conflicts()
     and read_back.invalid == merged.invalid
+    and if has_rulings {
+      read_back.settled == merged.settled and read_back.refused_rulings == merged.refused_rulings
+    } else {
+      read_back.settled is none and read_back.refused_rulings is none
+    }
 
   document = Document {
     text: merged.text,
     applied: merged.applied(),
     conflicts: merged.conflicts(),
     invalid: merged.invalid,
+    settled: if has_rulings { merged.settled } else { none },
+    refused_rulings: if has_rulings { merged.refused_rulings } else { none },
   }
 
   json.encode(document) + "\n"
 }
 
-// Returns a few lines for each conflict, and one for each invalid suggestion. Names and wordings
-// are quoted as in JSON, so that a line break in one can't pass for a line of the report.
+// Returns a few lines for each open conflict, and one for each invalid suggestion or refused
+// ruling. Names and wordings are quoted as in JSON, so that a line break in one can't pass for a
+// line of the report.
 // allow(slow-guard): it goes through the passages anyway
 pub fn refusals(base: Str, merged: Merge) -> List<Text> {
   require lies_within(merged.passages, base.char_count())
@@ -48,8 +60,14 @@ pub fn refusals(base: Str, merged: Merge) -> List<Text> {
     result.has("invalid: {describe(invalid.suggestion)}: {invalid.flaw.message}")
   }
 
+  claim every refused in merged.refused_rulings {
+    result.has("refused ruling at {position(refused.in_base)}: {refused.flaw.message}")
+  }
+
   claim result.size
-    == merged.conflicts().sum(conflict => 1 + conflict.suggestions.size) + merged.invalid.size
+    == merged.conflicts().sum(conflict => 1 + conflict.suggestions.size)
+      + merged.invalid.size
+      + merged.refused_rulings.size
 
   characters = base.char_list()
   var lines = List<Text>()
@@ -60,6 +78,10 @@ pub fn refusals(base: Str, merged: Merge) -> List<Text> {
 
   for invalid in merged.invalid {
     lines.push("invalid: {describe(invalid.suggestion)}: {invalid.flaw.message}")
+  }
+
+  for refused in merged.refused_rulings {
+    lines.push("refused ruling at {position(refused.in_base)}: {refused.flaw.message}")
   }
 
   lines

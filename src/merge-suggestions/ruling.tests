@@ -1,0 +1,168 @@
+// Runs the real main on rounds of rulings.
+import json
+import server/scenarios { CommandResult, run_command, write_file }
+import ./main
+
+// A suggestion, with its editor, start, end and text.
+type Edit = (Str, Int, Int, Str)
+
+fn fields_of(it: Edit) -> Text {
+  "\"start\": {it.1}, \"end\": {it.2}, \"text\": {json.quote(it.3)}"
+}
+
+// Runs the scene with the file `base`, and a file for each editor that has the editor's name.
+fn with_files(base: Str, edits: [Edit], scene: fn()) {
+  scenarios.run(main.main, autostart: false, files: [("base", base.bytes)], () => {
+    for editor, own in edits.group_by(it => it.0) {
+      listed = own.map(it => "\{{fields_of(it)}}").join(", ")
+      write_file(editor, "\{\"editor\": \"{editor}\", \"suggestions\": [{listed}]}")
+    }
+
+    scene()
+  })
+}
+
+// The marks and the wording are JSON.
+fn entry(edits: [Edit], marks: [Str], wording: Str = "null") -> Text {
+  rows = List.filled_by(edits.size, i => {
+    "\{\"editor\": \"{edits[i].0}\", {fields_of(edits[i])}, \"accept\": {marks[i]}}"
+  })
+
+  "\{\"wording\": {wording}, \"suggestions\": [{rows.join(", ")}]}"
+}
+
+fn write_rulings(entries: [Text]) {
+  write_file("rulings", "\{\"rulings\": [{entries.join(", ")}]}")
+}
+
+const two_lines = "One.\nThe quick fox"
+const insertions: [Edit] = [("Ann", 15, 15, "sly "), ("Bob", 15, 15, "old "), ("Cy", 0, 3, "Two")]
+
+test "a settled conflict is off standard error, and doesn't spoil the exit code" with scenarios {
+  (mark, line) = each(("true", "The quick sly fox"), ("false", "The quick fox"))
+  with_files(two_lines, insertions, () => {
+    write_rulings([entry(insertions[..2], [mark, "false"])])
+    expect run_command("--rulings rulings base Ann Bob Cy")
+      == CommandResult { stdout: "Two.\n{line}" }
+  })
+}
+
+test "a refused ruling gets a line after the conflicts and the invalid suggestions" with scenarios {
+  with_files(two_lines, insertions + [("Di", 3, 2, "")], () => {
+    write_rulings([entry(insertions[..2], ["true", "true"])])
+    expect run_command("--rulings rulings base Ann Bob Cy Di") == CommandResult {
+      exit_code: 1,
+      stdout: "Two.\nThe quick fox",
+      stderr: """
+        conflict at 15: "One.\\nThe quick []fox"
+          "Ann" inserts "sly " at 15
+          "Bob" inserts "old " at 15
+        invalid: "Di" deletes 3..2: it ends before it starts
+        refused ruling at 15: what it accepts still conflicts
+
+        """,
+    }
+  })
+}
+
+const dog: [Edit] = [
+  ("Ann", 0, 15, "it"),
+  ("Bob", 4, 7, "small"),
+  ("Cy", 8, 11, "brown"),
+  ("Cy", 19, 19, "!"),
+]
+
+test "--json lists a settled passage apart from the open conflicts" with scenarios {
+  expected = `
+    {"text":"the small brown dog ran!",
+    "applied":[{"verdict":"applied",
+      "in_base":{"start":19,"end":19},"in_merged":{"start":23,"end":24},"base_wording":"",
+      "suggestions":[{"start":19,"end":19,"editor":"Cy","text":"!"}]}],
+    "conflicts":[],"invalid":[],
+    "settled":[{"verdict":"settled",
+      "in_base":{"start":0,"end":15},"in_merged":{"start":0,"end":19},
+      "base_wording":"the big red dog",
+      "accepted":[{"start":4,"end":7,"editor":"Bob","text":"small"},
+        {"start":8,"end":11,"editor":"Cy","text":"brown"}],
+      "rejected":[{"start":0,"end":15,"editor":"Ann","text":"it"}]}],
+    "refused_rulings":[]}
+    `
+
+  one_line = expected.lines().map(line => line.trim()).join("")
+  with_files("the big red dog ran", dog, () => {
+    write_rulings([entry(dog[..3], ["false", "true", "true"])])
+    expect run_command("--json --rulings rulings base Ann Bob Cy")
+      == CommandResult { stdout: "{one_line}\n" }
+  })
+}
+
+const fox: [Edit] = [
+  ("Ann", 0, 3, "A"),
+  ("Bob", 0, 3, "One"),
+  ("Ann", 10, 10, "sly "),
+  ("Bob", 10, 10, "old "),
+  ("Dee", 10, 10, "red "),
+]
+
+fn for_ann() -> List<Text> {
+  [entry(fox[..2], ["true", "false"]), entry(fox[2..4], ["true", "false"])]
+}
+
+test "--json lists each refused ruling" with scenarios {
+  repeated = `{"in_base":{"start":0,"end":3},"flaw":"repeated"}`
+  with_files("The quick fox", fox, () => {
+    write_rulings(for_ann() + [for_ann()[0]])
+    run = run_command("--json --rulings rulings base Ann Bob")
+    expect (run.exit_code, run.stderr) == (1, "")
+    expect run.stdout.starts_with(`{"text":"The quick sly fox"`)
+    expect run.stdout.ends_with("\"refused_rulings\":[{repeated},{repeated}]}\n")
+  })
+}
+
+test "rulings whose conflicts are gone are stale, which alone makes the exit code 1"
+    with scenarios {
+  with_files("The quick fox", fox, () => {
+    write_rulings(for_ann().reversed())
+    expect run_command("--rulings rulings base Ann") == CommandResult {
+      exit_code: 1,
+      stdout: "A quick sly fox",
+      stderr: """
+        refused ruling at 0..3: no conflict has just these suggestions
+        refused ruling at 10: no conflict has just these suggestions
+
+        """,
+    }
+  })
+}
+
+test "a file with no rulings only adds two empty lists to --json" with scenarios {
+  with_files(two_lines, insertions, () => {
+    write_rulings([])
+    expect run_command("--rulings rulings base Ann Bob Cy") == run_command("base Ann Bob Cy")
+
+    today = run_command("--json base Ann Bob Cy")
+    stdout = today.stdout.trim_suffix("}\n") + `,"settled":[],"refused_rulings":[]}` + "\n"
+    expect run_command("--json --rulings rulings base Ann Bob Cy")
+      == CommandResult { ..today, stdout }
+  })
+}
+
+test "a bad file of rulings, or a second one, stops the run before any output" with scenarios {
+  good = entry(insertions[..2], ["true", "false"])
+  (written, options) = each(
+    (good.replace("true", `"yes"`), ""),
+    (good.replace("accept", "acept"), ""),
+    (entry([], []), ""),
+    (good, "--rulings rulings"),
+  )
+
+  with_files(two_lines, insertions, () => {
+    write_rulings([written])
+    run = run_command("--rulings rulings {options} base Ann Bob")
+    expect (run.exit_code, run.stdout) == (2, "")
+    expect run_command("--rulings x base Ann Bob") == CommandResult {
+      exit_code: 2,
+      stderr: "merge-suggestions: \"x\": no such file or folder\n",
+    }
+  })
+}
