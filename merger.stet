@@ -8,7 +8,7 @@ must not panic
 import ./src/fixes
 import ./src/groups { Group }
 import ./src/settling { Docket }
-import ./rulings { RefusedRuling, Ruling }
+import ./rulings { Mark, RefusedRuling, Ruling }
 import ./suggestions { Flaw, Span, Suggestion, chars_of, with_wording }
 
 // A `conflict` is an open one, which no ruling has settled.
@@ -79,6 +79,20 @@ pub fn Merge.is_clean(self) -> Bool {
   @invalid.is_empty()
     and @refused_rulings.is_empty()
     and @passages.all(passage => passage.verdict != :conflict)
+}
+
+// A conflict, open or settled, and a ruling that belongs to it, for the managing editor to fill in.
+pub data WorksheetEntry { conflict: Passage, ruling: Ruling }
+
+// Returns an entry for each conflict, in the order of the text. If just one of the rulings belongs
+// to it, that's kept as it is, even if it's undecided or a clash. Otherwise its ruling is blank.
+pub fn Merge.worksheet(self, rulings: [Ruling] = []) -> List<WorksheetEntry> {
+  docket = Docket.new(rulings)
+  @passages.filter(passage => passage.verdict != :applied).map(conflict => {
+    ruling = docket.only_on(conflict.suggestions)
+      else Ruling.new(conflict.suggestions.map(suggestion => Mark { suggestion }))
+    WorksheetEntry { conflict, ruling }
+  })
 }
 
 pub spec fn suggestions_in(passages: [Passage]) -> [Suggestion] {

@@ -75,7 +75,8 @@ fn expect_as_the_model(base: Str, listed: [Suggestion], entries: [Entry]) {
     text = "{text[..it.span.start]}{it.wording}{text[it.span.end..]}"
   }
 
-  merged = merger.merge(base, listed, entries.map(ruling_of))
+  rulings = entries.map(ruling_of)
+  merged = merger.merge(base, listed, rulings)
   expect merged.text == text
   expect merged.applied().map(it => it.suggestions) == today.applied
   expect merged.conflicts().map(it => it.suggestions) == open
@@ -89,6 +90,16 @@ fn expect_as_the_model(base: Str, listed: [Suggestion], entries: [Entry]) {
     it => today.conflicts.has((it.accepted + it.rejected).sorted_by(one => one.sort_key()))
   )
   expect merged.is_clean() == (open.size + today.invalid.size + refused.size == 0)
+
+  next_round = merged.worksheet(rulings).map(it => it.ruling)
+  expect next_round == today.conflicts.map(chain => {
+    [only] = entries.filter(it => it.belongs_to(chain))
+      else return Ruling.new(chain.map(suggestion => Mark { suggestion }))
+    ruling_of(only)
+  })
+
+  // Giving the worksheet back loses no decision.
+  expect merger.merge(base, listed, next_round).passages == merged.passages
 
   backward = entries.reversed().map(it => ruling_of(Entry { ..it, marks: it.marks.reversed() }))
   expect merger.merge(base, listed.reversed(), backward) == merged

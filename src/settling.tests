@@ -171,3 +171,20 @@ test "refused rulings are sorted by span, and then by flaw" {
   expect refusals(merge(fox, [a_fox, one_fox, sly, aged], each(rulings, rulings.reversed())))
     == ["repeated 0..3", "stale 10..10", "clash 10..10", "stale {wild.start}..{wild.end}"]
 }
+
+fn next_round(listed: [Suggestion], rulings: [Ruling]) -> List<Ruling> {
+  merge(fox, listed, rulings).worksheet(rulings).map(entry => entry.ruling)
+}
+
+test "a worksheet keeps a conflict's only ruling, whatever it says" {
+  half = Ruling.new([Mark { suggestion: sly, accept: true }, Mark { suggestion: aged }])
+  only = each(for_ann()[1], by_marks([sly, aged], []), unmarked([sly, aged], ""), half)
+  expect next_round([a_fox, sly, aged], [only]) == [only]
+}
+
+test "a worksheet drops stale and repeated rulings, and leaves their conflicts blank" {
+  listed = [a_fox, one_fox, sly, aged, aged]
+  blank = [unmarked([a_fox, one_fox]), unmarked([sly, aged, aged])]
+  expect next_round(listed, for_ann() + [for_ann()[0]]) == blank
+  expect next_round(listed, []) == blank
+}
