@@ -1,7 +1,8 @@
-// merge-suggestions [--json] [--rulings FILE] BASE SUGGESTIONS...
+// merge-suggestions [--json | --worksheet] [--rulings FILE] BASE SUGGESTIONS...
 //
 // Writes the merged text to standard output, and what was refused to standard error. With --json,
-// standard output gets both, along with what was applied.
+// standard output gets both, along with what was applied. With --worksheet, it gets a file of
+// rulings to fill in, in place of the text.
 must not panic
 
 import cli
@@ -26,10 +27,11 @@ type RulingsFiles = List<cli.File> where it.size <= 1, "was given twice"
 // Merges editors' suggestions into a base text, and refuses those that conflict.
 data Options {
   json: Bool,             // print the text and the fate of every suggestion as JSON
+  worksheet: Bool,        // print the conflicts as a file of rulings, in place of the text
   rulings: RulingsFiles,  // settle conflicts by the rulings in this JSON file
   base: cli.File,         // the text that all the editors marked up, in UTF-8
   files: List<cli.File>,  // a JSON file of suggestions from each editor
-}
+} where not (json and worksheet), "--json and --worksheet can't be used together"
 
 Options is cli.Cli {
   rulings as "--rulings FILE", base as "BASE", files as "SUGGESTIONS"
@@ -112,7 +114,14 @@ fn run(options: Options) -> u8 {
         merged.text
       }
 
-      io.printed() == expected.bytes and result == if merged.is_clean() { 0 } else { 1 }
+      (options.worksheet or io.printed() == expected.bytes)
+        and result == if merged.is_clean() { 0 } else { 1 }
+    }
+  }
+
+  claim if succeeds and options.worksheet {
+    any merger.merge(text, _, rulings) returned merged {
+      io.printed() == report.worksheet(text, merged.worksheet(rulings)).bytes
     }
   }
 
@@ -140,7 +149,12 @@ fn run(options: Options) -> u8 {
   if options.json {
     write_output(report.as_json(merged, options.has_rulings()))
   } else {
-    write_output(merged.text)
+    if options.worksheet {
+      write_output(report.worksheet(base, merged.worksheet(rulings)))
+    } else {
+      write_output(merged.text)
+    }
+
     for line in report.refusals(base, merged) { write_refusal(line) }
   }
 

@@ -1,7 +1,7 @@
 // Describes a merge for the command's user.
 import json { Json }
-import merger { Invalid, Merge, Passage, Settled }
-import merger/rulings { RefusedRuling }
+import merger { Invalid, Merge, Passage, Settled, WorksheetEntry }
+import merger/rulings { Mark, RefusedRuling }
 import merger/suggestions { Span, Suggestion }
 
 // How many characters of the base text are shown on each side of a conflict, to help find it.
@@ -85,6 +85,31 @@ pub fn refusals(base: Str, merged: Merge) -> List<Text> {
   }
 
   lines
+}
+
+// Returns a rulings file for a person to fill in, with each suggestion on its own line.
+pub fn worksheet(base: Str, entries: [WorksheetEntry]) -> Text {
+  characters = base.char_list()
+  var written = List<Text>(), line = 1, counted = 0
+  for entry in entries {
+    line += characters[counted..entry.conflict.in_base.start].count(it => it == '\n')
+    counted = entry.conflict.in_base.start
+    heading = "\"line\": {line}, \"context\": {excerpt(characters, entry.conflict)}"
+    wording = json.encode(entry.ruling.wording)
+    rows = entry.ruling.marks.map(mark => "\n    {row_for(mark)}").join(",")
+    written.push("\n  \{{heading}, \"wording\": {wording}, \"suggestions\": [{rows}]}")
+  }
+
+  "\{\"rulings\": [{written.join(",")}]}\n"
+}
+
+fn row_for(mark: Mark) -> Text {
+  it = mark.suggestion
+  var row = "\"start\": {it.start}, \"end\": {it.end}"
+  row.add(", \"editor\": {json.quote(it.editor)}, \"text\": {json.quote(it.text)}")
+  if it.was is some(was) { row.add(", \"was\": {json.quote(was)}") }
+  if it.follows is some(follows) { row.add(", \"follows\": {json.quote(follows)}") }
+  "\{{row}, \"accept\": {json.encode(mark.accept)}}"
 }
 
 fn lies_within(passages: [Passage], base_length: Int) -> Bool {

@@ -166,3 +166,63 @@ test "a bad file of rulings, or a second one, stops the run before any output" w
     }
   })
 }
+
+test "a blank or half-marked worksheet, given back, changes nothing" with scenarios {
+  with_files(two_lines, insertions, () => {
+    today = run_command("base Ann Bob Cy")
+    blank = run_command("--worksheet base Ann Bob Cy")
+    expect blank == CommandResult {
+      exit_code: 1,
+      stderr: today.stderr,
+      stdout: """
+        \{"rulings": [
+          \{"line": 2, "context": "One.\\nThe quick []fox", "wording": null, "suggestions": [
+            \{"start": 15, "end": 15, "editor": "Ann", "text": "sly ", "accept": null},
+            \{"start": 15, "end": 15, "editor": "Bob", "text": "old ", "accept": null}]}]}
+
+        """,
+    }
+
+    half_marked = blank.stdout.replace(`"sly ", "accept": null`, `"sly ", "accept": true`)
+    for contents in [blank.stdout, half_marked] {
+      write_file("rulings", contents)
+      expect run_command("--rulings rulings base Ann Bob Cy") == today
+      expect run_command("--worksheet --rulings rulings base Ann Bob Cy").stdout == contents
+    }
+  })
+}
+
+test "after a late file, the worksheet keeps the ruling that still holds" with scenarios {
+  with_files("The quick fox", fox, () => {
+    write_rulings(for_ann())
+    expect run_command("--rulings rulings base Ann Bob")
+      == CommandResult { stdout: "A quick sly fox" }
+
+    late = run_command("--rulings rulings base Ann Bob Dee")
+    expect (late.exit_code, late.stdout) == (1, "A quick fox")
+    expect late.stderr.ends_with("\nrefused ruling at 10: no conflict has just these suggestions\n")
+    expect run_command("--worksheet --rulings rulings base Dee Bob Ann") == CommandResult {
+      ..late,
+      stdout: """
+        \{"rulings": [
+          \{"line": 1, "context": "[The] quick fox", "wording": null, "suggestions": [
+            \{"start": 0, "end": 3, "editor": "Ann", "text": "A", "accept": true},
+            \{"start": 0, "end": 3, "editor": "Bob", "text": "One", "accept": false}]},
+          \{"line": 1, "context": "The quick []fox", "wording": null, "suggestions": [
+            \{"start": 10, "end": 10, "editor": "Ann", "text": "sly ", "accept": null},
+            \{"start": 10, "end": 10, "editor": "Bob", "text": "old ", "accept": null},
+            \{"start": 10, "end": 10, "editor": "Dee", "text": "red ", "accept": null}]}]}
+
+        """,
+    }
+  })
+}
+
+test "a merge with no conflicts has an empty worksheet, and --json has none" with scenarios {
+  with_files(two_lines, insertions, () => {
+    expect run_command("--worksheet base Ann") == CommandResult { stdout: "\{\"rulings\": []}\n" }
+
+    run = run_command("--worksheet --json base Ann Bob")
+    expect (run.exit_code, run.stdout) == (2, "")
+  })
+}
