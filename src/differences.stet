@@ -31,15 +31,22 @@ pub fn find(base: [Char], valid: [Suggestion]) -> List<Difference?> {
   claim result.size == valid.size
   claim every i, suggestion in valid { is_difference_of(base, suggestion, result[i]) }
 
-  var repeats = Repeats.new(base), found = List<Difference?>()
+  // Nothing slides backward, so the text before the first suggestion is never searched.
+  first = valid.min_by(it => it.start) else return []
+  var repeats = Repeats.new(base[first.start..]), found = List<Difference?>()
   for suggestion in valid { found.push(difference(base, edit repeats, suggestion)) }
   found
 }
 
 fn difference(base: [Char], edit repeats: Repeats, suggestion: Suggestion) -> Difference? {
-  proved require repeats.text == base and 0 <= suggestion.start <= suggestion.end <= base.size
+  proved require 0
+    <= base.size - repeats.text.size
+    <= suggestion.start
+    <= suggestion.end
+    <= base.size
+  proved require repeats.text == base[base.size - repeats.text.size..]
 
-  claim repeats.text == base and is_difference_of(base, suggestion, result)
+  claim repeats.text == old repeats.text and is_difference_of(base, suggestion, result)
 
   wording = suggestion.text.char_list()
   kept = wording.common_prefix(base[suggestion.start..]).size
@@ -48,7 +55,8 @@ fn difference(base: [Char], edit repeats: Repeats, suggestion: Suggestion) -> Di
   if start == suggestion.end { return none }
 
   // It only removes or repeats base text, so it can slide along for as long as that text recurs.
-  slide = repeats.match_length(start, suggestion.end)
+  skipped = base.size - repeats.text.size
+  slide = repeats.match_length(start - skipped, suggestion.end - skipped)
   trimmed(base, start + slide, suggestion.end + slide, [])
 }
 

@@ -52,7 +52,10 @@ pub fn find(base: [Char], valid: [Suggestion]) -> List<Int?> {
 
   claim are_fixes_of(base, valid, result)
 
-  found = differences.find(base, valid)
+  // The text after the last suggestion can't tell any of them apart. Leaving it out keeps the work
+  // for each ruling within its own passage, however far the text goes on repeating.
+  furthest = valid.max_by(it => it.end) else return []
+  found = differences.find(base[..furthest.end], valid)
   change = last_alike(found)
 
   // Differences are equal exactly if their texts are.

@@ -1,0 +1,80 @@
+#!/usr/bin/env python3
+# Runs the built program, $PROGRAM, on rounds of fifty thousand rulings on four million characters.
+import json
+import os
+import subprocess
+import tempfile
+
+COUNT = 50_000
+WIDTH = 80
+SIZE = COUNT * WIDTH
+
+
+def write(name, text):
+    with open(name, "w", encoding="utf-8") as file:
+        file.write(text)
+
+
+def run(editors, *options):
+    command = [os.environ["PROGRAM"], *options, "base", *editors]
+    return subprocess.run(command, capture_output=True, encoding="utf-8", timeout=20)
+
+
+# Writes the files, and returns the entries of their worksheet with all but Cy's accepted.
+def overrule_cy(base, edits_by_editor):
+    write("base", base)
+    for editor, edits in edits_by_editor.items():
+        suggestions = [{"start": start, "end": end, "text": text} for start, end, text in edits]
+        write(editor, json.dumps({"editor": editor, "suggestions": suggestions}))
+    entries = json.loads(run(edits_by_editor, "--worksheet").stdout)["rulings"]
+    for entry in entries:
+        for suggestion in entry["suggestions"]:
+            suggestion["accept"] = suggestion["editor"] != "Cy"
+    return entries
+
+
+def rule(entries, *options):
+    write("rulings", json.dumps({"rulings": entries}))
+    return run(["Ann", "Bob", "Cy"], "--rulings", "rulings", *options)
+
+
+def in_each_line(start, end, text):
+    return [(offset + start, offset + end, text) for offset in range(0, SIZE, WIDTH)]
+
+
+scratch = tempfile.TemporaryDirectory()
+os.chdir(scratch.name)
+
+# Each line has a conflict between a fix and an insertion.
+LINE = "Thé 🦊 sat on the the mat".ljust(WIDTH - 1, ".") + "\n"
+entries = overrule_cy(LINE * COUNT, {
+    "Ann": in_each_line(13, 17, ""),
+    "Bob": in_each_line(17, 21, ""),
+    "Cy": in_each_line(17, 17, "old "),
+})
+assert [entry["line"] for entry in entries] == list(range(1, COUNT + 1))
+done = rule(entries[::-1])
+assert (done.returncode, done.stderr) == (0, "")
+assert done.stdout == LINE.replace("the the", "the") * COUNT
+assert json.loads(rule(entries, "--worksheet").stdout)["rulings"] == entries
+
+report = json.loads(rule(entries * 2, "--json").stdout)
+assert (len(report["conflicts"]), len(report["refused_rulings"])) == (COUNT, 2 * COUNT)
+
+# In a text of one letter, what each ruling accepts could be made anywhere.
+entries = overrule_cy("a" * SIZE, {
+    "Ann": in_each_line(0, 3, ""),
+    "Bob": in_each_line(70, 73, ""),
+    "Cy": in_each_line(0, 73, "b"),
+})
+done = rule(entries)
+assert (done.returncode, done.stdout, done.stderr) == (0, "a" * (SIZE - 3 * COUNT), "")
+
+# One conflict covers all of that text, and has every suggestion.
+entries = overrule_cy("a" * SIZE, {
+    "Ann": in_each_line(0, 3, ""),
+    "Bob": in_each_line(40, 40, "a"),
+    "Cy": [(0, SIZE, "b")],
+})
+done = rule(entries)
+assert (len(entries), done.returncode, done.stdout) == (1, 0, "a" * (SIZE - 2 * COUNT))
