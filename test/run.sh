@@ -33,6 +33,13 @@ expect_exit 1 "$PROGRAM" base ann bob
 diff base out
 expect_text err 'conflict at 4..9'
 
+# A round of rulings. A flag may be repeated, but a second file of rulings is refused.
+expect_exit 1 "$PROGRAM" --worksheet --worksheet base ann bob
+sed -e '/Ann/s/null/false/' -e '/Bob/s/null/true/' out > rulings
+expect_exit 0 "$PROGRAM" --rulings rulings base ann bob
+echo 'The sly brown fox' | diff - out
+expect_exit 2 "$PROGRAM" --rulings rulings --rulings rulings base ann bob
+
 expect_exit 2 "$PROGRAM" base missing
 expect_text err 'no such file or folder'
 

@@ -21,14 +21,11 @@ const exit_refused: u8 = 1
 const exit_bad_input: u8 = 2
 const exit_output_lost: u8 = 3
 
-// As a plain option, a second file of rulings would silently take the place of the first.
-type RulingsFiles = List<cli.File> where it.size <= 1, "was given twice"
-
 // Merges editors' suggestions into a base text, and refuses those that conflict.
 data Options {
   json: Bool,             // print the text and the fate of every suggestion as JSON
   worksheet: Bool,        // print the conflicts as a file of rulings, in place of the text
-  rulings: RulingsFiles,  // settle conflicts by the rulings in this JSON file
+  rulings: cli.File?,     // settle conflicts by the rulings in this JSON file
   base: cli.File,         // the text that all the editors marked up, in UTF-8
   files: List<cli.File>,  // a JSON file of suggestions from each editor
 } where not (json and worksheet), "--json and --worksheet can't be used together"
@@ -36,8 +33,6 @@ data Options {
 Options is cli.Cli {
   rulings as "--rulings FILE", base as "BASE", files as "SUGGESTIONS"
 }
-
-fn Options.has_rulings(self) -> Bool { not @rulings.is_empty() }
 
 // The ways that a run can fail. Each one holds the message for the user.
 type Failure = bad_input(Text) | output_lost(Text)
@@ -98,9 +93,9 @@ fn run(options: Options) -> u8 {
   }
 
   // Its rulings are those of the file that was named, if there's one.
-  claim before read_rulings(file) { options.rulings.first() == file }
+  claim before read_rulings(file) { options.rulings == file }
   claim before merger.merge(_, _, rulings) {
-    if options.rulings.is_empty() { rulings.is_empty() } else { read_rulings returned rulings }
+    if options.rulings is none { rulings.is_empty() } else { read_rulings returned rulings }
   }
 
   // The output and the exit code are that merge's.
@@ -109,7 +104,7 @@ fn run(options: Options) -> u8 {
   claim if succeeds {
     any merger.merge returned merged {
       expected = if options.json {
-        report.as_json(merged, options.has_rulings())
+        report.as_json(merged, options.rulings is not none)
       } else {
         merged.text
       }
@@ -143,11 +138,11 @@ fn run(options: Options) -> u8 {
 
   base = io.read_text(options.base.path()) catch e { fail Failure.bad_input("{e}") }
   listed = options.files.flat_map(file => read_suggestions(file))
-  rulings = options.rulings.flat_map(file => read_rulings(file))
+  rulings = options.rulings.map(file => read_rulings(file)) else []
   merged = merger.merge(base, listed, rulings)
 
   if options.json {
-    write_output(report.as_json(merged, options.has_rulings()))
+    write_output(report.as_json(merged, options.rulings is not none))
   } else {
     if options.worksheet {
       write_output(report.worksheet(base, merged.worksheet(rulings)))
@@ -171,7 +166,8 @@ fn main() -> u8 {
   claim every run returned code { result == code }
   claim never uses Stdout except [run, cli.read, cli.report]  // cli prints the help.
 
-  options = cli.read<Options>(program_name) catch e { return cli.report(e) }
+  // A second file of rulings would silently take the place of the first.
+  options = cli.read<Options>(program_name, reject_repeats: true) catch e { return cli.report(e) }
   run(options) catch failure {
     match failure {
       :bad_input(message) => report_error(exit_bad_input, message)
