@@ -8,8 +8,8 @@ must not panic
 import ./src/fixes
 import ./src/groups { Group }
 import ./src/settling { Docket }
-import ./rulings { Mark, RefusedRuling, Ruling }
-import ./suggestions { Flaw, Span, Suggestion, chars_of, with_wording }
+import ./rulings { Mark, RefusedRuling, Ruling, only_ruling_on }
+import ./suggestions { Flaw, Span, Suggestion, chars_of, is_in_standard_order, with_wording }
 
 // A `conflict` is an open one, which no ruling has settled.
 pub type Verdict = applied | conflict | settled
@@ -86,7 +86,21 @@ pub data WorksheetEntry { conflict: Passage, ruling: Ruling }
 
 // Returns an entry for each conflict, in the order of the text. If just one of the rulings belongs
 // to it, that's kept as it is, even if it's undecided or a clash. Otherwise its ruling is blank.
+// allow(slow-guard): it goes through the passages anyway
 pub fn Merge.worksheet(self, rulings: [Ruling] = []) -> List<WorksheetEntry> {
+  require every passage in @passages { passage.suggestions.size > 0 }
+
+  claim result.map(entry => entry.conflict) == @passages.filter(it => it.verdict != :applied)
+  claim every entry in result {
+    match only_ruling_on(entry.conflict.suggestions, rulings) {
+      some(only) => entry.ruling == only
+      none => entry.ruling.wording is none
+        and is_permutation(entry.ruling.marks, entry.conflict.suggestions.map(it => Mark {
+          suggestion: it,
+        }))
+    }
+  }
+
   docket = Docket.new(rulings)
   @passages.filter(passage => passage.verdict != :applied).map(conflict => {
     ruling = docket.only_on(conflict.suggestions)
@@ -126,7 +140,8 @@ pub spec fn are_apart(base: [Char], valid: [Suggestion], passages: [Passage]) ->
   }
 }
 
-// True if the merged text has the suggested wording here, or the base wording after a conflict.
+// True if the merged text has the suggested wording here, or the base wording in an open conflict.
+// `is_as_ruled` says what a settled passage has.
 pub spec fn Passage.is_written(self, base: [Char], valid: [Suggestion], merged: [Char]) -> Bool {
   original = base.slice(@in_base.start, @in_base.end) else return false
   written = merged.slice(@in_merged.start, @in_merged.end) else return false
@@ -135,6 +150,33 @@ pub spec fn Passage.is_written(self, base: [Char], valid: [Suggestion], merged: 
     :conflict => written == original
     :settled => true
   }
+}
+
+// True if a conflict is settled exactly if the rulings give it a wording, and then reads that way.
+pub spec fn Passage.is_as_ruled(self, base: [Char], rulings: [Ruling], merged: [Char]) -> Bool {
+  written = merged.slice(@in_merged.start, @in_merged.end) else return false
+  match @verdict {
+    :applied => true
+    :conflict => settling.is_ruled(base, @in_base, @suggestions, rulings, none)
+    :settled => settling.is_ruled(base, @in_base, @suggestions, rulings, written)
+  }
+}
+
+// True if this is the passage, with its suggestions divided as its only ruling marks them.
+pub spec fn Settled.reports(self, passage: Passage, rulings: [Ruling]) -> Bool {
+  ruling = only_ruling_on(passage.suggestions, rulings) else return false
+  @verdict == :settled
+    and @in_base == passage.in_base
+    and @in_merged == passage.in_merged
+    and @base_wording == passage.base_wording
+    and @accepted == ruling.marked(true)
+    and @rejected == ruling.marks.filter(mark => mark.accept != true).map(mark => mark.suggestion)
+    and is_permutation(@accepted + @rejected, passage.suggestions)
+}
+
+pub spec fn report_the_settled(settled: [Settled], passages: [Passage], rulings: [Ruling]) -> Bool {
+  ruled = passages.filter(passage => passage.verdict == :settled)
+  settled.size == ruled.size and every i, it in settled { it.reports(ruled[i], rulings) }
 }
 
 // True if the passage reads as each of its editors wanted. Only deletions can add up to more.
@@ -190,6 +232,27 @@ pub fn merge(base: Str, suggestions: [Suggestion], rulings: [Ruling] = []) -> Me
     if passage.verdict == :applied { passage.is_as_asked(chars_of(base), chars_of(result.text)) }
   }
 
+  // A conflict is settled only by the one ruling that lists its suggestions, and as that one says.
+  claim is_in_standard_order(result.valid())
+  claim every passage in result.passages {
+    passage.is_as_ruled(chars_of(base), rulings, chars_of(result.text))
+  }
+
+  claim report_the_settled(result.settled, result.passages, rulings)
+
+  // Each other ruling that's decided is refused once, for its first flaw.
+  claim is_permutation(result.refused_rulings, settling.refusals_among(result.passages, rulings))
+  claim every i in 1..result.refused_rulings.size {
+    (earlier, later) = (result.refused_rulings[i - 1].in_base, result.refused_rulings[i].in_base)
+    earlier.start < later.start or (earlier.start == later.start and earlier.end <= later.end)
+  }
+
+  claim if rulings.is_empty() {
+    result.settled.is_empty()
+      and result.refused_rulings.is_empty()
+      and every passage in result.passages { passage.verdict != :settled }
+  }
+
   characters = base.char_list()
   valid = valid_in(characters, suggestions)
   docket = Docket.new(rulings)
@@ -200,15 +263,20 @@ pub fn merge(base: Str, suggestions: [Suggestion], rulings: [Ruling] = []) -> Me
 
   invalid = find_invalid(characters, flawed_in(characters, suggestions))
   settled = find_settled(passages, docket)
-  refused_rulings = settling.find_refused(passages, rulings, docket)
+  refused_rulings = in_order_of_span(settling.find_refused(passages, rulings, docket))
   Merge { text, passages, invalid, settled, refused_rulings }
 }
 
 // However the editors and their suggestions are listed, the whole result is the same.
-pub proof fn listing_order_is_ignored(base: Str, one: [Suggestion], other: [Suggestion]) {
+pub proof fn listing_order_is_ignored(
+  base: Str,
+  one: [Suggestion],
+  other: [Suggestion],
+  rulings: [Ruling],
+) {
   require is_permutation(one, other)
 
-  claim merge(base, one) == merge(base, other)
+  claim merge(base, one, rulings) == merge(base, other, rulings)
 
   spec characters = chars_of(base)
   prove identical(valid_in(characters, one), valid_in(characters, other)) by {
@@ -227,10 +295,10 @@ pub proof fn listing_order_is_ignored(base: Str, one: [Suggestion], other: [Sugg
 }
 
 // A suggestion that misquotes the base changes nothing, and holds up nothing.
-pub proof fn misquotes_have_no_effect(base: Str, listed: [Suggestion]) {
+pub proof fn misquotes_have_no_effect(base: Str, listed: [Suggestion], rulings: [Ruling]) {
   spec others = listed.filter(suggestion => not suggestion.misquotes(chars_of(base)))
-  claim merge(base, listed).text == merge(base, others).text
-  claim merge(base, listed).passages == merge(base, others).passages
+  claim merge(base, listed, rulings).text == merge(base, others, rulings).text
+  claim merge(base, listed, rulings).passages == merge(base, others, rulings).passages
 
   spec characters = chars_of(base)
   misquotes_are_not_valid(characters, listed)
@@ -244,31 +312,56 @@ proof fn misquotes_are_not_valid(base: [Char], listed: [Suggestion]) {
   if listed.size > 0 { misquotes_are_not_valid(base, listed[..listed.size - 1]) }
 }
 
-// A caller who reads `applied`, `conflicts` and `invalid` finds each suggestion exactly once.
-pub proof fn none_goes_missing(base: Str, suggestions: [Suggestion]) {
-  spec merged = merge(base, suggestions)
+// A caller who reads `applied`, `settled`, `conflicts` and `invalid` finds each suggestion exactly
+// once.
+pub proof fn none_goes_missing(base: Str, suggestions: [Suggestion], rulings: [Ruling]) {
+  spec merged = merge(base, suggestions, rulings)
   claim is_permutation(
     suggestions_in(merged.applied())
+      + merged.settled.flat_map(it => it.accepted + it.rejected)
       + suggestions_in(merged.conflicts())
       + merged.invalid.map(entry => entry.suggestion),
     suggestions,
   )
 
   verdicts_share_out(merged.passages)
+  settled_keep_their_suggestions(
+    merged.settled,
+    merged.passages.filter(passage => passage.verdict == :settled),
+  )
 }
 
-// A merge is called clean exactly if every suggestion is among the applied ones.
+// Without rulings, a merge is called clean exactly if every suggestion is among the applied ones.
 pub proof fn clean_means_all_applied(base: Str, suggestions: [Suggestion]) {
   spec merged = merge(base, suggestions)
   claim merged.is_clean() == is_permutation(suggestions_in(merged.applied()), suggestions)
 
-  none_goes_missing(base, suggestions)
-  if merged.conflicts().size > 0 { prove suggestions_in(merged.conflicts()).size > 0 }
+  none_goes_missing(base, suggestions, [])
+  prove merged.settled.is_empty() and merged.refused_rulings.is_empty()
+  prove every passage in merged.passages { passage.suggestions.size > 0 }
+  if merged.conflicts().size > 0 {
+    prove merged.conflicts()[0].suggestions.size > 0
+    prove suggestions_in(merged.conflicts()).size > 0
+  }
+}
+
+proof fn settled_keep_their_suggestions(settled: [Settled], passages: [Passage]) {
+  require settled.size == passages.size
+  require every i, it in settled {
+    is_permutation(it.accepted + it.rejected, passages[i].suggestions)
+  }
+
+  claim is_permutation(settled.flat_map(it => it.accepted + it.rejected), suggestions_in(passages))
+
+  if settled.size > 0 {
+    settled_keep_their_suggestions(settled[..settled.size - 1], passages[..settled.size - 1])
+  }
 }
 
 proof fn verdicts_share_out(passages: [Passage]) {
   claim is_permutation(
     suggestions_in(passages.filter(passage => passage.verdict == :applied))
+      + suggestions_in(passages.filter(passage => passage.verdict == :settled))
       + suggestions_in(passages.filter(passage => passage.verdict == :conflict)),
     suggestions_in(passages),
   )
@@ -321,7 +414,8 @@ pub proof fn no_bystander_is_refused(base: [Char], valid: [Suggestion], conflict
   claim overlaps_another or is_within_a_fix
 }
 
-// If any editor asks to let a passage stand, the merged text has the base wording there.
+// If any editor asks to let a passage stand, the merged text has the base wording there, unless a
+// ruling has decided otherwise.
 pub proof fn what_is_let_stand_is_kept(
   base: [Char],
   valid: [Suggestion],
@@ -329,6 +423,7 @@ pub proof fn what_is_let_stand_is_kept(
   passage: Passage,
 ) {
   require passage.is_judged_fairly(base, valid) and passage.is_written(base, valid, merged)
+  require passage.verdict != :settled
   require any suggestion in passage.suggestions {
     suggestion.flaw(base) is none and suggestion.lets_stand(base)
   }
@@ -359,6 +454,11 @@ fn in_standard_order(take suggestions: List<Suggestion>) -> List<Suggestion> {
   suggestions
 }
 
+fn in_order_of_span(take refused: List<RefusedRuling>) -> List<RefusedRuling> {
+  refused.sort_by(it => (it.in_base.start, it.in_base.end, Int(it.flaw)))
+  refused
+}
+
 fn merge_valid(base: [Char], valid: [Suggestion], docket: Docket) -> (Text, List<Passage>) {
   proved require groups.is_in_text_order(valid)
   proved require every it in valid { 0 <= it.start <= it.end <= base.size }
@@ -370,8 +470,9 @@ fn merge_valid(base: [Char], valid: [Suggestion], docket: Docket) -> (Text, List
   claim are_apart(base, valid, passages)
   claim every passage in passages { passage.is_written(base, valid, chars_of(text)) }
   claim every index in 0..=passages.size { is_gap_kept(base, chars_of(text), passages, index) }
+  claim every passage in passages { passage.is_as_ruled(base, docket.rulings, chars_of(text)) }
 
-  var in_order = groups.gather(base, valid)
+  in_order = groups.gather(base, valid)
   spec gathered = in_order
   prove every j in 0..gathered.size {
     every i in 0..j { gathered[i].span.precedes(gathered[j].span) }
@@ -384,8 +485,7 @@ fn merge_valid(base: [Char], valid: [Suggestion], docket: Docket) -> (Text, List
     )
   }
 
-  settling.settle(base, edit in_order, docket)
-  (merged, reports) = apply_groups(base, in_order)
+  (merged, reports) = apply_groups(base, settling.settle(base, in_order, docket))
   proof flat_map_same(reports, passage => passage.suggestions, gathered, group => group.members)
   (text_of(merged), reports)
 }
@@ -404,6 +504,14 @@ fn find_invalid(base: [Char], suggestions: [Suggestion]) -> List<Invalid> {
 }
 
 fn find_settled(passages: [Passage], docket: Docket) -> List<Settled> {
+  proved require every passage in passages {
+    if passage.verdict == :settled {
+      only_ruling_on(passage.suggestions, docket.rulings) is not none
+    }
+  }
+
+  claim report_the_settled(result, passages, docket.rulings)
+
   passages.filter_map(passage => {
     if passage.verdict != :settled { return none }
 
@@ -422,7 +530,8 @@ fn find_settled(passages: [Passage], docket: Docket) -> List<Settled> {
 spec fn Passage.reports(self, group: Group) -> Bool {
   @in_base == group.span
     and @suggestions == group.members
-    and (@verdict == :applied) == (group.wording is not none)
+    and (@verdict == :conflict) == (group.wording is none)
+    and (@verdict == :settled) == (group.wording is not none and group.is_settled)
 }
 
 // True if the merged text has the group's wording here, or the base wording if it has none.

@@ -35,6 +35,12 @@ pub fn Suggestion.sort_key(self) -> (Int, Int, Str, Str, (Bool, Str), (Bool, Str
   (@start, @end, @editor, @text, quote_key(@was), quote_key(@follows))
 }
 
+pub spec fn is_in_standard_order(suggestions: [Suggestion]) -> Bool {
+  every j in 0..suggestions.size {
+    every i in 0..j { suggestions[i].sort_key() <= suggestions[j].sort_key() }
+  }
+}
+
 fn quote_key(quote: Str?) -> (Bool, Str) {
   if quote is some(words) { (true, words) } else { (false, "") }
 }

@@ -541,6 +541,7 @@ proof fn passage_is_rewritten_right(
 ) {
   require passage.is_judged_fairly(base, valid) and passage.is_written(base, valid, merged)
   require every it in passage.suggestions { it.flaw(base) is none }
+  require passage.verdict != :settled
   require if is_rewritten(base, passage) { has_its_chain(base, valid, done, passage) }
 
   claim is_rewritten_right(base, valid, done, merged, passage)

@@ -59,6 +59,18 @@ pub fn find(base: [Char], valid: [Suggestion]) -> List<Int?> {
   change = last_alike(found)
 
   // Differences are equal exactly if their texts are.
+  spec head = base[..furthest.end]
+  prove every i in 0..valid.size {
+    every j in 0..valid.size {
+      (change[i] == change[j]) == (valid[i].text_alone(head) == valid[j].text_alone(head))
+    }
+  }
+
+  prove every it in valid {
+    it.text_alone(base) == it.text_alone(head) + base[furthest.end..]
+  }
+
+  prove every i, it in valid { (found[i] is none) == (it.text_alone(base) == base) }
   prove every i in 0..valid.size {
     every j in 0..valid.size {
       (change[i] == change[j]) == (valid[i].text_alone(base) == valid[j].text_alone(base))

@@ -131,13 +131,25 @@ pub spec fn Group.is_right(self, base: [Char], valid: [Suggestion]) -> Bool {
   }
 }
 
+// The base text as far as `end`, with the wording of each group that has one in its place.
+pub spec fn text_up_to(base: [Char], in_order: [Group], end: Int) -> [Char] {
+  last = in_order.last() else return base.slice(0, end) else []
+  text_up_to(base, in_order[..in_order.size - 1], last.span.start)
+    + (if last.wording is some(wording) {
+      wording
+    } else {
+      base.slice(last.span.start, last.span.end) else []
+    })
+    + (base.slice(last.span.end, end) else [])
+}
+
 // Splits all the valid suggestions into groups, in the order of the text.
 pub fn gather(base: [Char], valid: [Suggestion]) -> List<Group> {
   proved require is_in_text_order(valid)
   proved require every it in valid { 0 <= it.start <= it.end <= base.size }
 
   claim result.flat_map(group => group.members) == valid
-  claim every group in result { group.is_right(base, valid) }
+  claim every group in result { group.is_right(base, valid) and not group.is_settled }
   claim every j in 0..result.size {
     every i in 0..j {
       are_separate(base, valid, result[i].members, result[j].members)
@@ -165,7 +177,7 @@ fn group_from(base: [Char], valid: [Suggestion], fix_of: [Int?], first: Int) -> 
 
   spec after = first + result.members.size
   claim first < after <= valid.size and result.members == valid[first..after]
-  claim result.is_right(base, valid)
+  claim result.is_right(base, valid) and not result.is_settled
   claim are_separate(base, valid, result.members, valid[after..])
 
   (span, end) = reach_of_group(valid, fix_of, first)

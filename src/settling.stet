@@ -1,34 +1,104 @@
 // Finds the conflict that each ruling belongs to, and settles it or refuses the ruling.
 import ./groups { Group }
 import ../merger { Passage }
-import ../rulings { RefusedRuling, Ruling, RulingFlaw }
-import ../suggestions { Span, Suggestion }
+import ../rulings { RefusedRuling, Ruling, RulingFlaw, only_ruling_on }
+import ../suggestions { Span, Suggestion, chars_of, with_wording }
 
 // The rulings, looked up by the suggestions that they list.
-pub type Docket { by_suggestions: Map<List<Suggestion>, List<Ruling>> }
+pub type Docket {
+  by_suggestions: Map<List<Suggestion>, List<Ruling>>,
+  pub readonly rulings: ProofOnly<List<Ruling>>,
+}
+  claim every ruling in @rulings {
+    @by_suggestions.has(ruling.marks.map(mark => mark.suggestion))
+  }
+  claim every listed, found in @by_suggestions {
+    found == @rulings.filter(ruling => ruling.belongs_to(listed))
+  }
 
 pub fn Docket.new(rulings: [Ruling]) -> Docket {
-  Docket { by_suggestions: rulings.group_by(ruling => ruling.suggestions()) }
+  claim result.rulings == rulings
+
+  Docket {
+    by_suggestions: rulings.group_by(ruling => ruling.suggestions()),
+    rulings: proof_only(rulings),
+  }
 }
 
 // Returns the ruling that belongs to the conflict with these members, if there's just one.
 pub fn Docket.only_on(self, members: [Suggestion]) -> read Ruling? {
+  claim result == only_ruling_on(members, @rulings)
+
   found = try @by_suggestions.get(members)
   if found.size == 1 { found[0] } else { none }
 }
 
+pub spec fn lie_within(base: [Char], span: Span, members: [Suggestion]) -> Bool {
+  0 <= span.start <= span.end <= base.size
+    and groups.is_in_text_order(members)
+    and every it in members { span.start <= it.start <= it.end <= span.end }
+}
+
+// True if this is the wording that the rulings give a conflict, or is none if they leave it open.
+pub spec fn is_ruled(
+  base: [Char],
+  span: Span,
+  members: [Suggestion],
+  rulings: [Ruling],
+  wording: [Char]?,
+) -> Bool {
+  ruling = only_ruling_on(members, rulings) else return wording is none
+  lie_within(base, span, ruling.marks.map(mark => mark.suggestion))
+    and wording_of(base, span, ruling) returns _
+    and wording_of(base, span, ruling) == wording
+}
+
+// True if the group is the one that was gathered, but for the wording that the rulings give it.
+pub spec fn is_after_rulings(
+  base: [Char],
+  gathered: Group,
+  rulings: [Ruling],
+  group: Group,
+) -> Bool {
+  if gathered.wording is not none { return group == gathered }
+
+  group.span == gathered.span
+    and group.members == gathered.members
+    and group.is_settled == (group.wording is not none)
+    and is_ruled(base, group.span, group.members, rulings, group.wording)
+}
+
 // Gives each conflict the wording that its ruling decides on, if it has one.
-pub fn settle(base: [Char], edit gathered: List<Group>, docket: Docket) {
-  for edit group in gathered {
+pub fn settle(base: [Char], take gathered: List<Group>, docket: Docket) -> List<Group> {
+  proved require every group in gathered {
+    lie_within(base, group.span, group.members) and not group.is_settled
+  }
+
+  claim result.size == (old gathered).size
+  claim every i, group in result {
+    is_after_rulings(base, (old gathered)[i], docket.rulings, group)
+  }
+
+  for at, edit group in gathered {
+    invariant gathered.size == (old gathered).size
+    invariant every i in at..gathered.size { gathered[i] == (old gathered)[i] }
+    invariant every i in 0..at {
+      is_after_rulings(base, (old gathered)[i], docket.rulings, gathered[i])
+    }
+
     if group.wording is none and docket.only_on(group.members) is some(ruling) {
       group.wording = wording_of(base, group.span, ruling)
       group.is_settled = group.wording is not none
     }
   }
+
+  gathered
 }
 
 // Returns what the ruling puts in its conflict's span, or none if it's undecided or a clash.
-fn wording_of(base: [Char], span: Span, ruling: Ruling) -> List<Char>? {
+pub fn wording_of(base: [Char], span: Span, ruling: Ruling) -> List<Char>? {
+  proved require lie_within(base, span, ruling.marks.map(mark => mark.suggestion))
+
   if not ruling.is_decided() { return none }
 
   accepted = ruling.accepted()
@@ -36,10 +106,33 @@ fn wording_of(base: [Char], span: Span, ruling: Ruling) -> List<Char>? {
     return if accepted.is_empty() { wording.char_list() } else { none }
   }
 
+  merge_within(base, span, accepted)
+}
+
+// Returns how the span reads if these are the only suggestions, or none if any of them conflict.
+pub fn merge_within(base: [Char], span: Span, accepted: [Suggestion]) -> List<Char>? {
+  proved require lie_within(base, span, accepted)
+
+  spec alone = groups.gather(base, accepted)
+  claim (result is not none) == every group in alone { group.wording is not none }
+  claim if result is some(wording) {
+    with_wording(base, span, wording) == groups.text_up_to(base, alone, base.size)
+  }
+
   // They're gathered afresh, since a rejected suggestion may be all that joined two of them, or
   // that kept them from being one fix.
+  gathered = groups.gather(base, accepted)
+  prove every group in gathered { span.start <= group.span.start <= group.span.end <= span.end }
+  prove every i in 1..gathered.size { gathered[i - 1].span.end <= gathered[i].span.start }
   var written = List<Char>(), base_at = span.start
-  for group in groups.gather(base, accepted) {
+  for at, group in gathered {
+    invariant base_at == (gathered[..at].last()?.span.end else span.start)
+    invariant every i in 0..at { gathered[i].wording is not none }
+    invariant every end in base_at..=base.size {
+      base[..span.start] + written + base[base_at..end]
+        == groups.text_up_to(base, gathered[..at], end)
+    }
+
     written.extend(base[base_at..group.span.start])
     written.extend(try group.wording)
     base_at = group.span.end
@@ -49,31 +142,88 @@ fn wording_of(base: [Char], span: Span, ruling: Ruling) -> List<Char>? {
   written
 }
 
-// Returns the decided rulings that settled none of the passages, sorted by span and then by flaw.
+// Why one of the rulings is refused, given the passages that they all led to.
+pub spec fn flaw_among(passages: [Passage], rulings: [Ruling], ruling: Ruling) -> RulingFlaw? {
+  listed = ruling.marks.map(mark => mark.suggestion)
+  has_conflict = any it in passages { it.verdict != :applied and it.suggestions == listed }
+  has_settled = any it in passages { it.verdict == :settled and it.suggestions == listed }
+  if ruling.wording is none and ruling.marked(none).size > 0 { return none }
+  if not has_conflict { return :stale }
+  if rulings.count(other => other.belongs_to(listed)) > 1 { return :repeated }
+  if has_settled { none } else { :clash }
+}
+
+pub spec fn refusals_among(passages: [Passage], rulings: [Ruling]) -> [RefusedRuling] {
+  rulings.filter_map(it => refusal_among(passages, rulings, it))
+}
+
+spec fn refusal_among(passages: [Passage], rulings: [Ruling], ruling: Ruling) -> RefusedRuling? {
+  RefusedRuling { in_base: ruling.span(), flaw: try flaw_among(passages, rulings, ruling) }
+}
+
+// Returns the decided rulings that settled none of the passages.
 pub fn find_refused(passages: [Passage], rulings: [Ruling], docket: Docket) -> List<RefusedRuling> {
+  proved require docket.rulings == rulings
+
+  claim result == refusals_among(passages, rulings)
+
   if rulings.is_empty() { return [] }
 
-  var is_settled = Map<[Suggestion], Bool>()
-  for passage in passages {
-    if passage.verdict != :applied {
-      is_settled[passage.suggestions] = passage.verdict == :settled
+  conflicts = Set.of(passages.filter_map(it => if it.verdict != :applied {
+    it.suggestions[..]
+  } else {
+    none
+  }))
+
+  settled = Set.of(passages.filter_map(it => if it.verdict == :settled {
+    it.suggestions[..]
+  } else {
+    none
+  }))
+
+  prove every listed: List<Suggestion> {
+    conflicts.has(listed)
+      == any it in passages { it.verdict != :applied and it.suggestions == listed }
+  }
+
+  prove every listed: List<Suggestion> {
+    settled.has(listed)
+      == any it in passages { it.verdict == :settled and it.suggestions == listed }
+  }
+
+  var refused = List<RefusedRuling>()
+  for at, ruling in rulings {
+    invariant refused == rulings[..at].filter_map(it => refusal_among(passages, rulings, it))
+
+    flaw = flaw_of(ruling, conflicts, settled, docket)
+    spec listed = ruling.marks.map(mark => mark.suggestion)
+    prove conflicts.has(listed)
+      == any it in passages { it.verdict != :applied and it.suggestions == listed }
+    prove settled.has(listed)
+      == any it in passages { it.verdict == :settled and it.suggestions == listed }
+    prove ruling.belongs_to(listed) and rulings.count(other => other.belongs_to(listed)) > 0
+    prove (only_ruling_on(listed, rulings) is none)
+      == (rulings.count(other => other.belongs_to(listed)) > 1)
+    prove flaw == flaw_among(passages, rulings, ruling)
+    if flaw is some(it) {
+      refused.push(RefusedRuling { in_base: ruling.span(), flaw: it })
     }
   }
 
-  var refused = rulings.filter_map(ruling => {
-    RefusedRuling { in_base: ruling.span(), flaw: try flaw_of(ruling, is_settled, docket) }
-  })
-
-  refused.sort_by(it => (it.in_base.start, it.in_base.end, Int(it.flaw)))
   refused
 }
 
-// `is_settled` has every conflict, by its suggestions.
-fn flaw_of(ruling: Ruling, is_settled: Map<[Suggestion], Bool>, docket: Docket) -> RulingFlaw? {
+// The sets have the suggestions of all the conflicts, and of those that are settled.
+fn flaw_of(
+  ruling: Ruling,
+  conflicts: Set<[Suggestion]>,
+  settled: Set<[Suggestion]>,
+  docket: Docket,
+) -> RulingFlaw? {
   if not ruling.is_decided() { return none }
 
   listed = ruling.suggestions()
-  has_settled = is_settled.get(listed) else return :stale
+  if not conflicts.has(listed) { return :stale }
   if docket.only_on(listed) is none { return :repeated }
-  if has_settled { none } else { :clash }
+  if settled.has(listed) { none } else { :clash }
 }

@@ -102,21 +102,16 @@ fn run(options: Options) -> u8 {
   claim never uses Stdout except [write_output]
   claim before write_output(_) { merger.merge returned _ }
   claim if succeeds {
-    any merger.merge returned merged {
+    any merger.merge(text, _, rulings) returned merged {
       expected = if options.json {
         report.as_json(merged, options.rulings is not none)
+      } else if options.worksheet {
+        report.worksheet(text, merged, rulings)
       } else {
         merged.text
       }
 
-      (options.worksheet or io.printed() == expected.bytes)
-        and result == if merged.is_clean() { 0 } else { 1 }
-    }
-  }
-
-  claim if succeeds and options.worksheet {
-    any merger.merge(text, _, rulings) returned merged {
-      io.printed() == report.worksheet(text, merged.worksheet(rulings)).bytes
+      io.printed() == expected.bytes and result == if merged.is_clean() { 0 } else { 1 }
     }
   }
 
@@ -143,14 +138,18 @@ fn run(options: Options) -> u8 {
 
   if options.json {
     write_output(report.as_json(merged, options.rulings is not none))
+  } else if options.worksheet {
+    write_output(report.worksheet(base, merged, rulings))
   } else {
-    if options.worksheet {
-      write_output(report.worksheet(base, merged.worksheet(rulings)))
-    } else {
-      write_output(merged.text)
-    }
+    write_output(merged.text)
+  }
 
-    for line in report.refusals(base, merged) { write_refusal(line) }
+  if not options.json {
+    for at, line in report.refusals(base, merged) {
+      invariant write_refusal.calls.size == at
+
+      write_refusal(line)
+    }
   }
 
   if merged.is_clean() { 0 } else { exit_refused }

@@ -1,4 +1,3 @@
-import merger/rulings { Ruling }
 import ./rulings_file
 
 fn refusals_of(base: Str, suggestions: [Suggestion]) -> List<Text> {
@@ -41,7 +40,7 @@ test "a worksheet counts the line feeds before each passage, even those in an ea
   listed = spans.flat_map(
     ((start, end)) => ["x", "y"].map(text => Suggestion.replace(text, start, end, text))
   )
-  written = json.parse(worksheet(base, merger.merge(base, listed).worksheet()))
+  written = json.parse(worksheet(base, merger.merge(base, listed), []))
   expect written.at("rulings").items().map(it => it.at("line").int()) == [1, 1, 3, 3, 5]
 }
 
@@ -56,7 +55,7 @@ test "a worksheet reads back as its rulings" (
   quoting = Suggestion { ..Suggestion.insert(name, at, "{words}!"), was: "", follows: words }
   rival = Suggestion.insert("Bob", at, "\u{2028}\0")
   ruling = Ruling.new([Mark { suggestion: quoting, accept }, Mark { suggestion: rival }], wording)
-  written = worksheet(base, merger.merge(base, [quoting, rival]).worksheet([ruling]))
+  written = worksheet(base, merger.merge(base, [quoting, rival]), [ruling])
   expect rulings_file.parse(written) == [ruling]
   expect written.lines().size == 4
 }
