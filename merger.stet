@@ -5,6 +5,8 @@ pub module
 
 must not panic
 
+part src/ruled
+
 import ./src/fixes
 import ./src/groups { Group }
 import ./src/settling { Docket }
@@ -175,8 +177,8 @@ pub spec fn Settled.reports(self, passage: Passage, rulings: [Ruling]) -> Bool {
 }
 
 pub spec fn report_the_settled(settled: [Settled], passages: [Passage], rulings: [Ruling]) -> Bool {
-  ruled = passages.filter(passage => passage.verdict == :settled)
-  settled.size == ruled.size and every i, it in settled { it.reports(ruled[i], rulings) }
+  decided = passages.filter(passage => passage.verdict == :settled)
+  settled.size == decided.size and every i, it in settled { it.reports(decided[i], rulings) }
 }
 
 // True if the passage reads as each of its editors wanted. Only deletions can add up to more.
@@ -434,6 +436,7 @@ pub proof fn what_is_let_stand_is_kept(
 
 fn valid_in(base: [Char], suggestions: [Suggestion]) -> List<Suggestion> {
   claim every it in result { it.flaw(base) is none }
+  claim groups.is_in_text_order(result)
 
   in_standard_order(suggestions.filter(it => it.flaw(base) is none))
 }
@@ -471,6 +474,12 @@ fn merge_valid(base: [Char], valid: [Suggestion], docket: Docket) -> (Text, List
   claim every passage in passages { passage.is_written(base, valid, chars_of(text)) }
   claim every index in 0..=passages.size { is_gap_kept(base, chars_of(text), passages, index) }
   claim every passage in passages { passage.is_as_ruled(base, docket.rulings, chars_of(text)) }
+
+  spec ruled = settling.settle(base, groups.gather(base, valid), docket)
+  claim passages.size == ruled.size and chars_of(text) == groups.text_up_to(base, ruled, base.size)
+  claim every i, passage in passages {
+    passage.reports(ruled[i]) and passage.shows(base, chars_of(text), ruled[i])
+  }
 
   in_order = groups.gather(base, valid)
   spec gathered = in_order
@@ -551,6 +560,7 @@ fn apply_groups(base: [Char], take in_order: List<Group>) -> (List<Char>, List<P
   claim every i, passage in result.1 { passage.reports((old in_order)[i]) }
   claim every i, passage in result.1 { passage.shows(base, result.0, (old in_order)[i]) }
   claim every index in 0..=result.1.size { is_gap_kept(base, result.0, result.1, index) }
+  claim result.0 == groups.text_up_to(base, old in_order, base.size)
 
   var merged = List<Char>(), passages = List<Passage>(), base_at = 0
   for at, group in take in_order {
@@ -560,6 +570,9 @@ fn apply_groups(base: [Char], take in_order: List<Group>) -> (List<Char>, List<P
     invariant merged.size == (passages.last()?.in_merged.end else 0)
     invariant every i, passage in passages { passage.shows(base, merged, (old in_order)[i]) }
     invariant every index in 0..at { is_gap_kept(base, merged, passages, index) }
+    invariant every end in base_at..=base.size {
+      merged + base[base_at..end] == groups.text_up_to(base, (old in_order)[..at], end)
+    }
 
     merged.extend(base[base_at..group.span.start])
     base_at = group.span.end

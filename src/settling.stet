@@ -113,6 +113,8 @@ pub fn wording_of(base: [Char], span: Span, ruling: Ruling) -> List<Char>? {
 pub fn merge_within(base: [Char], span: Span, accepted: [Suggestion]) -> List<Char>? {
   proved require lie_within(base, span, accepted)
 
+  claim groups.gather(base, accepted) returns _
+
   spec alone = groups.gather(base, accepted)
   claim (result is not none) == every group in alone { group.wording is not none }
   claim if result is some(wording) {
@@ -226,4 +228,45 @@ fn flaw_of(
   if not conflicts.has(listed) { return :stale }
   if docket.only_on(listed) is none { return :repeated }
   if settled.has(listed) { none } else { :clash }
+}
+
+pub proof fn only_ruling_ignores_order(members: [Suggestion], one: [Ruling], other: [Ruling]) {
+  require is_permutation(one, other)
+
+  claim only_ruling_on(members, one) == only_ruling_on(members, other)
+
+  permutation_filter(one, other, ruling => ruling.belongs_to(members))
+}
+
+pub proof fn refusals_ignore_order(passages: [Passage], one: [Ruling], other: [Ruling]) {
+  require is_permutation(one, other)
+
+  claim is_permutation(refusals_among(passages, one), refusals_among(passages, other))
+
+  prove every it in other {
+    refusal_among(passages, one, it) == refusal_among(passages, other, it)
+  }
+
+  prove other.filter_map(it => refusal_among(passages, one, it)) == refusals_among(passages, other)
+
+  permutation_filter_map(one, other, it => refusal_among(passages, one, it))
+}
+
+proof fn permutation_filter_map<T: Exact, U: Exact>(a: [T], b: [T], f: fn(T) -> U?) {
+  require is_permutation(a, b)
+
+  claim is_permutation(a.filter_map(f), b.filter_map(f))
+
+  prove every x in a.filter_map(f) + b.filter_map(f) {
+    a.filter_map(f).count_of(x) == b.filter_map(f).count_of(x)
+  } by {
+    filter_map_counts(a, f, x)
+    filter_map_counts(b, f, x)
+  }
+}
+
+proof fn filter_map_counts<T: Exact, U: Exact>(xs: [T], f: fn(T) -> U?, x: U) {
+  claim xs.filter_map(f).count_of(x) == xs.count(it => identical(f(it), some(x)))
+
+  if xs.size > 0 { filter_map_counts(xs[..xs.size - 1], f, x) }
 }
