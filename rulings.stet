@@ -108,7 +108,6 @@ pub fn Ruling.span(self) -> Span {
   var end = @marks[0].suggestion.end
   for at, mark in @marks {
     invariant every done in @marks[..at] { done.suggestion.end <= end }
-    invariant any it in @marks { it.suggestion.end == end }
 
     end = max(end, mark.suggestion.end)
   }

@@ -24,7 +24,6 @@ pub proof fn order_of_rulings_is_ignored(
 
   spec ones = settling.settle(characters, gathered, Docket.new(one))
   spec others = settling.settle(characters, gathered, Docket.new(other))
-  prove every i in 0..gathered.size { ones[i] == others[i] }
   prove identical(ones, others)
 
   spec passages = merge(base, listed, one).passages
@@ -110,7 +109,6 @@ proof fn within_is_as_alone(base: Str, span: Span, accepted: [Suggestion], withi
     chars_of(merge(base, accepted).text) == with_wording(characters, span, wording)
   }
 
-  prove groups.gather(characters, accepted) returns _
   merge_is_its_groups(base, accepted)
 }
 
@@ -138,10 +136,6 @@ proof fn each_passage_is_sorted(passages: [Passage]) {
 
   if passages.last() is some(last) {
     spec earlier = passages[..passages.size - 1]
-    spec all = suggestions_in(passages)
-    spec cut = suggestions_in(earlier).size
-    prove all[..cut] == suggestions_in(earlier) and all[cut..] == last.suggestions
-    prove is_in_standard_order(all[..cut]) and is_in_standard_order(all[cut..])
     each_passage_is_sorted(earlier)
   }
 }
@@ -150,12 +144,6 @@ proof fn one_standard_order(one: [Suggestion], other: [Suggestion]) {
   require is_permutation(one, other) and is_in_standard_order(one) and is_in_standard_order(other)
 
   claim one == other
-
-  prove every a in one {
-    every b in one {
-      if a.sort_key() == b.sort_key() { identical(a, b) }
-    }
-  }
 
   permutation_sorted(one, other, (a, b) => a.sort_key() < b.sort_key())
 }
@@ -213,8 +201,6 @@ pub proof fn marks_are_followed(
   prove every it in accepted { it.flaw(characters) is none }
   prove ruling.accepted() == accepted
   spec found = settling.wording_of(characters, conflict.in_base, ruling)
-  prove (conflict.verdict == :settled) == (found is not none)
-  prove if found is some(wording) { wording == written }
   prove found == settling.merge_within(characters, conflict.in_base, accepted)
   within_is_as_alone(base, conflict.in_base, accepted, found)
 }
@@ -231,14 +217,6 @@ pub proof fn the_rest_is_as_without_rulings(base: Str, listed: [Suggestion], rul
 
   passages_are_the_groups(base, listed, rulings)
   passages_are_the_groups(base, listed, [])
-  prove every passage in plain.passages { passage.verdict != :settled }
-  spec gathered = groups.gather(chars_of(base), valid_in(chars_of(base), listed))
-  prove every i, passage in ruled.passages {
-    passage.is_same_unless_settled(chars_of(ruled.text), plain.passages[i], chars_of(plain.text))
-  } by {
-    prove passage.in_base == gathered[i].span and plain.passages[i].in_base == gathered[i].span
-    prove plain.passages[i].shows(chars_of(base), chars_of(plain.text), gathered[i])
-  }
 }
 
 // True if the passage has the same place in the base and the same suggestions as in the plain

@@ -79,13 +79,7 @@ pub fn settle(base: [Char], take gathered: List<Group>, docket: Docket) -> List<
     is_after_rulings(base, (old gathered)[i], docket.rulings, group)
   }
 
-  for at, edit group in gathered {
-    invariant gathered.size == (old gathered).size
-    invariant every i in at..gathered.size { gathered[i] == (old gathered)[i] }
-    invariant every i in 0..at {
-      is_after_rulings(base, (old gathered)[i], docket.rulings, gathered[i])
-    }
-
+  for edit group in gathered {
     if group.wording is none and docket.only_on(group.members) is some(ruling) {
       group.wording = wording_of(base, group.span, ruling)
       group.is_settled = group.wording is not none
@@ -247,8 +241,6 @@ pub proof fn refusals_ignore_order(passages: [Passage], one: [Ruling], other: [R
     refusal_among(passages, one, it) == refusal_among(passages, other, it)
   }
 
-  prove other.filter_map(it => refusal_among(passages, one, it)) == refusals_among(passages, other)
-
   permutation_filter_map(one, other, it => refusal_among(passages, one, it))
 }
 
@@ -260,6 +252,7 @@ proof fn permutation_filter_map<T: Exact, U: Exact>(a: [T], b: [T], f: fn(T) -> 
   prove every x in a.filter_map(f) + b.filter_map(f) {
     a.filter_map(f).count_of(x) == b.filter_map(f).count_of(x)
   } by {
+    // Each list has a result as often as it has an item that gives it.
     filter_map_counts(a, f, x)
     filter_map_counts(b, f, x)
   }
