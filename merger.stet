@@ -94,12 +94,10 @@ pub fn Merge.worksheet(self, rulings: [Ruling] = []) -> List<WorksheetEntry> {
 
   claim result.map(entry => entry.conflict) == @passages.filter(it => it.verdict != :applied)
   claim every entry in result {
+    blank = entry.conflict.suggestions.map(suggestion => Mark { suggestion })
     match only_ruling_on(entry.conflict.suggestions, rulings) {
       some(only) => entry.ruling == only
-      none => entry.ruling.wording is none
-        and is_permutation(entry.ruling.marks, entry.conflict.suggestions.map(it => Mark {
-          suggestion: it,
-        }))
+      none => entry.ruling.wording is none and is_permutation(entry.ruling.marks, blank)
     }
   }
 

@@ -13,8 +13,8 @@ fn Mark.sort_key(self) -> ((Int, Int, Str, Str, (Bool, Str), (Bool, Str)), Bool,
 
 pub type Marks = List<Mark> where it.size > 0
 
-// A decision on the conflict that has exactly the suggestions of its marks. It names no position of
-// its own, so it can't outlive those suggestions or be replayed on others.
+// A decision on the conflict that has exactly the suggestions of its marks. If that conflict gains
+// or loses one, the ruling is stale, so it never decides what its author didn't see.
 pub type Ruling {
   pub readonly marks: Marks,
   pub readonly wording: Text?,  // Replaces the whole passage, and rejects all its suggestions.

@@ -1,6 +1,6 @@
 // Finds the conflict that each ruling belongs to, and settles it or refuses the ruling.
 import ./groups { Group }
-import ../merger { Passage }
+import ../merger { Passage, Verdict }
 import ../rulings { RefusedRuling, Ruling, RulingFlaw, only_ruling_on }
 import ../suggestions { Span, Suggestion, chars_of, with_wording }
 
@@ -138,13 +138,16 @@ pub fn merge_within(base: [Char], span: Span, accepted: [Suggestion]) -> List<Ch
   written
 }
 
+spec fn has_passage(passages: [Passage], verdict: Verdict, listed: [Suggestion]) -> Bool {
+  any it in passages { it.verdict == verdict and it.suggestions == listed }
+}
+
 // Why one of the rulings is refused, given the passages that they all led to.
 pub spec fn flaw_among(passages: [Passage], rulings: [Ruling], ruling: Ruling) -> RulingFlaw? {
   listed = ruling.marks.map(mark => mark.suggestion)
-  has_conflict = any it in passages { it.verdict != :applied and it.suggestions == listed }
-  has_settled = any it in passages { it.verdict == :settled and it.suggestions == listed }
+  has_settled = has_passage(passages, :settled, listed)
   if ruling.wording is none and ruling.marked(none).size > 0 { return none }
-  if not has_conflict { return :stale }
+  if not (has_settled or has_passage(passages, :conflict, listed)) { return :stale }
   if rulings.count(other => other.belongs_to(listed)) > 1 { return :repeated }
   if has_settled { none } else { :clash }
 }
@@ -165,42 +168,22 @@ pub fn find_refused(passages: [Passage], rulings: [Ruling], docket: Docket) -> L
 
   if rulings.is_empty() { return [] }
 
-  conflicts = Set.of(passages.filter_map(it => if it.verdict != :applied {
-    it.suggestions[..]
-  } else {
-    none
-  }))
-
-  settled = Set.of(passages.filter_map(it => if it.verdict == :settled {
-    it.suggestions[..]
-  } else {
-    none
-  }))
-
-  prove every listed: List<Suggestion> {
-    conflicts.has(listed)
-      == any it in passages { it.verdict != :applied and it.suggestions == listed }
-  }
-
-  prove every listed: List<Suggestion> {
-    settled.has(listed)
-      == any it in passages { it.verdict == :settled and it.suggestions == listed }
-  }
-
+  open = suggestions_by_passage(passages, :conflict)
+  settled = suggestions_by_passage(passages, :settled)
   var refused = List<RefusedRuling>()
   for at, ruling in rulings {
     invariant refused == rulings[..at].filter_map(it => refusal_among(passages, rulings, it))
 
-    flaw = flaw_of(ruling, conflicts, settled, docket)
-    spec listed = ruling.marks.map(mark => mark.suggestion)
-    prove conflicts.has(listed)
-      == any it in passages { it.verdict != :applied and it.suggestions == listed }
-    prove settled.has(listed)
-      == any it in passages { it.verdict == :settled and it.suggestions == listed }
-    prove ruling.belongs_to(listed) and rulings.count(other => other.belongs_to(listed)) > 0
-    prove (only_ruling_on(listed, rulings) is none)
-      == (rulings.count(other => other.belongs_to(listed)) > 1)
-    prove flaw == flaw_among(passages, rulings, ruling)
+    flaw = flaw_of(ruling, open, settled, docket)
+    prove flaw == flaw_among(passages, rulings, ruling) by {
+      spec listed = ruling.marks.map(mark => mark.suggestion)
+      prove open.has(listed) == has_passage(passages, :conflict, listed)
+      prove settled.has(listed) == has_passage(passages, :settled, listed)
+      prove ruling.belongs_to(listed) and rulings.count(other => other.belongs_to(listed)) > 0
+      prove (only_ruling_on(listed, rulings) is none)
+        == (rulings.count(other => other.belongs_to(listed)) > 1)
+    }
+
     if flaw is some(it) {
       refused.push(RefusedRuling { in_base: ruling.span(), flaw: it })
     }
@@ -209,17 +192,25 @@ pub fn find_refused(passages: [Passage], rulings: [Ruling], docket: Docket) -> L
   refused
 }
 
-// The sets have the suggestions of all the conflicts, and of those that are settled.
+// Returns the suggestions of each passage that has this verdict.
+fn suggestions_by_passage(passages: [Passage], verdict: Verdict) -> Set<[Suggestion]> {
+  claim every listed: List<Suggestion> {
+    result.has(listed) == has_passage(passages, verdict, listed)
+  }
+
+  Set.of(passages.filter_map(it => if it.verdict == verdict { it.suggestions[..] } else { none }))
+}
+
 fn flaw_of(
   ruling: Ruling,
-  conflicts: Set<[Suggestion]>,
+  open: Set<[Suggestion]>,
   settled: Set<[Suggestion]>,
   docket: Docket,
 ) -> RulingFlaw? {
   if not ruling.is_decided() { return none }
 
   listed = ruling.suggestions()
-  if not conflicts.has(listed) { return :stale }
+  if not (open.has(listed) or settled.has(listed)) { return :stale }
   if docket.only_on(listed) is none { return :repeated }
   if settled.has(listed) { none } else { :clash }
 }
