@@ -21,7 +21,8 @@ None.
     conflict. Conflicts are found before any ruling.
 11. A passage that's settled by marks reads as it would if the suggestions that its ruling accepts
     were the only ones in the merge. One that's settled by a wording reads as that wording.
-12. A ruling that's undecided or refused changes nothing, and holds up no ruling on another conflict.
+12. A ruling that's undecided or refused changes nothing, and holds up no ruling on another
+    conflict.
 
 ## Other rules that a user would notice
 - One editor's suggestions can conflict with each other.

@@ -2,7 +2,8 @@
 
 A Stet library, with a small command, that merges several editors' suggestions into the base text
 that they all marked up. Compatible edits are shifted into place, and the same fix from several
-editors is made once. Edits that conflict are refused, and the base wording stays there.
+editors is made once. Edits that conflict are refused, and the base wording stays there until the
+managing editor settles it with a ruling.
 
 ## The command
 
@@ -26,18 +27,81 @@ insertion has `start` equal to `end`, and a deletion has an empty `text`.
 
 A suggestion may also quote the base, so that it's refused if its positions were miscounted. `was`
 is exactly the base text from `start` to `end`. `follows` is text that ends exactly at `start`, so
-an insertion can be checked too. Quotes play no other part, and `--json` shows only those given.
+an insertion can be checked too. Quotes don't affect how edits combine, and `--json` shows only
+those given.
 
     {"start": 41, "end": 44, "text": "the", "was": "teh", "follows": "over "}
 
-The exit code is 0 if every suggestion was applied, 1 if any was refused, 2 for a wrong command line
-or a file that can't be read or parsed, and 3 if the output or the list of refusals couldn't be
-written. If the reader of standard output goes away, as with `| head`, it's 141.
+The exit code is 0 if there's no open conflict, invalid suggestion or refused ruling, and
+otherwise 1. It's 2 for a wrong command line or a file that can't be read or parsed, and 3 if the
+output or the list of refusals couldn't be written. If the reader of standard output goes away, as
+with `| head`, it's 141.
+
+## A round of rulings
+
+A *ruling* is the managing editor's decision on a conflict. Rulings are kept in a file, and replayed
+each time that the merge is run.
+
+**Get the worksheet.** `--worksheet` prints an entry for each conflict, in place of the text.
+Standard error and the exit code are as without it, and it can't be used with `--json`.
+
+    $ out/merge-suggestions --worksheet demo/base.txt demo/ann.json demo/bob.json > rulings.json
+    $ cat rulings.json
+    {"rulings": [
+      {"line": 1, "context": "ry very quick brown []fox jumps over teh l", "wording": null, "suggestions": [
+        {"start": 26, "end": 26, "editor": "Ann", "text": "sly ", "accept": null},
+        {"start": 26, "end": 26, "editor": "Bob", "text": "old ", "accept": null}]}]}
+
+**Fill it in.** `line` and `context` only help you find the passage in the base. For each entry:
+- Set every `accept` to `true` or `false`. The passage then reads as it would if the accepted
+  suggestions were the only ones in the merge, so rejecting them all keeps the base wording.
+- Or give a `wording`, even an empty one. It replaces the whole passage, which is in brackets in
+  `context`, and rejects all its suggestions.
+- Or leave it *undecided*, with no wording and some `accept` null or missing. It settles nothing,
+  and is never refused.
+
+**Merge with it.** Here Ann's is accepted and Bob's rejected, and the exit code is 0.
+
+    $ out/merge-suggestions --rulings rulings.json demo/base.txt demo/ann.json demo/bob.json
+    The brown sly fox jumps over the lazy dog!
+
+**When a late file arrives,** run it again with the same rulings. Conflicts are found before any
+ruling, and an entry *belongs* to the one that has exactly its suggestions, quotes included, as many
+times each. So Dee reopens the conflict that she joins, and rulings on any others still hold.
+
+    $ out/merge-suggestions --rulings rulings.json demo/base.txt demo/*.json
+    The brown fox jumps over the lazy dog!
+    conflict at 26: "ry very quick brown []fox jumps over teh l"
+      "Ann" inserts "sly " at 26
+      "Bob" inserts "old " at 26
+      "Dee" inserts "red " at 26
+    refused ruling at 26: no conflict has just these suggestions
+
+**Start the next round** with both options. A conflict that just one entry belongs to keeps that
+entry's marks and wording. Other conflicts come blank, and other entries are dropped. Write it to a
+new file, since the shell would empty the old one before it's read.
+
+    $ out/merge-suggestions --worksheet --rulings rulings.json demo/base.txt demo/*.json > next.json
+
+A decided entry is refused for the first of these flaws. It then changes nothing, and holds up no
+other ruling.
+
+| Flaw | When |
+|-|-|
+| `stale` | No conflict has just its suggestions. |
+| `repeated` | Another entry is on the same conflict, even one that agrees or is undecided. |
+| `clash` | What it accepts still conflicts, or it accepts a suggestion and gives a wording too. |
+
+With `--rulings`, `--json` has only the open conflicts in `conflicts`, and two more lists. `settled`
+has passages with `accepted` and `rejected` in place of `suggestions`, and `refused_rulings` has
+each one's `in_base` and `flaw`. A rulings file that has an unknown field, or an entry without
+suggestions, counts as one that can't be parsed.
 
 ## The library
 
-It's merger.stet and suggestions.stet, and does no input or output. Add it to your own project with
-`stet add DIR press/merger`, where DIR is this folder and `press` is a scope of your choice.
+It's merger.stet, suggestions.stet and rulings.stet, and does no input or output. Add it to your own
+project with `stet add DIR press/merger`, where DIR is this folder and `press` is a scope of your
+choice.
 
     import press/merger
     import press/merger/suggestions { Suggestion }
@@ -59,6 +123,27 @@ place `in_base`, and its rebased place `in_merged`. `invalid` lists the suggesti
 they start, reach outside the text, insert nothing or misquote the base. Those are refused alone,
 for the first of these flaws that they have. To quote the base, write
 `Suggestion { ..Suggestion.delete("Ann", 4, 10), was: "quick ", follows: "The " }`.
+
+`merge` takes rulings as a third argument. A ruling has at least one mark, and may have a wording.
+
+    import press/merger/rulings { Mark, Ruling }
+
+    test "the README's ruling" {
+      sly = Suggestion.insert("Ann", 10, "sly ")
+      aged = Suggestion.insert("Bob", 10, "old ")
+      ruling = Ruling.new([
+        Mark { suggestion: sly, accept: true },
+        Mark { suggestion: aged, accept: false },
+      ])
+
+      merged = merger.merge("The quick fox", [sly, aged], [ruling])
+      expect merged.text == "The quick sly fox"
+      expect merged.settled[0].rejected == [aged]
+    }
+
+A settled passage has the verdict `:settled`, and isn't among the `conflicts()`. `settled` and
+`refused_rulings` are as in `--json`, and `merged.worksheet(rulings)` returns each conflict with its
+kept or blank ruling.
 
 ## How edits combine
 
@@ -87,38 +172,55 @@ for the first of these flaws that they have. To quote the base, write
   the first "the" of "on the the mat", and Bob replaces "the mat" with "rug", both go: "on rug".
 - **A suggestion without quotes isn't checked.** If its positions were counted in another draft, or
   without the byte-order mark, it lands on the wrong words and the merge is still called clean.
+- **A ruling knows its conflict only by its suggestions.** If the base itself is changed, and the
+  same suggestions without quotes still conflict there, the ruling is replayed on the new words.
 
 ## What's proved, and what's only tested
 
-Proved of `merge`, for every base text and list of suggestions:
-- It always returns, unless memory runs out: it can't panic or loop forever.
-- Applying the accepted suggestions one at a time, in any order, gives exactly the merged text.
+Proved of `merge` without rulings, for every base text and list of suggestions:
+- Making the applied suggestions one at a time, in any order, gives exactly the merged text.
 - Each conflict has two orders that give different texts, with three exceptions: it has a fix in it,
   it lets a passage stand that overlaps a different one, or its suggestions all have one wording for
   different passages.
 - If several editors each make one valid suggestion, and each alone would give the same text, the
   merge is clean and gives that text.
+- `is_clean()` is true exactly if every suggestion was applied.
+
+Proved of `merge` with any rulings, or none:
+- It always returns, unless memory runs out: it can't panic or loop forever.
 - Leaving out the suggestions that misquote the base gives the same text and the same passages.
-- Listing the suggestions in another order gives the very same result.
-- Each suggestion is reported once, in `applied()`, `conflicts()` or `invalid`, and it's invalid
-  exactly for the four reasons above. `is_clean()` is true exactly if all of them were applied.
+- Listing the suggestions, the rulings or a ruling's marks in another order gives the very same
+  result.
+- Each suggestion is reported once, in `applied()`, `settled`, `conflicts()` or `invalid`, and it's
+  invalid exactly for the four reasons above. `is_clean()` is true exactly if there's no open
+  conflict, invalid suggestion or refused ruling.
 - `editors()` names everyone with a suggestion in the passage and nobody else, sorted, once each.
-- Each passage is exactly one chain of overlaps and fixes, and is applied or refused just as "How
-  edits combine" says. So no editor overrules another, what's let stand is kept, and a conflict
-  holds up nothing outside it.
+- Each passage is exactly one chain of overlaps and fixes, and is applied or a conflict just as "How
+  edits combine" says. So unless a ruling decides it, no editor overrules another and what's let
+  stand is kept. A conflict holds up nothing outside it.
 - An applied passage is empty if it's deletions that aren't one fix. Any other reads as each of its
-  suggestions would alone. A conflict has the base wording. They're all at the places reported, and
-  the text before, between and after the passages is unchanged.
+  suggestions would alone. An open conflict has the base wording. They're all at the places
+  reported, and the text before, between and after the passages is unchanged.
+- A conflict is settled exactly if just one ruling lists exactly its suggestions, and that one is
+  decided and no clash. It then reads as the ruling's wording, or as `merge` of just the accepted
+  suggestions has it, and they're reported as accepted or rejected as the ruling says.
+- Rulings change nothing else. The invalid suggestions are the same as without them, and each other
+  passage has the same suggestions, verdict and words.
+- Each decided ruling that settles nothing is refused once, with its span and its first flaw, and no
+  other is. The refusals are sorted by span.
+- `worksheet` has each conflict in order, with its only ruling, or else a blank one.
 
 Proved of the command:
 - It can't panic.
-- It merges the base file's text with every suggestion of every file, as the file gives it. If a
-  file can't be read or parsed, nothing goes to standard output.
-- After a run that succeeds, standard output is exactly the merged text, or with `--json`, an object
-  that reads back as the text and the three lists. Without `--json`, each refused suggestion gets a
-  line on standard error that names its editor.
-- That run's exit code is 0 if every suggestion was applied, and otherwise 1. A run that can't read
-  its input, or write its output or its list of refusals, exits with neither.
+- It merges the base file's text with every suggestion of every file, as the file gives it, and
+  with every entry of the rulings file. If a file can't be read or parsed, nothing goes to standard
+  output.
+- After a run that succeeds without `--worksheet`, standard output is exactly the merged text, or
+  with `--json`, an object that reads back as the text and the lists. Without `--json`, standard
+  error gets a line for each refused ruling, and one that names the editor of each suggestion that's
+  invalid or in an open conflict.
+- The exit code of a run that succeeds is 0 if the merge is clean, and otherwise 1. A run that can't
+  read its input, or write its output or its list of refusals, exits with neither.
 
 Where the proofs stop:
 - "One at a time" means what src/in_turn.stet says: an edit overwrites its own passage, and the
@@ -131,10 +233,13 @@ Only tested:
   every order of every three edits of some three-letter texts with three wordings, and of random
   sets of up to five, on repetitive texts and with quotes too. So are the command's two reports and
   its exit code, on random files without quotes.
+- That rulings agree with a slow model too, on random edits with up to three rulings.
+- How the worksheet is written: its layout, `line` and `context`, and that it reads back as the same
+  rulings.
 - `Suggestion.insert` and `Suggestion.delete`, and which of the first three reasons is given for
   an invalid suggestion.
 - The command line, and that a run with good files succeeds. Which files count as malformed.
 - The JSON field names, that a quote is only shown if it was given, the rest of the report's wording
   and its order, how control characters are escaped in it, and which failure exits with 2 or 3.
-- Size. Half a million suggestions on four million characters take under a second and 400 MB, even
-  if the text is one letter repeated.
+- Size. Half a million suggestions on four million characters take about a second and under 400 MB,
+  even if the text is one letter repeated. So do fifty thousand rulings.

@@ -1,4 +1,5 @@
 import merger
+import merger/rulings { Mark, Ruling }
 import merger/suggestions { Suggestion }
 
 test "the README's example" {
@@ -11,4 +12,15 @@ test "the README's example" {
   expect merged.text == "A quick fox"
   expect merged.conflicts()[0].editors() == ["Ann", "Bob"]
   expect merged.conflicts()[0].in_merged.start == 8
+}
+
+test "the README's ruling" {
+  sly = Suggestion.insert("Ann", 10, "sly ")
+  aged = Suggestion.insert("Bob", 10, "old ")
+  ruling =
+    Ruling.new([Mark { suggestion: sly, accept: true }, Mark { suggestion: aged, accept: false }])
+
+  merged = merger.merge("The quick fox", [sly, aged], [ruling])
+  expect merged.text == "The quick sly fox"
+  expect merged.settled[0].rejected == [aged]
 }

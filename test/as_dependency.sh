@@ -13,6 +13,7 @@ stet add "$library" press/merger
 
 cat > src/main.stet <<'END'
 import press/merger
+import press/merger/rulings { Ruling }
 import press/merger/suggestions { Suggestion }
 
 fn main() {
@@ -24,8 +25,12 @@ fn main() {
 
   Console.print(merged.text)
   for conflict in merged.conflicts() { Console.print(conflict.editors().join(" and ")) }
+
+  blank = merged.worksheet()[0].ruling
+  ruling = Ruling.new(blank.marks, "sly old ")
+  Console.print(merger.merge("The quick fox", blank.suggestions(), [ruling]).text)
 }
 END
 
 stet run > out
-printf 'A quick fox\nAnn and Bob\n' | diff - out
+printf 'A quick fox\nAnn and Bob\nThe quick sly old fox\n' | diff - out
