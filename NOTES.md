@@ -1,7 +1,11 @@
 # Notes
 
 ## Open questions
-None.
+- **What if the lead's own suggestions in a conflict conflict with each other?** The ticket has them
+  all accepted and made, but if the lead inserts both "sly " and "old " at one spot, the text would
+  depend on their order, against rule 1. Giving two overlapping passages the same wording would go
+  against rule 8. So that conflict stays open, with nobody's suggestions rejected, until a ruling
+  settles it. The lead still wins their other conflicts.
 
 ## Rules that must always hold
 1. Overlapping suggestions are applied only if every order of applying them gives the same text. A
@@ -23,6 +27,11 @@ None.
     were the only ones in the merge. One that's settled by a wording reads as that wording.
 12. A ruling that's undecided or refused changes nothing, and holds up no ruling on another
     conflict.
+13. The lead never overrides a ruling that settles a conflict, and has no effect on which rulings
+    are refused, or why.
+14. Naming a lead changes no text outside the conflicts that they have a suggestion in.
+15. A passage that the lead won reads as it would if their suggestions in it were the only ones in
+    the merge. Those are all accepted, and everyone else's are rejected.
 
 ## Other rules that a user would notice
 - One editor's suggestions can conflict with each other.
@@ -39,3 +48,6 @@ None.
 - In a rulings file, `line` and `context` may hold any JSON value, and a blank editor's name only
   makes its entry stale.
 - Giving `--rulings` twice is a wrong command line, since one of the files would be ignored.
+- In a conflict that the lead won, another editor's suggestion is rejected even if it's the same as
+  the lead's, or could have been made beside it.
+- A conflict that the lead won is on the worksheet, blank, if several entries belong to it.
