@@ -9,11 +9,12 @@ part src/ruled
 
 import ./src/fixes
 import ./src/groups { Group }
+import ./src/leads
 import ./src/settling { Docket }
 import ./rulings { Mark, RefusedRuling, Ruling, only_ruling_on }
 import ./suggestions { Flaw, Span, Suggestion, chars_of, is_in_standard_order, with_wording }
 
-// A `conflict` is an open one, which no ruling has settled.
+// A `conflict` is an open one, which neither a ruling nor the lead has settled.
 pub type Verdict = applied | conflict | settled
 
 // A part of the base text that one suggestion, or several that overlap or are one fix, asked to
@@ -24,6 +25,12 @@ pub data Passage {
   in_merged: Span,  // The same passage, rebased past the edits that were applied before it.
   base_wording: Text,
   suggestions: List<Suggestion>,
+  won_by: Text? = none,  // The lead's name, if it was settled their way and not by a ruling.
+}
+
+// The verdict that the passage would have if there were no lead.
+pub fn Passage.verdict_before_lead(self) -> Verdict {
+  if @won_by is none { @verdict } else { :conflict }
 }
 
 // Returns the names of the editors who marked this passage, sorted, and each only once.
@@ -43,7 +50,7 @@ pub fn Passage.editors(self) -> List<Text> {
 // A suggestion that was refused for a flaw of its own.
 pub data Invalid { suggestion: Suggestion, flaw: Flaw }
 
-// A passage that a ruling settled, with its suggestions divided as the ruling decided.
+// A passage that a ruling settled or the lead won, with its suggestions divided accordingly.
 pub data Settled {
   verdict: Verdict,
   in_base: Span,
@@ -199,8 +206,14 @@ pub spec fn is_gap_kept(base: [Char], merged: [Char], passages: [Passage], index
 }
 
 // Applies the suggestions that are compatible, making the same fix only once, and refuses the rest
-// unless a ruling settles their conflict. All their positions refer to `base`.
-pub fn merge(base: Str, suggestions: [Suggestion], rulings: [Ruling] = []) -> Merge {
+// unless a ruling settles their conflict, or else the editor named `lead` wins it. All their
+// positions refer to `base`.
+pub fn merge(
+  base: Str,
+  suggestions: [Suggestion],
+  rulings: [Ruling] = [],
+  lead: Str? = none,
+) -> Merge {
   claim terminates
   claim never panics
 
@@ -256,7 +269,7 @@ pub fn merge(base: Str, suggestions: [Suggestion], rulings: [Ruling] = []) -> Me
   characters = base.char_list()
   valid = valid_in(characters, suggestions)
   docket = Docket.new(rulings)
-  (text, passages) = merge_valid(characters, valid, docket)
+  (text, passages) = merge_valid(characters, valid, docket, lead)
   prove every passage in passages {
     every suggestion in passage.suggestions { valid.has(suggestion) }
   }
@@ -460,7 +473,12 @@ fn in_order_of_span(take refused: List<RefusedRuling>) -> List<RefusedRuling> {
   refused
 }
 
-fn merge_valid(base: [Char], valid: [Suggestion], docket: Docket) -> (Text, List<Passage>) {
+fn merge_valid(
+  base: [Char],
+  valid: [Suggestion],
+  docket: Docket,
+  lead: Str?,
+) -> (Text, List<Passage>) {
   proved require groups.is_in_text_order(valid)
   proved require every it in valid { 0 <= it.start <= it.end <= base.size }
 
@@ -492,7 +510,8 @@ fn merge_valid(base: [Char], valid: [Suggestion], docket: Docket) -> (Text, List
     )
   }
 
-  (merged, reports) = apply_groups(base, settling.settle(base, in_order, docket))
+  decided = leads.award(base, settling.settle(base, in_order, docket), lead)
+  (merged, reports) = apply_groups(base, decided)
   proof flat_map_same(reports, passage => passage.suggestions, gathered, group => group.members)
   (text_of(merged), reports)
 }
@@ -512,7 +531,7 @@ fn find_invalid(base: [Char], suggestions: [Suggestion]) -> List<Invalid> {
 
 fn find_settled(passages: [Passage], docket: Docket) -> List<Settled> {
   proved require every passage in passages {
-    if passage.verdict == :settled {
+    if passage.verdict_before_lead() == :settled {
       only_ruling_on(passage.suggestions, docket.rulings) is not none
     }
   }
@@ -522,14 +541,23 @@ fn find_settled(passages: [Passage], docket: Docket) -> List<Settled> {
   passages.filter_map(passage => {
     if passage.verdict != :settled { return none }
 
-    ruling = try docket.only_on(passage.suggestions)
+    (accepted, rejected) = if passage.won_by is some(lead) {
+      (
+        passage.suggestions.filter(it => it.editor == lead),
+        passage.suggestions.filter(it => it.editor != lead),
+      )
+    } else {
+      ruling = try docket.only_on(passage.suggestions)
+      (ruling.accepted(), ruling.rejected())
+    }
+
     Settled {
       verdict: passage.verdict,
       in_base: passage.in_base,
       in_merged: passage.in_merged,
       base_wording: passage.base_wording,
-      accepted: ruling.accepted(),
-      rejected: ruling.rejected(),
+      accepted,
+      rejected,
     }
   })
 }
@@ -609,6 +637,7 @@ fn write_group(base: [Char], take group: Group, merged_start: Size) -> (List<Cha
     in_merged: Span { start: merged_start, end: merged_start + wording.size },
     base_wording: text_of(original),
     suggestions: take group.members,
+    won_by: take group.won_by,
   }
 
   (wording, passage)

@@ -7,7 +7,8 @@ pub data Group {
   span: Span,
   members: List<Suggestion>,
   wording: List<Char>?,      // What they ask for in that span, or none if they conflict.
-  is_settled: Bool = false,  // True if they conflict, and the wording is a ruling's.
+  is_settled: Bool = false,  // True if they conflict, and the wording is a ruling's or the lead's.
+  won_by: Text? = none,      // The lead's name, if the wording is theirs.
 } where members.size > 0
 
 pub spec fn has_a_fix(base: [Char], valid: [Suggestion], members: [Suggestion]) -> Bool {

@@ -57,7 +57,7 @@ proof fn passages_are_the_groups(base: Str, listed: [Suggestion], rulings: [Ruli
         or passage.shows(characters, chars_of(merged.text), gathered[i]))
   }
 
-  spec parts = merge_valid(characters, valid_in(characters, listed), Docket.new(rulings))
+  spec parts = merge_valid(characters, valid_in(characters, listed), Docket.new(rulings), none)
   prove merged.text == parts.0 and merged.passages == parts.1
   spec after = settling.settle(characters, gathered, Docket.new(rulings))
   prove after.size == gathered.size and parts.1.size == after.size
@@ -85,7 +85,7 @@ proof fn merge_is_its_groups(base: Str, valid: [Suggestion]) {
   prove identical(after, gathered)
   passages_are_the_groups(base, valid, [])
   prove identical(valid_in(characters, valid), valid)
-  prove merge(base, valid).text == merge_valid(characters, valid, Docket.new([])).0
+  prove merge(base, valid).text == merge_valid(characters, valid, Docket.new([]), none).0
   prove merge(base, valid).passages.size == gathered.size
   prove every i, group in gathered {
     (group.wording is not none) == (merge(base, valid).passages[i].verdict != :conflict)

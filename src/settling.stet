@@ -139,7 +139,9 @@ pub fn merge_within(base: [Char], span: Span, accepted: [Suggestion]) -> List<Ch
 }
 
 spec fn has_passage(passages: [Passage], verdict: Verdict, listed: [Suggestion]) -> Bool {
-  any it in passages { it.verdict == verdict and it.suggestions == listed }
+  any it in passages {
+    it.verdict_before_lead() == verdict and it.suggestions == listed
+  }
 }
 
 // Why one of the rulings is refused, given the passages that they all led to.
@@ -192,13 +194,15 @@ pub fn find_refused(passages: [Passage], rulings: [Ruling], docket: Docket) -> L
   refused
 }
 
-// Returns the suggestions of each passage that has this verdict.
+// Returns the suggestions of each passage that the rulings left with this verdict.
 fn suggestions_by_passage(passages: [Passage], verdict: Verdict) -> Set<[Suggestion]> {
   claim every listed: List<Suggestion> {
     result.has(listed) == has_passage(passages, verdict, listed)
   }
 
-  Set.of(passages.filter_map(it => if it.verdict == verdict { it.suggestions[..] } else { none }))
+  Set.of(passages.filter_map(it => {
+    if it.verdict_before_lead() == verdict { it.suggestions[..] } else { none }
+  }))
 }
 
 fn flaw_of(
