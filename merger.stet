@@ -95,11 +95,16 @@ pub data WorksheetEntry { conflict: Passage, ruling: Ruling }
 
 // Returns an entry for each conflict, in the order of the text. If just one of the rulings belongs
 // to it, that's kept as it is, even if it's undecided or a clash. Otherwise its ruling is blank.
+// A conflict that the lead won is left out, unless a ruling belongs to it.
 // allow(slow-guard): it goes through the passages anyway
 pub fn Merge.worksheet(self, rulings: [Ruling] = []) -> List<WorksheetEntry> {
   require every passage in @passages { passage.suggestions.size > 0 }
 
-  claim result.map(entry => entry.conflict) == @passages.filter(it => it.verdict != :applied)
+  claim result.map(entry => entry.conflict) == @passages.filter(it => {
+    it.verdict != :applied
+      and (it.won_by is none or any ruling in rulings { ruling.belongs_to(it.suggestions) })
+  })
+
   claim every entry in result {
     blank = entry.conflict.suggestions.map(suggestion => Mark { suggestion })
     match only_ruling_on(entry.conflict.suggestions, rulings) {
@@ -109,7 +114,11 @@ pub fn Merge.worksheet(self, rulings: [Ruling] = []) -> List<WorksheetEntry> {
   }
 
   docket = Docket.new(rulings)
-  @passages.filter(passage => passage.verdict != :applied).map(conflict => {
+  listed = @passages.filter(it => {
+    it.verdict != :applied and (it.won_by is none or docket.has_any_on(it.suggestions))
+  })
+
+  listed.map(conflict => {
     ruling = docket.only_on(conflict.suggestions)
       else Ruling.new(conflict.suggestions.map(suggestion => Mark { suggestion }))
     WorksheetEntry { conflict, ruling }

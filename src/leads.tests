@@ -135,3 +135,25 @@ test "a refused ruling leaves its conflict to the lead, and is refused all the s
   expect merged.settled.map(it => (it.accepted, it.rejected)) == [([sly], [aged])]
   expect merged.refused_rulings.map(it => it.flaw.name) == [flaw]
 }
+
+test "a worksheet leaves out what the lead won, and fills in no marks" {
+  expect merge(fox, rivals, lead: "Ann").worksheet().map(it => it.ruling)
+    == [Ruling.new(rivals[2..].map(suggestion => Mark { suggestion }))]
+}
+
+fn next_round(rulings: [Ruling]) -> List<Ruling> {
+  led_by_ann(rulings).worksheet(rulings).map(entry => entry.ruling)
+}
+
+test "a worksheet has a conflict that the lead won only if a ruling belongs to it" {
+  blank = on_the_insertions(none, none)
+  only = each(blank, on_the_insertions(none, true), on_the_insertions(true, true))
+  expect next_round([only]) == [only]
+  expect next_round([only, only]) == [blank]
+  expect next_round([Ruling.new(only.marks[1..].list())]).is_empty()
+}
+
+test "a worksheet has a conflict that a ruling settled, even if it isn't given that ruling" {
+  merged = led_by_ann([on_the_insertions(true, false)])
+  expect merged.worksheet().map(it => it.ruling) == [on_the_insertions(none, none)]
+}

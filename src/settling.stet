@@ -33,6 +33,9 @@ pub fn Docket.only_on(self, members: [Suggestion]) -> read Ruling? {
   if found.size == 1 { found[0] } else { none }
 }
 
+// True if any ruling belongs to the conflict with these members.
+pub fn Docket.has_any_on(self, members: [Suggestion]) -> Bool { @by_suggestions.has(members) }
+
 pub spec fn lie_within(base: [Char], span: Span, members: [Suggestion]) -> Bool {
   0 <= span.start <= span.end <= base.size
     and groups.is_in_text_order(members)
