@@ -1,5 +1,6 @@
-// Compares the library with a slow model of rulings, which is built on the model in every_order. It
-// merges what a ruling accepts over the whole base, and calls none of the library's logic.
+// Compares the library with a slow model of rulings and the lead, which is built on the model in
+// every_order. It merges what's accepted over the whole base, and calls none of the library's
+// logic.
 import ./every_order { FewTweaks, outcome_of, text_of_order }
 import ../merger
 import ../rulings { Mark, RefusedRuling, Ruling, RulingFlaw }
@@ -47,7 +48,7 @@ fn within(base: Str, span: Span, text: Str) -> Text {
 
 data Rewrite { span: Span, wording: Text }
 
-fn expect_as_the_model(base: Str, listed: [Suggestion], entries: [Entry]) {
+fn expect_as_the_model(base: Str, listed: [Suggestion], entries: [Entry], lead: Str? = none) {
   today = outcome_of(base, listed)
   valid = listed.filter(it => not today.invalid.has(it))
   var rewrites = today.applied.map(chain => {
@@ -70,13 +71,28 @@ fn expect_as_the_model(base: Str, listed: [Suggestion], entries: [Entry]) {
     open.retain(chain => not entry.belongs_to(chain))
   }
 
+  var won = List<List<Suggestion>>()
+  for chain in open {
+    own = chain.filter(it => it.editor == lead)
+    alone = outcome_of(base, own)
+    if own.is_empty() or alone.conflicts.size > 0 { continue }
+
+    span = span_of(chain)
+    wording = within(base, span, alone.text)
+    rewrites.push(Rewrite { span, wording })
+    settled.push((span, own, wording))
+    won.push(chain)
+  }
+
+  open.retain(chain => not won.has(chain))
+
   var text = Text(base)
   for _, it in reverse rewrites.sorted_by(it => (it.span.start, it.span.end)) {
     text = "{text[..it.span.start]}{it.wording}{text[it.span.end..]}"
   }
 
   rulings = entries.map(ruling_of)
-  merged = merger.merge(base, listed, rulings)
+  merged = merger.merge(base, listed, rulings, lead)
   expect merged.text == text
   expect merged.applied().map(it => it.suggestions) == today.applied
   expect merged.conflicts().map(it => it.suggestions) == open
@@ -92,17 +108,19 @@ fn expect_as_the_model(base: Str, listed: [Suggestion], entries: [Entry]) {
   expect merged.is_clean() == (open.size + today.invalid.size + refused.size == 0)
 
   next_round = merged.worksheet(rulings).map(it => it.ruling)
-  expect next_round == today.conflicts.map(chain => {
+  kept =
+    today.conflicts.filter(chain => not won.has(chain) or entries.any(it => it.belongs_to(chain)))
+  expect next_round == kept.map(chain => {
     [only] = entries.filter(it => it.belongs_to(chain))
       else return Ruling.new(chain.map(suggestion => Mark { suggestion }))
     ruling_of(only)
   })
 
   // Giving the worksheet back loses no decision.
-  expect merger.merge(base, listed, next_round).passages == merged.passages
+  expect merger.merge(base, listed, next_round, lead).passages == merged.passages
 
   backward = entries.reversed().map(it => ruling_of(Entry { ..it, marks: it.marks.reversed() }))
-  expect merger.merge(base, listed.reversed(), backward) == merged
+  expect merger.merge(base, listed.reversed(), backward, lead) == merged
 }
 
 fn ruling_of(entry: Entry) -> Ruling { Ruling.new(entry.marks, entry.wording) }
@@ -112,8 +130,7 @@ fn marked(chain: [Suggestion], bits: Int) -> List<Mark> {
   List.filled_by(chain.size, i => Mark { suggestion: chain[i], accept: (bits >> i) % 2 == 1 })
 }
 
-test "every way to mark a conflict that covers a short text is as the model says" {
-  base = each("aaa", "aba")
+fn edits_of_three_letters() -> List<Suggestion> {
   var edits = List<Suggestion>()
   for start in 0..=3 {
     for end in start..=3 {
@@ -121,6 +138,12 @@ test "every way to mark a conflict that covers a short text is as the model says
     }
   }
 
+  edits
+}
+
+test "every way to mark a conflict that covers a short text is as the model says" {
+  base = each("aaa", "aba")
+  edits = edits_of_three_letters()
   for i in 0..edits.size {
     for j in i..edits.size {
       listed = [
@@ -132,6 +155,19 @@ test "every way to mark a conflict that covers a short text is as the model says
         for bits in 0..1 << chain.size {
           expect_as_the_model(base, listed, [Entry { marks: marked(chain, bits), wording: none }])
         }
+      }
+    }
+  }
+}
+
+test "every two edits by the lead, with every one by a rival, are as the model says" {
+  base = each("aaa", "aba")
+  edits = edits_of_three_letters()
+  for i in 0..edits.size {
+    for j in i..edits.size {
+      for rival in edits {
+        listed = [edits[i], edits[j], Suggestion { ..rival, editor: "Bob" }]
+        expect_as_the_model(base, listed, [], "Ann")
       }
     }
   }
@@ -158,7 +194,10 @@ fn Drawn.entry(self, chain: [Suggestion]) -> Entry {
   entry
 }
 
-test "random rulings on random edits are as the model says" (tweaks: FewTweaks, drawn: FewDrawn) {
+test "random rulings on random edits are as the model says, with any lead or none" (
+  tweaks: FewTweaks,
+  drawn: FewDrawn,
+) {
   base = each("aaaaaaa", "abababa")
 
   // This rival makes sure that most runs have a conflict to rule on.
@@ -169,4 +208,7 @@ test "random rulings on random edits are as the model says" (tweaks: FewTweaks, 
   chains = today.conflicts + today.applied
   entries = drawn.filter_map(it => it.entry(try chains.get(it.which % max(chains.size, 1))))
   expect_as_the_model(base, listed, entries)
+  for lead in Set.of(listed.map(it => it.editor)) {
+    expect_as_the_model(base, listed, entries, lead)
+  }
 }
