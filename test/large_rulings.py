@@ -1,5 +1,6 @@
 #!/usr/bin/env python3
-# Runs the built program, $PROGRAM, on rounds of fifty thousand rulings on four million characters.
+# Runs the built program, $PROGRAM, on rounds of fifty thousand rulings on four million characters,
+# and on as many conflicts that a lead wins.
 import json
 import os
 import subprocess
@@ -38,6 +39,12 @@ def rule(entries, *options):
     return run(["Ann", "Bob", "Cy"], "--rulings", "rulings", *options)
 
 
+def led_by(lead):
+    done = run(["Ann", "Bob", "Cy"], "--lead", lead)
+    assert (done.returncode, done.stderr) == (0, "")
+    return done.stdout
+
+
 def in_each_line(start, end, text):
     return [(offset + start, offset + end, text) for offset in range(0, SIZE, WIDTH)]
 
@@ -61,6 +68,12 @@ assert json.loads(rule(entries, "--worksheet").stdout)["rulings"] == entries
 report = json.loads(rule(entries * 2, "--json").stdout)
 assert (len(report["conflicts"]), len(report["refused_rulings"])) == (COUNT, 2 * COUNT)
 
+assert led_by("Cy") == LINE.replace("the the", "the old the") * COUNT
+half = entries[::2]
+assert json.loads(rule(half, "--lead", "Cy", "--worksheet").stdout)["rulings"] == half
+report = json.loads(rule(entries * 2, "--lead", "Cy", "--json").stdout)
+assert (len(report["settled"]), len(report["refused_rulings"])) == (COUNT, 2 * COUNT)
+
 # In a text of one letter, what each ruling accepts could be made anywhere.
 entries = overrule_cy("a" * SIZE, {
     "Ann": in_each_line(0, 3, ""),
@@ -69,6 +82,7 @@ entries = overrule_cy("a" * SIZE, {
 })
 done = rule(entries)
 assert (done.returncode, done.stdout, done.stderr) == (0, "a" * (SIZE - 3 * COUNT), "")
+assert led_by("Bob") == "a" * (SIZE - 3 * COUNT)
 
 # One conflict covers all of that text, and has every suggestion.
 entries = overrule_cy("a" * SIZE, {
@@ -78,3 +92,4 @@ entries = overrule_cy("a" * SIZE, {
 })
 done = rule(entries)
 assert (len(entries), done.returncode, done.stdout) == (1, 0, "a" * (SIZE - 2 * COUNT))
+assert led_by("Ann") == "a" * (SIZE - 3 * COUNT)

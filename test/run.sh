@@ -40,6 +40,10 @@ expect_exit 0 "$PROGRAM" --rulings rulings base ann bob
 echo 'The sly brown fox' | diff - out
 expect_exit 2 "$PROGRAM" --rulings rulings --rulings rulings base ann bob
 
+expect_exit 0 "$PROGRAM" --lead Ann base ann bob
+echo 'The slow brown fox' | diff - out
+expect_exit 2 "$PROGRAM" --lead Ann --lead Ann base ann bob
+
 expect_exit 2 "$PROGRAM" base missing
 expect_text err 'no such file or folder'
 

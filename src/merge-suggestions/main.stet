@@ -1,4 +1,4 @@
-// merge-suggestions [--json | --worksheet] [--rulings FILE] BASE SUGGESTIONS...
+// merge-suggestions [--json | --worksheet] [--rulings FILE] [--lead NAME] BASE SUGGESTIONS...
 //
 // Writes the merged text to standard output, and what was refused to standard error. With --json,
 // standard output gets both, along with what was applied. With --worksheet, it gets a file of
@@ -26,12 +26,13 @@ data Options {
   json: Bool,             // print the text and the fate of every suggestion as JSON
   worksheet: Bool,        // print the conflicts as a file of rulings, in place of the text
   rulings: cli.File?,     // settle conflicts by the rulings in this JSON file
+  lead: Text?,            // let this editor win their conflicts, unless a ruling settles them
   base: cli.File,         // the text that all the editors marked up, in UTF-8
   files: List<cli.File>,  // a JSON file of suggestions from each editor
 } where not (json and worksheet), "--json and --worksheet can't be used together"
 
 Options is cli.Cli {
-  rulings as "--rulings FILE", base as "BASE", files as "SUGGESTIONS"
+  rulings as "--rulings FILE", lead as "--lead NAME", base as "BASE", files as "SUGGESTIONS"
 }
 
 // The ways that a run can fail. Each one holds the message for the user.
@@ -85,7 +86,7 @@ fn write_refusal(line: Str) {
 fn run(options: Options) -> u8 {
   // What's merged is the base file's text, and all the suggestions of all the files.
   claim before read_suggestions(file) { options.files.get(read_suggestions.calls.size) == file }
-  claim before merger.merge(text, listed, _) {
+  claim before merger.merge(text, listed, _, _) {
     read_suggestions never failed
       and read_suggestions.calls.size == options.files.size
       and listed == read_suggestions.calls.flat_map(call => call.result else [])
@@ -94,17 +95,20 @@ fn run(options: Options) -> u8 {
 
   // Its rulings are those of the file that was named, if there's one.
   claim before read_rulings(file) { options.rulings == file }
-  claim before merger.merge(_, _, rulings) {
+  claim before merger.merge(_, _, rulings, _) {
     if options.rulings is none { rulings.is_empty() } else { read_rulings returned rulings }
   }
+
+  // Its lead is the editor who was named, if there's one.
+  claim before merger.merge(_, _, _, lead) { lead == options.lead }
 
   // The output and the exit code are that merge's.
   claim never uses Stdout except [write_output]
   claim before write_output(_) { merger.merge returned _ }
   claim if succeeds {
-    any merger.merge(text, _, rulings) returned merged {
+    any merger.merge(text, _, rulings, _) returned merged {
       expected = if options.json {
-        report.as_json(merged, options.rulings is not none)
+        report.as_json(merged, options.rulings is not none or options.lead is not none)
       } else if options.worksheet {
         report.worksheet(text, merged, rulings)
       } else {
@@ -134,10 +138,10 @@ fn run(options: Options) -> u8 {
   base = io.read_text(options.base.path()) catch e { fail Failure.bad_input("{e}") }
   listed = options.files.flat_map(file => read_suggestions(file))
   rulings = options.rulings.map(file => read_rulings(file)) else []
-  merged = merger.merge(base, listed, rulings)
+  merged = merger.merge(base, listed, rulings, options.lead)
 
   if options.json {
-    write_output(report.as_json(merged, options.rulings is not none))
+    write_output(report.as_json(merged, options.rulings is not none or options.lead is not none))
   } else if options.worksheet {
     write_output(report.worksheet(base, merged, rulings))
   } else {
@@ -165,7 +169,7 @@ fn main() -> u8 {
   claim every run returned code { result == code }
   claim never uses Stdout except [run, cli.read, cli.report]  // cli prints the help.
 
-  // A second file of rulings would silently take the place of the first.
+  // A second lead or file of rulings would silently take the place of the first.
   options = cli.read<Options>(program_name, reject_repeats: true) catch e { return cli.report(e) }
   run(options) catch failure {
     match failure {

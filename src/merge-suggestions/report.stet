@@ -17,15 +17,16 @@ data Document is Json {
 }
 
 // Returns the merged text and the fate of every suggestion, for another program to read. The
-// lists about rulings are left out unless a file of them was given, though it may be empty.
-pub fn as_json(merged: Merge, has_rulings: Bool) -> Text {
+// lists `settled` and `refused_rulings` are left out unless the run `can_settle` conflicts, by a
+// lead or by a file of rulings, though that may be empty.
+pub fn as_json(merged: Merge, can_settle: Bool) -> Text {
   // Nothing is lost on the way out: a JSON reader gets all of it back.
   claim json.try_decode<Document>(result) is some(read_back)
     and read_back.text == merged.text
     and read_back.applied == merged.applied()
     and read_back.conflicts == merged.conflicts()
     and read_back.invalid == merged.invalid
-    and if has_rulings {
+    and if can_settle {
       read_back.settled == merged.settled and read_back.refused_rulings == merged.refused_rulings
     } else {
       read_back.settled is none and read_back.refused_rulings is none
@@ -36,8 +37,8 @@ pub fn as_json(merged: Merge, has_rulings: Bool) -> Text {
     applied: merged.applied(),
     conflicts: merged.conflicts(),
     invalid: merged.invalid,
-    settled: if has_rulings { merged.settled } else { none },
-    refused_rulings: if has_rulings { merged.refused_rulings } else { none },
+    settled: if can_settle { merged.settled } else { none },
+    refused_rulings: if can_settle { merged.refused_rulings } else { none },
   }
 
   json.encode(document) + "\n"

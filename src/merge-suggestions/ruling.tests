@@ -1,4 +1,4 @@
-// Runs the real main on rounds of rulings.
+// Runs the real main on rounds of rulings, and with a lead.
 import json
 import server/scenarios { CommandResult, run_command, write_file }
 import ./main
@@ -224,5 +224,87 @@ test "a merge with no conflicts has an empty worksheet, and --json has none" wit
 
     run = run_command("--worksheet --json base Ann Bob")
     expect (run.exit_code, run.stdout) == (2, "")
+  })
+}
+
+const led: [Edit] = [("Ann", 10, 10, "sly "), ("Bob", 10, 10, "old "), ("Cy", 0, 3, "A")]
+
+test "--lead settles that editor's conflicts, and can't be given twice" with scenarios {
+  with_files("The quick fox", led, () => {
+    expect run_command("--lead Ann base Ann Bob Cy") == CommandResult { stdout: "A quick sly fox" }
+    expect run_command("--lead Bob base Ann Bob Cy") == CommandResult { stdout: "A quick old fox" }
+
+    twice = run_command("--lead Ann --lead Bob base Ann Bob Cy")
+    expect (twice.exit_code, twice.stdout) == (2, "")
+  })
+}
+
+test "a lead who's in no conflict only adds two empty lists to --json" with scenarios {
+  lead = each("Cy", "ann")
+  with_files("The quick fox", led, () => {
+    today = run_command("base Ann Bob Cy")
+    expect (today.exit_code, today.stdout) == (1, "A quick fox")
+    expect run_command("--lead {lead} base Ann Bob Cy") == today
+
+    as_json = run_command("--json base Ann Bob Cy")
+    stdout = as_json.stdout.trim_suffix("}\n") + `,"settled":[],"refused_rulings":[]}` + "\n"
+    expect run_command("--json --lead {lead} base Ann Bob Cy")
+      == CommandResult { ..as_json, stdout }
+  })
+}
+
+test "--json reports what the lead won just as if a ruling had settled it" with scenarios {
+  edits = dog[..3] + [("Bob", 12, 15, "cat"), dog[3]]
+  with_files("the big red dog ran", edits, () => {
+    write_rulings([entry(edits[..4], ["false", "true", "false", "true"])])
+    run = run_command("--json --lead Bob base Ann Bob Cy")
+    expect run.exit_code == 0 and run.stdout.starts_with(`{"text":"the small red cat ran!"`)
+    expect run == run_command("--json --rulings rulings base Ann Bob Cy")
+  })
+}
+
+test "only the conflict that the lead isn't in is reported, and on the worksheet" with scenarios {
+  with_files("The quick fox", fox[..2] + [fox[3], ("Cy", 10, 10, "red ")], () => {
+    run = run_command("--lead Ann base Ann Bob Cy")
+    expect run == CommandResult {
+      exit_code: 1,
+      stdout: "A quick fox",
+      stderr: """
+        conflict at 10: "The quick []fox"
+          "Bob" inserts "old " at 10
+          "Cy" inserts "red " at 10
+
+        """,
+    }
+
+    expect run_command("--worksheet --lead Ann base Ann Bob Cy") == CommandResult {
+      ..run,
+      stdout: """
+        \{"rulings": [
+          \{"line": 1, "context": "The quick []fox", "wording": null, "suggestions": [
+            \{"start": 10, "end": 10, "editor": "Bob", "text": "old ", "accept": null},
+            \{"start": 10, "end": 10, "editor": "Cy", "text": "red ", "accept": null}]}]}
+
+        """,
+    }
+  })
+}
+
+test "rulings come before the lead, and stay on the worksheet as they were" with scenarios {
+  clash = "refused ruling at 10: what it accepts still conflicts\n"
+  (marks, expected) = each(
+    (["false", "true"], CommandResult { stdout: "A quick old fox" }),
+    (["null", "true"], CommandResult { stdout: "A quick sly fox" }),
+    (["true", "true"], CommandResult { exit_code: 1, stdout: "A quick sly fox", stderr: clash }),
+  )
+
+  with_files("The quick fox", led, () => {
+    write_rulings([entry(led[..2], marks)])
+    expect run_command("--lead Ann --rulings rulings base Ann Bob Cy") == expected
+
+    today = run_command("--worksheet --rulings rulings base Ann Bob Cy")
+    expect today.stdout.contains("\"sly \", \"accept\": {marks[0]}")
+    expect run_command("--worksheet --lead Ann --rulings rulings base Ann Bob Cy")
+      == CommandResult { ..expected, stdout: today.stdout }
   })
 }
