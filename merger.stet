@@ -5,7 +5,7 @@ pub module
 
 must not panic
 
-part src/ruled
+part src/led, src/ruled
 
 import ./src/fixes
 import ./src/groups { Group }
@@ -168,25 +168,47 @@ pub spec fn Passage.is_written(self, base: [Char], valid: [Suggestion], merged: 
   }
 }
 
-// True if a conflict is settled exactly if the rulings give it a wording, and then reads that way.
+// True if, the lead aside, a conflict is settled exactly if the rulings give it a wording, and then
+// reads that way.
 pub spec fn Passage.is_as_ruled(self, base: [Char], rulings: [Ruling], merged: [Char]) -> Bool {
   written = merged.slice(@in_merged.start, @in_merged.end) else return false
-  match @verdict {
+  match @verdict_before_lead() {
     :applied => true
     :conflict => settling.is_ruled(base, @in_base, @suggestions, rulings, none)
     :settled => settling.is_ruled(base, @in_base, @suggestions, rulings, written)
   }
 }
 
-// True if this is the passage, with its suggestions divided as its only ruling marks them.
+// True if a conflict that the rulings left open is won exactly if the lead has a wording for it,
+// and then reads that way.
+pub spec fn Passage.is_as_led(self, base: [Char], lead: Str?, merged: [Char]) -> Bool {
+  written = merged.slice(@in_merged.start, @in_merged.end) else return false
+  if @won_by is none {
+    if @verdict == :conflict { leads.is_led(base, @in_base, @suggestions, lead, none) }
+  } else {
+    @verdict == :settled
+      and @won_by == lead
+      and leads.is_led(base, @in_base, @suggestions, lead, written)
+  }
+}
+
+// True if this is the passage, with just the lead's suggestions accepted if they won it, and
+// otherwise divided as its only ruling marks them.
 pub spec fn Settled.reports(self, passage: Passage, rulings: [Ruling]) -> Bool {
-  ruling = only_ruling_on(passage.suggestions, rulings) else return false
+  is_divided_right = if passage.won_by is some(lead) {
+    @accepted == passage.suggestions.filter(it => it.editor == lead)
+      and @rejected == passage.suggestions.filter(it => it.editor != lead)
+  } else {
+    only_ruling_on(passage.suggestions, rulings) is some(ruling)
+      and @accepted == ruling.marked(true)
+      and @rejected == ruling.marks.filter(mark => mark.accept != true).map(mark => mark.suggestion)
+  }
+
   @verdict == :settled
     and @in_base == passage.in_base
     and @in_merged == passage.in_merged
     and @base_wording == passage.base_wording
-    and @accepted == ruling.marked(true)
-    and @rejected == ruling.marks.filter(mark => mark.accept != true).map(mark => mark.suggestion)
+    and is_divided_right
     and is_permutation(@accepted + @rejected, passage.suggestions)
 }
 
@@ -254,10 +276,15 @@ pub fn merge(
     if passage.verdict == :applied { passage.is_as_asked(chars_of(base), chars_of(result.text)) }
   }
 
-  // A conflict is settled only by the one ruling that lists its suggestions, and as that one says.
+  // A conflict is settled by the one ruling that lists its suggestions, as that one says, or else
+  // by the lead.
   claim is_in_standard_order(result.valid())
   claim every passage in result.passages {
     passage.is_as_ruled(chars_of(base), rulings, chars_of(result.text))
+  }
+
+  claim every passage in result.passages {
+    passage.is_as_led(chars_of(base), lead, chars_of(result.text))
   }
 
   claim report_the_settled(result.settled, result.passages, rulings)
@@ -269,7 +296,7 @@ pub fn merge(
     earlier.start < later.start or (earlier.start == later.start and earlier.end <= later.end)
   }
 
-  claim if rulings.is_empty() {
+  claim if rulings.is_empty() and lead is none {
     result.settled.is_empty()
       and result.refused_rulings.is_empty()
       and every passage in result.passages { passage.verdict != :settled }
@@ -298,7 +325,9 @@ pub proof fn listing_order_is_ignored(
 ) {
   require is_permutation(one, other)
 
-  claim merge(base, one, rulings) == merge(base, other, rulings)
+  claim every lead: Text? {
+    merge(base, one, rulings, lead) == merge(base, other, rulings, lead)
+  }
 
   spec characters = chars_of(base)
   prove identical(valid_in(characters, one), valid_in(characters, other)) by {
@@ -319,8 +348,10 @@ pub proof fn listing_order_is_ignored(
 // A suggestion that misquotes the base changes nothing, and holds up nothing.
 pub proof fn misquotes_have_no_effect(base: Str, listed: [Suggestion], rulings: [Ruling]) {
   spec others = listed.filter(suggestion => not suggestion.misquotes(chars_of(base)))
-  claim merge(base, listed, rulings).text == merge(base, others, rulings).text
-  claim merge(base, listed, rulings).passages == merge(base, others, rulings).passages
+  claim every lead: Text? {
+    merge(base, listed, rulings, lead).text == merge(base, others, rulings, lead).text
+      and merge(base, listed, rulings, lead).passages == merge(base, others, rulings, lead).passages
+  }
 
   spec characters = chars_of(base)
   misquotes_are_not_valid(characters, listed)
@@ -337,23 +368,27 @@ proof fn misquotes_are_not_valid(base: [Char], listed: [Suggestion]) {
 // A caller who reads `applied`, `settled`, `conflicts` and `invalid` finds each suggestion exactly
 // once.
 pub proof fn none_goes_missing(base: Str, suggestions: [Suggestion], rulings: [Ruling]) {
-  spec merged = merge(base, suggestions, rulings)
-  claim is_permutation(
-    suggestions_in(merged.applied())
-      + merged.settled.flat_map(it => it.accepted + it.rejected)
-      + suggestions_in(merged.conflicts())
-      + merged.invalid.map(entry => entry.suggestion),
-    suggestions,
-  )
-
-  verdicts_share_out(merged.passages)
-  settled_keep_their_suggestions(
-    merged.settled,
-    merged.passages.filter(passage => passage.verdict == :settled),
-  )
+  claim every lead: Text? {
+    merged = merge(base, suggestions, rulings, lead)
+    is_permutation(
+      suggestions_in(merged.applied())
+        + merged.settled.flat_map(it => it.accepted + it.rejected)
+        + suggestions_in(merged.conflicts())
+        + merged.invalid.map(entry => entry.suggestion),
+      suggestions,
+    )
+  } by {
+    spec merged = merge(base, suggestions, rulings, lead)
+    verdicts_share_out(merged.passages)
+    settled_keep_their_suggestions(
+      merged.settled,
+      merged.passages.filter(passage => passage.verdict == :settled),
+    )
+  }
 }
 
-// Without rulings, a merge is called clean exactly if every suggestion is among the applied ones.
+// Without rulings or a lead, a merge is called clean exactly if every suggestion is among the
+// applied ones.
 pub proof fn clean_means_all_applied(base: Str, suggestions: [Suggestion]) {
   spec merged = merge(base, suggestions)
   claim merged.is_clean() == is_permutation(suggestions_in(merged.applied()), suggestions)
@@ -437,7 +472,7 @@ pub proof fn no_bystander_is_refused(base: [Char], valid: [Suggestion], conflict
 }
 
 // If any editor asks to let a passage stand, the merged text has the base wording there, unless a
-// ruling has decided otherwise.
+// ruling or the lead has decided otherwise.
 pub proof fn what_is_let_stand_is_kept(
   base: [Char],
   valid: [Suggestion],
@@ -499,11 +534,12 @@ fn merge_valid(
   claim every passage in passages { passage.is_written(base, valid, chars_of(text)) }
   claim every index in 0..=passages.size { is_gap_kept(base, chars_of(text), passages, index) }
   claim every passage in passages { passage.is_as_ruled(base, docket.rulings, chars_of(text)) }
+  claim every passage in passages { passage.is_as_led(base, lead, chars_of(text)) }
 
-  spec ruled = settling.settle(base, groups.gather(base, valid), docket)
-  claim passages.size == ruled.size and chars_of(text) == groups.text_up_to(base, ruled, base.size)
+  spec led = leads.award(base, settling.settle(base, groups.gather(base, valid), docket), lead)
+  claim passages.size == led.size and chars_of(text) == groups.text_up_to(base, led, base.size)
   claim every i, passage in passages {
-    passage.reports(ruled[i]) and passage.shows(base, chars_of(text), ruled[i])
+    passage.reports(led[i]) and passage.shows(base, chars_of(text), led[i])
   }
 
   in_order = groups.gather(base, valid)
@@ -574,6 +610,7 @@ fn find_settled(passages: [Passage], docket: Docket) -> List<Settled> {
 spec fn Passage.reports(self, group: Group) -> Bool {
   @in_base == group.span
     and @suggestions == group.members
+    and @won_by == group.won_by
     and (@verdict == :conflict) == (group.wording is none)
     and (@verdict == :settled) == (group.wording is not none and group.is_settled)
 }

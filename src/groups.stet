@@ -150,7 +150,10 @@ pub fn gather(base: [Char], valid: [Suggestion]) -> List<Group> {
   proved require every it in valid { 0 <= it.start <= it.end <= base.size }
 
   claim result.flat_map(group => group.members) == valid
-  claim every group in result { group.is_right(base, valid) and not group.is_settled }
+  claim every group in result {
+    group.is_right(base, valid) and not group.is_settled and group.won_by is none
+  }
+
   claim every j in 0..result.size {
     every i in 0..j {
       are_separate(base, valid, result[i].members, result[j].members)
@@ -178,7 +181,7 @@ fn group_from(base: [Char], valid: [Suggestion], fix_of: [Int?], first: Int) -> 
 
   spec after = first + result.members.size
   claim first < after <= valid.size and result.members == valid[first..after]
-  claim result.is_right(base, valid) and not result.is_settled
+  claim result.is_right(base, valid) and not result.is_settled and result.won_by is none
   claim are_separate(base, valid, result.members, valid[after..])
 
   (span, end) = reach_of_group(valid, fix_of, first)

@@ -3,9 +3,42 @@ import ./groups { Group }
 import ./settling { lie_within }
 import ../suggestions { Span, Suggestion }
 
+// True if this is the wording that the lead gives an open conflict, or is none if it stays open.
+pub spec fn is_led(
+  base: [Char],
+  span: Span,
+  members: [Suggestion],
+  lead: Str?,
+  wording: [Char]?,
+) -> Bool {
+  name = lead else return wording is none
+  lie_within(base, span, members)
+    and wording_of(base, span, members, name) returns _
+    and wording_of(base, span, members, name) == wording
+}
+
+// True if the group is the one that the rulings left, but for the wording that the lead gives it.
+pub spec fn is_after_lead(base: [Char], ruled: Group, lead: Str?, group: Group) -> Bool {
+  if ruled.wording is not none { return group == ruled }
+
+  is_led(base, ruled.span, ruled.members, lead, group.wording)
+    and if group.wording is none {
+      group == ruled
+    } else {
+      group.span == ruled.span
+        and group.members == ruled.members
+        and group.is_settled
+        and group.won_by == lead
+    }
+}
+
 // Gives each open conflict the lead's wording, if they have one for it.
 pub fn award(base: [Char], take ruled: List<Group>, lead: Str?) -> List<Group> {
   proved require every group in ruled { lie_within(base, group.span, group.members) }
+
+  claim result.size == (old ruled).size
+  claim every i, group in result { is_after_lead(base, (old ruled)[i], lead, group) }
+  claim if lead is none { identical(result, old ruled) }
 
   name = lead else return ruled
   for edit group in ruled {
@@ -24,6 +57,10 @@ pub fn award(base: [Char], take ruled: List<Group>, lead: Str?) -> List<Group> {
 // none there, or if their own conflict, since no one text then has them all made.
 pub fn wording_of(base: [Char], span: Span, members: [Suggestion], lead: Str) -> List<Char>? {
   proved require lie_within(base, span, members)
+
+  claim if result is not none {
+    any it in members { it.editor == lead }
+  }
 
   own = members.filter(it => it.editor == lead)
   if own.is_empty() { none } else { settling.merge_within(base, span, own) }

@@ -11,7 +11,23 @@ pub proof fn order_of_rulings_is_ignored(
 ) {
   require is_permutation(one, other)
 
-  claim merge(base, listed, one) == merge(base, listed, other)
+  claim every lead: Text? {
+    merge(base, listed, one, lead) == merge(base, listed, other, lead)
+  } by {
+    order_is_ignored_with(lead, base, listed, one, other)
+  }
+}
+
+proof fn order_is_ignored_with(
+  lead: Str?,
+  base: Str,
+  listed: [Suggestion],
+  one: [Ruling],
+  other: [Ruling],
+) {
+  require is_permutation(one, other)
+
+  claim merge(base, listed, one, lead) == merge(base, listed, other, lead)
 
   spec characters = chars_of(base)
   spec valid = valid_in(characters, listed)
@@ -26,9 +42,9 @@ pub proof fn order_of_rulings_is_ignored(
   spec others = settling.settle(characters, gathered, Docket.new(other))
   prove identical(ones, others)
 
-  spec passages = merge(base, listed, one).passages
-  prove merge(base, listed, other).passages == passages
-  prove merge(base, listed, one).settled == merge(base, listed, other).settled
+  spec passages = merge(base, listed, one, lead).passages
+  prove merge(base, listed, other, lead).passages == passages
+  prove merge(base, listed, one, lead).settled == merge(base, listed, other, lead).settled
   settling.refusals_ignore_order(passages, one, other)
   refusals_have_one_order(
     settling.find_refused(passages, one, Docket.new(one)),
@@ -148,8 +164,8 @@ proof fn one_standard_order(one: [Suggestion], other: [Suggestion]) {
   permutation_sorted(one, other, (a, b) => a.sort_key() < b.sort_key())
 }
 
-// A conflict is settled only if just one ruling belongs to it, and that one is decided. A wording
-// settles it unless something is accepted too, and is then how it reads.
+// Without a lead, a conflict is settled only if just one ruling belongs to it, and that one is
+// decided. A wording settles it unless something is accepted too, and is then how it reads.
 pub proof fn only_its_own_ruling_settles(
   base: Str,
   listed: [Suggestion],

@@ -13,7 +13,7 @@ pub type Docket {
     @by_suggestions.has(ruling.marks.map(mark => mark.suggestion))
   }
   claim every listed, found in @by_suggestions {
-    found == @rulings.filter(ruling => ruling.belongs_to(listed))
+    found.size > 0 and found == @rulings.filter(ruling => ruling.belongs_to(listed))
   }
 
 pub fn Docket.new(rulings: [Ruling]) -> Docket {
@@ -34,7 +34,11 @@ pub fn Docket.only_on(self, members: [Suggestion]) -> read Ruling? {
 }
 
 // True if any ruling belongs to the conflict with these members.
-pub fn Docket.has_any_on(self, members: [Suggestion]) -> Bool { @by_suggestions.has(members) }
+pub fn Docket.has_any_on(self, members: [Suggestion]) -> Bool {
+  claim result == any ruling in @rulings { ruling.belongs_to(members) }
+
+  @by_suggestions.has(members)
+}
 
 pub spec fn lie_within(base: [Char], span: Span, members: [Suggestion]) -> Bool {
   0 <= span.start <= span.end <= base.size
@@ -67,6 +71,7 @@ pub spec fn is_after_rulings(
 
   group.span == gathered.span
     and group.members == gathered.members
+    and group.won_by == gathered.won_by
     and group.is_settled == (group.wording is not none)
     and is_ruled(base, group.span, group.members, rulings, group.wording)
 }
@@ -240,6 +245,20 @@ pub proof fn refusals_ignore_order(passages: [Passage], one: [Ruling], other: [R
   }
 
   permutation_filter_map(one, other, it => refusal_among(passages, one, it))
+}
+
+pub proof fn refusals_ignore_the_lead(led: [Passage], plain: [Passage], rulings: [Ruling]) {
+  require led.size == plain.size
+  require every i, it in led {
+    it.suggestions == plain[i].suggestions
+      and it.verdict_before_lead() == plain[i].verdict_before_lead()
+  }
+
+  claim refusals_among(led, rulings) == refusals_among(plain, rulings)
+
+  prove every it in rulings {
+    refusal_among(led, rulings, it) == refusal_among(plain, rulings, it)
+  }
 }
 
 proof fn permutation_filter_map<T: Exact, U: Exact>(a: [T], b: [T], f: fn(T) -> U?) {
