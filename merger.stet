@@ -394,8 +394,6 @@ pub proof fn clean_means_all_applied(base: Str, suggestions: [Suggestion]) {
   claim merged.is_clean() == is_permutation(suggestions_in(merged.applied()), suggestions)
 
   none_goes_missing(base, suggestions, [])
-  prove merged.settled.is_empty() and merged.refused_rulings.is_empty()
-  prove every passage in merged.passages { passage.suggestions.size > 0 }
   if merged.conflicts().size > 0 {
     prove merged.conflicts()[0].suggestions.size > 0
     prove suggestions_in(merged.conflicts()).size > 0

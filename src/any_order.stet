@@ -505,10 +505,6 @@ proof fn chains_are_the_rewrites(
     chains_keep_order(base, valid, done, rewritten[i], rewritten[j])
   }
 
-  prove every it in done {
-    any passage in rewritten { passage.suggestions.has(it) }
-  }
-
   each_chain_is_one_rewrite(chains, done)
 }
 

@@ -24,13 +24,8 @@ pub proof fn the_rest_is_as_without_a_lead(
   spec ruled = settling.settle(characters, groups.gather(characters, valid), Docket.new(rulings))
   spec after = leads.award(characters, ruled, lead)
   spec with_lead = merge_valid(characters, valid, Docket.new(rulings), lead)
-  spec without = merge_valid(characters, valid, Docket.new(rulings), none)
   prove led.text == with_lead.0 and led.passages == with_lead.1
-  prove plain.text == without.0 and plain.passages == without.1
   prove led.passages.size == ruled.size and plain.passages.size == ruled.size
-  prove every i, passage in led.passages {
-    passage.reports(after[i]) and passage.shows(characters, chars_of(led.text), after[i])
-  }
 
   prove every i, passage in plain.passages {
     passage.reports(ruled[i]) and passage.shows(characters, chars_of(plain.text), ruled[i])
@@ -41,11 +36,6 @@ pub proof fn the_rest_is_as_without_a_lead(
   } by {
     prove ruled[i].won_by is none
     prove leads.is_after_lead(characters, ruled[i], lead, after[i])
-    prove if passage.won_by is none { after[i] == ruled[i] }
-    prove if passage.won_by is not none { ruled[i].wording is none }
-    prove if passage.won_by is not none {
-      any it in passage.suggestions { it.editor == lead }
-    }
   }
 
   settling.refusals_ignore_the_lead(led.passages, plain.passages, rulings)

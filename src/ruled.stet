@@ -76,7 +76,6 @@ proof fn passages_are_the_groups(base: Str, listed: [Suggestion], rulings: [Ruli
   spec parts = merge_valid(characters, valid_in(characters, listed), Docket.new(rulings), none)
   prove merged.text == parts.0 and merged.passages == parts.1
   spec after = settling.settle(characters, gathered, Docket.new(rulings))
-  prove after.size == gathered.size and parts.1.size == after.size
   prove every i, passage in merged.passages {
     passage.reports(after[i]) and passage.shows(characters, chars_of(merged.text), after[i])
   }
