@@ -3,7 +3,7 @@
 A Stet library, with a small command, that merges several editors' suggestions into the base text
 that they all marked up. Compatible edits are shifted into place, and the same fix from several
 editors is made once. Edits that conflict are refused, and the base wording stays there until the
-managing editor settles it with a ruling.
+managing editor settles it with a ruling, or names a lead editor who wins it.
 
 ## The command
 
@@ -97,6 +97,26 @@ has passages with `accepted` and `rejected` in place of `suggestions`, and `refu
 each one's `in_base` and `flaw`. A rulings file that has an unknown field, or an entry without
 suggestions, counts as one that can't be parsed.
 
+## A lead editor
+
+With `--lead NAME`, each conflict that the lead has a suggestion in is settled their way. All their
+suggestions in it are accepted and made, and everyone else's are rejected.
+
+    $ out/merge-suggestions --lead Ann demo/base.txt demo/*.json
+    The brown sly fox jumps over the lazy dog!
+
+- **The name has to match exactly.** One that's in no conflict settles nothing, and is no error.
+  Giving `--lead` twice is a wrong command line.
+- **Rulings come first,** and are refused just as without a lead. The lead gets only the conflicts
+  that they leave open. Applied passages and invalid suggestions stay as they are.
+- **A conflict stays open if the lead's own suggestions in it conflict,** as two different
+  insertions at one spot do, since they can't all be made. It needs a ruling.
+- **What the lead won is reported like what a ruling settled.** It isn't on standard error, and
+  doesn't spoil exit 0. `--json` has `settled` and `refused_rulings`, even without `--rulings`.
+- **The worksheet leaves out a conflict that the lead won,** unless an entry of the rulings belongs
+  to it. The lead fills in no marks. To overrule them, take that conflict's entry from a worksheet
+  made without `--lead`.
+
 ## The library
 
 It's merger.stet, suggestions.stet and rulings.stet, and does no input or output. Add it to your own
@@ -145,6 +165,16 @@ A settled passage has the verdict `:settled`, and isn't among the `conflicts()`.
 `refused_rulings` are as in `--json`, and `merged.worksheet(rulings)` returns each conflict with its
 kept or blank ruling.
 
+The lead is a fourth argument, which can be given by its label. A passage that they won is settled
+too, and has their name in `won_by`.
+
+    test "the README's lead" {
+      listed = [Suggestion.insert("Ann", 10, "sly "), Suggestion.insert("Bob", 10, "old ")]
+      merged = merger.merge("The quick fox", listed, lead: "Bob")
+      expect merged.text == "The quick old fox"
+      expect merged.passages[0].won_by == "Bob"
+    }
+
 ## How edits combine
 
 - **Positions count Unicode code points from 0,** and always refer to the base text.
@@ -177,7 +207,7 @@ kept or blank ruling.
 
 ## What's proved, and what's only tested
 
-Proved of `merge` without rulings, for every base text and list of suggestions:
+Proved of `merge` without rulings or a lead, for every base text and list of suggestions:
 - Making the applied suggestions one at a time, in any order, gives exactly the merged text.
 - Each conflict has two orders that give different texts, with three exceptions: it has a fix in it,
   it lets a passage stand that overlaps a different one, or its suggestions all have one wording for
@@ -186,7 +216,7 @@ Proved of `merge` without rulings, for every base text and list of suggestions:
   merge is clean and gives that text.
 - `is_clean()` is true exactly if every suggestion was applied.
 
-Proved of `merge` with any rulings, or none:
+Proved of `merge` with any rulings and any lead, or none:
 - It always returns, unless memory runs out: it can't panic or loop forever.
 - Leaving out the suggestions that misquote the base gives the same text and the same passages.
 - Listing the suggestions, the rulings or a ruling's marks in another order gives the very same
@@ -196,25 +226,32 @@ Proved of `merge` with any rulings, or none:
   conflict, invalid suggestion or refused ruling.
 - `editors()` names everyone with a suggestion in the passage and nobody else, sorted, once each.
 - Each passage is exactly one chain of overlaps and fixes, and is applied or a conflict just as "How
-  edits combine" says. So unless a ruling decides it, no editor overrules another and what's let
-  stand is kept. A conflict holds up nothing outside it.
+  edits combine" says. So unless a ruling or the lead decides it, no editor overrules another and
+  what's let stand is kept. A conflict holds up nothing outside it.
 - An applied passage is empty if it's deletions that aren't one fix. Any other reads as each of its
   suggestions would alone. An open conflict has the base wording. They're all at the places
   reported, and the text before, between and after the passages is unchanged.
-- A conflict is settled exactly if just one ruling lists exactly its suggestions, and that one is
-  decided and no clash. It then reads as the ruling's wording, or as `merge` of just the accepted
-  suggestions has it, and they're reported as accepted or rejected as the ruling says.
-- Rulings change nothing else. The invalid suggestions are the same as without them, and each other
-  passage has the same suggestions, verdict and words.
+- A ruling settles a conflict exactly if it alone lists exactly its suggestions, and is decided and
+  no clash. It then reads as the ruling's wording, or as `merge` of just the accepted suggestions
+  has it, and they're reported as accepted or rejected as the ruling says.
+- Rulings change nothing else. Before the lead's turn, the invalid suggestions are the same as
+  without them, and each other passage has the same suggestions, verdict and words.
 - Each decided ruling that settles nothing is refused once, with its span and its first flaw, and no
   other is. The refusals are sorted by span.
-- `worksheet` has each conflict in order, with its only ruling, or else a blank one.
+- The lead wins a conflict exactly if the rulings leave it open, and they have suggestions in it
+  that would merge cleanly alone. It then reads as `merge` of just those has it. They're reported as
+  accepted, and all the others as rejected.
+- A lead changes nothing else, and so never overrides a ruling. The invalid suggestions and refused
+  rulings are the same as without one, and each other passage has the same suggestions, verdict and
+  words.
+- `worksheet` has each conflict in order, with its only ruling, or else a blank one. It leaves out
+  just those that the lead won and no ruling belongs to.
 
 Proved of the command:
 - It can't panic.
-- It merges the base file's text with every suggestion of every file, as the file gives it, and
-  with every entry of the rulings file. If a file can't be read or parsed, nothing goes to standard
-  output.
+- It merges the base file's text with every suggestion of every file, as the file gives it, with
+  every entry of the rulings file, and with the lead that was named. If a file can't be read or
+  parsed, nothing goes to standard output.
 - After a run that succeeds without `--worksheet`, standard output is exactly the merged text, or
   with `--json`, an object that reads back as the text and the lists. Without `--json`, standard
   error gets a line for each refused ruling, and one that names the editor of each suggestion that's
@@ -233,7 +270,7 @@ Only tested:
   every order of every three edits of some three-letter texts with three wordings, and of random
   sets of up to five, on repetitive texts and with quotes too. So are the command's two reports and
   its exit code, on random files without quotes.
-- That rulings agree with a slow model too, on random edits with up to three rulings.
+- That rulings and the lead agree with a slow model too, on random edits with up to three rulings.
 - How the worksheet is written: its layout, `line` and `context`, and that it reads back as the same
   rulings.
 - `Suggestion.insert` and `Suggestion.delete`, and which of the first three reasons is given for
@@ -242,4 +279,5 @@ Only tested:
 - The JSON field names, that a quote is only shown if it was given, the rest of the report's wording
   and its order, how control characters are escaped in it, and which failure exits with 2 or 3.
 - Size. Half a million suggestions on four million characters take about a second and under 400 MB,
-  even if the text is one letter repeated. So do fifty thousand rulings.
+  even if the text is one letter repeated. So do fifty thousand rulings. With a lead who wins a
+  quarter of a million conflicts, it's under two seconds.

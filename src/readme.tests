@@ -24,3 +24,10 @@ test "the README's ruling" {
   expect merged.text == "The quick sly fox"
   expect merged.settled[0].rejected == [aged]
 }
+
+test "the README's lead" {
+  listed = [Suggestion.insert("Ann", 10, "sly "), Suggestion.insert("Bob", 10, "old ")]
+  merged = merger.merge("The quick fox", listed, lead: "Bob")
+  expect merged.text == "The quick old fox"
+  expect merged.passages[0].won_by == "Bob"
+}
