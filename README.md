@@ -209,75 +209,83 @@ too, and has their name in `won_by`.
 
 Proved of `merge` without rulings or a lead, for every base text and list of suggestions:
 - Making the applied suggestions one at a time, in any order, gives exactly the merged text.
-- Each conflict has two orders that give different texts, with three exceptions: it has a fix in it,
-  it lets a passage stand that overlaps a different one, or its suggestions all have one wording for
-  different passages.
-- If several editors each make one valid suggestion, and each alone would give the same text, the
+- A conflict's suggestions can be made in two orders that give different texts. Three kinds of
+  conflict are refused even if the order doesn't matter: one with a fix in it, one where a passage
+  that's let stand overlaps a different passage, and one that gives different passages one wording.
+- If each editor makes just one suggestion, and all are valid and would each give the same text, the
   merge is clean and gives that text.
 - `is_clean()` is true exactly if every suggestion was applied.
 
-Proved of `merge` with any rulings and any lead, or none:
-- It always returns, unless memory runs out: it can't panic or loop forever.
-- Leaving out the suggestions that misquote the base gives the same text and the same passages.
+Proved of every `merge`, with or without rulings and a lead:
+- It can't panic or loop forever.
 - Listing the suggestions, the rulings or a ruling's marks in another order gives the very same
   result.
-- Each suggestion is reported once, in `applied()`, `settled`, `conflicts()` or `invalid`, and it's
-  invalid exactly for the four reasons above. `is_clean()` is true exactly if there's no open
-  conflict, invalid suggestion or refused ruling.
-- `editors()` names everyone with a suggestion in the passage and nobody else, sorted, once each.
-- Each passage is exactly one chain of overlaps and fixes, and is applied or a conflict just as "How
+- Each suggestion is reported once, in `applied()`, `settled`, `conflicts()` or `invalid`.
+- A suggestion is invalid exactly if it ends before it starts, reaches outside the text, inserts
+  nothing or misquotes the base. Leaving out those that misquote gives the same text and passages.
+- `is_clean()` is true exactly if there's no open conflict, invalid suggestion or refused ruling.
+- Suggestions are grouped into passages, and each passage is applied or a conflict, just as "How
   edits combine" says. So unless a ruling or the lead decides it, no editor overrules another and
   what's let stand is kept. A conflict holds up nothing outside it.
-- An applied passage is empty if it's deletions that aren't one fix. Any other reads as each of its
-  suggestions would alone. An open conflict has the base wording. They're all at the places
-  reported, and the text before, between and after the passages is unchanged.
-- A ruling settles a conflict exactly if it alone lists exactly its suggestions, and is decided and
-  no clash. It then reads as the ruling's wording, or as `merge` of just the accepted suggestions
-  has it, and they're reported as accepted or rejected as the ruling says.
-- Rulings change nothing else. Before the lead's turn, the invalid suggestions are the same as
-  without them, and each other passage has the same suggestions, verdict and words.
+- An applied passage reads as each of its suggestions would alone, except that overlapping deletions
+  that aren't one fix remove the whole passage. An open conflict keeps the base wording.
+- Each passage is at the places reported, and the text outside the passages is unchanged.
+- `editors()` names everyone with a suggestion in the passage and nobody else, sorted, once each.
+
+Proved of rulings and the lead:
+- A ruling settles a conflict exactly if it's the only one that belongs to it, is decided, and isn't
+  a clash. The passage then reads as the ruling's wording, or as if the accepted suggestions were
+  the only ones. Each suggestion is reported as accepted or rejected, as the ruling says.
 - Each decided ruling that settles nothing is refused once, with its span and its first flaw, and no
   other is. The refusals are sorted by span.
-- The lead wins a conflict exactly if the rulings leave it open, and they have suggestions in it
-  that would merge cleanly alone. It then reads as `merge` of just those has it. They're reported as
-  accepted, and all the others as rejected.
-- A lead changes nothing else, and so never overrides a ruling. The invalid suggestions and refused
-  rulings are the same as without one, and each other passage has the same suggestions, verdict and
-  words.
-- `worksheet` has each conflict in order, with its only ruling, or else a blank one. It leaves out
-  just those that the lead won and no ruling belongs to.
+- The lead wins a conflict exactly if the rulings leave it open, and the lead has suggestions in it
+  that don't conflict with each other. The passage then reads as if those were the only ones.
+  They're reported as accepted, and all the others as rejected.
+- The lead never overrides a ruling that settles a conflict, or changes which rulings are refused.
+  An undecided or refused ruling doesn't stop the lead, even if it rejects their suggestion.
+- Rulings and the lead change nothing else. The same suggestions are invalid, and each passage that
+  they don't settle has the same suggestions, verdict and words.
+- The library's `worksheet` lists the conflicts in order. Each has its ruling if just one belongs to
+  it, and otherwise a blank one. It leaves out just those that the lead won and no ruling belongs
+  to.
 
 Proved of the command:
 - It can't panic.
 - It merges the base file's text with every suggestion of every file, as the file gives it, with
   every entry of the rulings file, and with the lead that was named. If a file can't be read or
   parsed, nothing goes to standard output.
-- After a run that succeeds without `--worksheet`, standard output is exactly the merged text, or
-  with `--json`, an object that reads back as the text and the lists. Without `--json`, standard
-  error gets a line for each refused ruling, and one that names the editor of each suggestion that's
-  invalid or in an open conflict.
-- The exit code of a run that succeeds is 0 if the merge is clean, and otherwise 1. A run that can't
-  read its input, or write its output or its list of refusals, exits with neither.
+- A run that can't read its input, or write its output or its list of refusals, never exits with 0
+  or 1. A run that finishes exits with 0 if the merge is clean, and otherwise 1.
+- After a finished run without `--worksheet`, standard output is exactly the merged text, or with
+  `--json`, an object that reads back as the text and the lists.
+- After a finished run without `--json`, standard error has a line for each refused ruling, and one
+  that names the editor of each suggestion that's invalid or in an open conflict.
 
 Where the proofs stop:
+- Each passage is judged alone, so a clean merge can still be a text that no editor wanted. If two
+  editors both delete "quick", and one inserts "slow" before it and the other after it, the text has
+  "slowslow". "Limits" has other cases.
 - "One at a time" means what src/in_turn.stet says: an edit overwrites its own passage, and the
   whole of each earlier edit that it overlaps. But a fix that's already made isn't made again, and
   letting a passage stand writes nothing unless there's an earlier change there to undo.
-- They trust the claims of Stet's standard library, including its JSON, and the operating system.
+- The proofs assume that memory doesn't run out. They trust the operating system, and the claims of
+  Stet's standard library, including its JSON.
 
 Only tested:
-- That src/in_turn.stet agrees with a second model. The library is compared with that model too, in
-  every order of every three edits of some three-letter texts with three wordings, and of random
-  sets of up to five, on repetitive texts and with quotes too. So are the command's two reports and
-  its exit code, on random files without quotes.
+- That src/in_turn.stet and the library each agree with a second model, which tries every order.
+  The library gets every three edits of some three-letter texts with three wordings, and random sets
+  of up to five, on repetitive texts and with quotes too. The command's two reports and its exit
+  code are compared with that model on random files without quotes.
 - That rulings and the lead agree with a slow model too, on random edits with up to three rulings.
-- How the worksheet is written: its layout, `line` and `context`, and that it reads back as the same
-  rulings.
-- `Suggestion.insert` and `Suggestion.delete`, and which of the first three reasons is given for
-  an invalid suggestion.
-- The command line, and that a run with good files succeeds. Which files count as malformed.
-- The JSON field names, that a quote is only shown if it was given, the rest of the report's wording
-  and its order, how control characters are escaped in it, and which failure exits with 2 or 3.
-- Size. Half a million suggestions on four million characters take about a second and under 400 MB,
-  even if the text is one letter repeated. So do fifty thousand rulings. With a lead who wins a
-  quarter of a million conflicts, it's under two seconds.
+- All that `--worksheet` prints: that it has every entry and reads back as the same rulings, and its
+  layout, `line` and `context`.
+- `Suggestion.insert`, `delete` and `replace`, and which reason is given for an invalid suggestion
+  that isn't refused as a misquote.
+- The command line, which files count as malformed, and that a run with good files finishes.
+- The rest of the report on standard error: the positions, excerpts and wordings that it shows, its
+  order, and how control characters are escaped.
+- The JSON field names, that a quote is only shown if it was given, and which failure exits with 2
+  or 3.
+- Size. Half a million suggestions on four million characters take a second or two and up to about
+  500 MB, even if the text is one letter repeated, or a lead wins a quarter of a million conflicts.
+  Fifty thousand rulings take about a second. These figures were measured by hand.
