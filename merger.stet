@@ -10,6 +10,7 @@ part src/led, src/ruled
 import ./src/fixes
 import ./src/groups { Group }
 import ./src/leads
+import ./src/pairs
 import ./src/settling { Docket }
 import ./rulings { Mark, RefusedRuling, Ruling, only_ruling_on }
 import ./suggestions { Flaw, Span, Suggestion, chars_of, is_in_standard_order, with_wording }
@@ -156,6 +157,20 @@ pub spec fn are_apart(base: [Char], valid: [Suggestion], passages: [Passage]) ->
   }
 }
 
+// True if the halves of each pair are in one passage, or else are both applied, for the same
+// editors.
+pub spec fn keep_pairs_whole(passages: [Passage]) -> Bool {
+  every j, later in passages {
+    every i in 0..j {
+      if pairs.are_linked(passages[i].suggestions, later.suggestions) {
+        passages[i].verdict == :applied
+          and later.verdict == :applied
+          and pairs.have_same_editors(passages[i].suggestions, later.suggestions)
+      }
+    }
+  }
+}
+
 // True if the merged text has the suggested wording here, or the base wording in an open conflict.
 // `is_as_ruled` says what a settled passage has.
 pub spec fn Passage.is_written(self, base: [Char], valid: [Suggestion], merged: [Char]) -> Bool {
@@ -261,6 +276,9 @@ pub fn merge(
   }
 
   claim are_apart(chars_of(base), result.valid(), result.passages)
+
+  // No replacement is half made, unless a ruling on both halves says so.
+  claim keep_pairs_whole(result.passages)
 
   // The passages and the gaps between them make up the whole of the merged text.
   claim every passage in result.passages {

@@ -104,6 +104,28 @@ fn is_applied(base: Str, valid: [Suggestion], chain: [Suggestion]) -> Bool {
     or chain.all(it => stands(base, it))
 }
 
+fn is_pair(cut: Suggestion, added: Suggestion) -> Bool {
+  cut.editor == added.editor
+    and cut.text == ""
+    and added.start == added.end
+    and [cut.start, cut.end].has(added.start)
+}
+
+// Returns the chains that a run of pairs links to `seed`, including itself.
+fn linked_with(chains: [List<Suggestion>], seed: [Suggestion]) -> List<List<Suggestion>> {
+  var run = chains.filter(chain => chain == seed)
+  for _ in chains {
+    taken = run.flat_map(chain => chain)
+    run = chains.filter(chain => {
+      chain.any(a => taken.any(b => a == b or is_pair(a, b) or is_pair(b, a)))
+    })
+  }
+
+  run
+}
+
+fn editors_of(chain: [Suggestion]) -> Set<Text> { Set.of(chain.map(it => it.editor)) }
+
 fn misquotes(base: Str, it: Suggestion) -> Bool {
   before = Text.from_chars(base.char_list()[..it.start])
   within = Text.from_chars(base.char_list()[it.start..it.end])
@@ -130,14 +152,22 @@ pub fn outcome_of(base: Str, listed: [Suggestion]) -> Outcome {
   var chains = edits.map(it => in_order(entangled_with(base, edits, it)))
   chains.sort_by(chain => chain[0].sort_key())
   chains.dedup()
-  applied = chains.filter(it => is_applied(base, edits, it))
+  applied = chains.filter(chain => {
+    linked_with(chains, chain)
+      .all(it => is_applied(base, edits, it) and editors_of(it) == editors_of(chain))
+  })
+
+  var conflicts = chains
+    .filter(chain => not applied.has(chain))
+    .map(chain => in_order(linked_with(chains, chain).flat_map(it => it)))
+  conflicts.dedup()
 
   texts = possible_texts(base, edits, applied.flat_map(chain => chain)).keys()
   expect texts.size == 1
   Outcome {
     text: texts[0],
     applied,
-    conflicts: chains.filter(it => not applied.has(it)),
+    conflicts,
     invalid: in_order(listed.filter(it => not edits.has(it))),
   }
 }
@@ -259,6 +289,27 @@ pub fn Tweak.suggestion(self) -> Suggestion {
 test "random edits of a repetitive text merge as the model says" (tweaks: FewTweaks) {
   base = each("aaaaaa", "ababab", "aabaab")
   expect_as_the_model(base, tweaks.map(it => it.suggestion()))
+}
+
+// A replacement is sent whole, or as a deletion with an insertion at one of its ends.
+type Form = whole | insertion_first | deletion_first
+type Near = Int where 0 <= it <= 3
+pub data Tracked { editor: Editor, start: Near, is_long: Bool, added: Letter, form: Form }
+pub type FewTracked = List<Tracked> where it.size <= 3
+
+pub fn Tracked.suggestions(self) -> List<Suggestion> {
+  end = @start + if @is_long { 2 } else { 1 }
+  cut = Suggestion.delete(@editor.name, @start, end)
+  match @form {
+    :whole => [Suggestion { ..cut, text: @added.name }]
+    :insertion_first => [cut, Suggestion.insert(@editor.name, @start, @added.name)]
+    :deletion_first => [cut, Suggestion.insert(@editor.name, end, @added.name)]
+  }
+}
+
+test "random replacements, whole or in halves, merge as the model says" (tracked: FewTracked) {
+  base = each("aabab", "vwxyz")
+  expect_as_the_model(base, tracked.flat_map(it => it.suggestions()).first_items(5))
 }
 
 test "every three editors' edits of a repetitive text merge as the model says" {

@@ -1,7 +1,7 @@
 // Compares the library with a slow model of rulings and the lead, which is built on the model in
 // every_order. It merges what's accepted over the whole base, and calls none of the library's
 // logic.
-import ./every_order { FewTweaks, outcome_of, text_of_order }
+import ./every_order { FewTracked, FewTweaks, outcome_of, text_of_order }
 import ../merger
 import ../rulings { Mark, RefusedRuling, Ruling, RulingFlaw }
 import ../suggestions { Span, Suggestion }
@@ -194,6 +194,16 @@ fn Drawn.entry(self, chain: [Suggestion]) -> Entry {
   entry
 }
 
+fn expect_with_any_lead(base: Str, listed: [Suggestion], drawn: [Drawn]) {
+  today = outcome_of(base, listed)
+  chains = today.conflicts + today.applied
+  entries = drawn.filter_map(it => it.entry(try chains.get(it.which % max(chains.size, 1))))
+  expect_as_the_model(base, listed, entries)
+  for lead in Set.of(listed.map(it => it.editor)) {
+    expect_as_the_model(base, listed, entries, lead)
+  }
+}
+
 test "random rulings on random edits are as the model says, with any lead or none" (
   tweaks: FewTweaks,
   drawn: FewDrawn,
@@ -203,12 +213,9 @@ test "random rulings on random edits are as the model says, with any lead or non
   // This rival makes sure that most runs have a conflict to rule on.
   var listed = tweaks.first_items(4).map(it => it.suggestion())
   if listed.first() is some(first) { listed.push(Suggestion { ..first, editor: "Ed", text: "x" }) }
+  expect_with_any_lead(base, listed, drawn)
+}
 
-  today = outcome_of(base, listed)
-  chains = today.conflicts + today.applied
-  entries = drawn.filter_map(it => it.entry(try chains.get(it.which % max(chains.size, 1))))
-  expect_as_the_model(base, listed, entries)
-  for lead in Set.of(listed.map(it => it.editor)) {
-    expect_as_the_model(base, listed, entries, lead)
-  }
+test "so are those on replacements that are sent in halves" (tracked: FewTracked, drawn: FewDrawn) {
+  expect_with_any_lead("aabxy", tracked.flat_map(it => it.suggestions()).first_items(5), drawn)
 }
