@@ -32,6 +32,7 @@
 14. Naming a lead changes no text outside the conflicts that they have a suggestion in.
 15. A passage that the lead won reads as it would if their suggestions in it were the only ones in
     the merge. Those are all accepted, and everyone else's are rejected.
+16. Both halves of a pair are applied, or both are in the same conflict.
 
 ## Other rules that a user would notice
 - One editor's suggestions can conflict with each other.
@@ -48,6 +49,7 @@
 - In a rulings file, `line` and `context` may hold any JSON value, and a blank editor's name only
   makes its entry stale.
 - Giving `--rulings` twice is a wrong command line, since one of the files would be ignored.
+- A ruling may accept one half of a pair and reject the other.
 - In a conflict that the lead won, another editor's suggestion is rejected even if it's the same as
   the lead's, or could have been made beside it.
 - A conflict that the lead won is on the worksheet, blank, if several entries belong to it.

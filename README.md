@@ -189,12 +189,16 @@ too, and has their name in `won_by`.
   one conflict.
 - **Other edits that merely touch are independent,** and keep the order of the base text. An
   insertion at the start of a replaced or deleted passage goes before it, and one at its end goes
-  after it.
+  after it. The exception is a pair, as below.
 - **Any other chain of overlaps is one passage too.** It's applied if its edits are all deletions,
   or all have the same span and wording, which is written once, or all let their passages stand.
   Otherwise they're all refused, even if they put the same wording in place of different passages.
 - **Replacing a passage with its own words asks to let it stand.** That leaves the base wording, and
   conflicts with any overlapping change.
+- **A deletion and the same editor's insertion at either end of it are a *pair*,** if both are
+  valid. That's how tracked changes record a replacement. Once the passages have been found and
+  judged as above, two that hold the halves of a pair are *linked*. A run of linked passages is
+  applied if none is a conflict and all have the same editors. Otherwise it's all one conflict.
 
 ## Limits
 
@@ -262,9 +266,9 @@ Proved of the command:
   that names the editor of each suggestion that's invalid or in an open conflict.
 
 Where the proofs stop:
-- Each passage is judged alone, so a clean merge can still be a text that no editor wanted. If two
-  editors both delete "quick", and one inserts "slow" before it and the other after it, the text has
-  "slowslow". "Limits" has other cases.
+- Passages that no pair links are judged apart, so a clean merge can still be a text that no editor
+  wanted. If one editor replaces "quick" with "big", and another inserts "est" after it, the text
+  has "bigest". "Limits" has other cases.
 - "One at a time" means what src/in_turn.stet says: an edit overwrites its own passage, and the
   whole of each earlier edit that it overlaps. But a fix that's already made isn't made again, and
   letting a passage stand writes nothing unless there's an earlier change there to undo.

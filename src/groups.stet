@@ -1,8 +1,10 @@
 // Gathers suggestions into groups, each of which is applied or refused as a whole.
 import ./fixes { are_one_fix, is_in_a_fix }
+import ./pairs
 import ../suggestions { Span, Suggestion, chars_of, with_wording }
 
-// Suggestions that are joined by overlaps and fixes, and the span that they cover between them.
+// Suggestions that are joined by overlaps and fixes, and the span that they cover between them. A
+// conflict may also be a whole run of such groups, which pairs link.
 pub data Group {
   span: Span,
   members: List<Suggestion>,
@@ -165,12 +167,42 @@ pub fn gather(base: [Char], valid: [Suggestion]) -> List<Group> {
   while first < valid.size {
     invariant every done in groups { are_separate(base, valid, done.members, valid[first..]) }
 
-    group = group_from(base, valid, fix_of, first)
-    first += group.members.size
-    groups.push(group)
+    (run, end) = run_from(base, valid, fix_of, first)
+    if run.size == 1 or can_apply(run) {
+      groups.append(run)
+    } else {
+      span = Span { start: run[0].span.start, end: run[run.size - 1].span.end }
+      groups.push(Group { span, members: valid[first..end], wording: none })
+    }
+
+    first = end
   }
 
   groups
+}
+
+// Returns the run of linked groups that begins with `valid[first]`, and the index where it ends.
+// They're adjacent, since whatever is sorted between the halves of a pair overlaps one of them.
+fn run_from(base: [Char], valid: [Suggestion], fix_of: [Int?], first: Int) -> (List<Group>, Int) {
+  proved require 0 <= first < valid.size and is_in_text_order(valid)
+  proved require every it in valid { 0 <= it.start <= it.end <= base.size }
+  proved require fixes.are_fixes_of(base, valid, fix_of)
+
+  var run = List<Group>(), end = first, goes_on = true
+  while goes_on and end < valid.size {
+    group = group_from(base, valid, fix_of, end)
+    end += group.members.size
+    goes_on = pairs.meet_at(group.span.end, group.members, valid[end..])
+    run.push(group)
+  }
+
+  (run, end)
+}
+
+// If the editors differed, one of them would get just a part of what they asked for, or more.
+fn can_apply(run: [Group]) -> Bool {
+  run.all(it => it.wording is not none)
+    and every i in 1..run.size { pairs.editors_match(run[i - 1].members, run[i].members) }
 }
 
 // Returns the group that begins with `valid[first]`.

@@ -1,5 +1,6 @@
 // Finds pairs: a deletion and the same editor's insertion at either end of it, which is how tracked
 // changes record a replacement.
+import ./groups
 import ../suggestions { Suggestion }
 
 // True if two valid suggestions, in the order of the text, are the halves of a pair.
@@ -25,4 +26,32 @@ spec fn has_editors_of(one: [Suggestion], other: [Suggestion]) -> Bool {
   every b in other {
     any a in one { a.editor == b.editor }
   }
+}
+
+// True if a pair links the suggestions that end by `at` to those that start there or later.
+pub fn meet_at(at: Int, earlier: [Suggestion], later: [Suggestion]) -> Bool {
+  proved require every it in earlier { it.end <= at }
+  proved require groups.is_in_text_order(later) and every it in later { at <= it.start }
+
+  claim result == are_linked(earlier, later)
+
+  touching = later[..later.find_where(it => it.start > at) else later.size]
+  if touching.is_empty() { return false }
+
+  deleters = editors_where(touching, it => it.text == "")
+  inserters = editors_where(touching, it => it.end == at)
+  earlier.any(it => {
+    (it.end == at and it.text == "" and inserters.has(it.editor))
+      or (it.start == at and it.end == at and deleters.has(it.editor))
+  })
+}
+
+pub fn editors_match(one: [Suggestion], other: [Suggestion]) -> Bool {
+  claim result == have_same_editors(one, other)
+
+  editors_where(one, _ => true) == editors_where(other, _ => true)
+}
+
+fn editors_where(listed: [Suggestion], is_wanted: pure fn(Suggestion) -> Bool) -> Set<Str> {
+  Set.of(listed.filter_map(it => if is_wanted(it) { it.editor[..] } else { none }))
 }
