@@ -287,3 +287,43 @@ test "a fix that's bundled with another change isn't recognized, as the README s
   bundled = Suggestion.replace("Bob", 7, 14, "rug")
   expect_clean(mat, [Suggestion.delete("Ann", 3, 7), bundled], "on rug")
 }
+
+const very = "The very quick brown fox"
+
+fn cuts(by_ann: (Int, Int), by_bob: (Int, Int)) -> List<Suggestion> {
+  [Suggestion.delete("Ann", by_ann.0, by_ann.1), Suggestion.delete("Bob", by_bob.0, by_bob.1)]
+}
+
+test "overlapping deletions conflict if together they'd join two words" {
+  base = very.replace(" ", each(" ", "\t", "\r", "\n"))
+  merged = merge(base, cuts((3, 8), (4, 15)))
+  expect (merged.text, outline(merged)) == (base, ["conflict 3..15 at 3..15: Ann, Bob"])
+}
+
+test "one editor's overlapping deletions don't join two words either" {
+  resent = [Suggestion.delete("Ann", 3, 9), Suggestion.delete("Ann", 4, 10)]
+  expect outline(merge(fox, resent, lead: "Ann")) == ["conflict 3..10 at 3..10: Ann"]
+}
+
+test "deletions that would join two words are settled like any other conflict" {
+  both = cuts((3, 8), (4, 15))
+  led = merge(very, both, lead: "Bob")
+  expect (led.text, led.is_clean()) == ("The brown fox", true)
+
+  ruled = merge(very, both, [Ruling.new(both.map(it => Mark { suggestion: it, accept: true }))])
+  expect (ruled.text, ruled.refused_rulings.map(it => it.flaw.name)) == (very, ["clash"])
+}
+
+test "deletions still merge if a space is left, if one covers the rest, or if they're one fix" {
+  expect_clean(very, cuts((4, 15), (9, 21)), "The fox")
+  expect_clean(very, cuts((3, 15), (4, 15)), "Thebrown fox")
+  expect_clean(mat, cuts((2, 6), (3, 7)), "on the mat")
+}
+
+test "spacing isn't otherwise checked" {
+  expect_clean(very, cuts((0, 8), (4, 15)), "brown fox")
+  expect_clean("The very quick ", cuts((3, 8), (4, 15)), "The")
+  expect_clean(very, cuts((3, 8), (4, 12)), "Theck brown fox")
+  expect_clean("The very quick  fox", cuts((3, 8), (4, 15)), "The fox")
+  expect_clean("The very quick{each("\u{a0}", "\u{c}")}fox", cuts((3, 8), (4, 15)), "Thefox")
+}
