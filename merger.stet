@@ -239,6 +239,14 @@ pub spec fn Passage.is_as_asked(self, base: [Char], merged: [Char]) -> Bool {
     or every it in @suggestions { it.text_alone(base) == with_wording(base, @in_base, written) }
 }
 
+// True if a passage that keeps two words apart reads as at least one of its editors wanted.
+pub spec fn Passage.joins_no_words_unasked(self, base: [Char], merged: [Char]) -> Bool {
+  written = merged.slice(@in_merged.start, @in_merged.end) else return false
+  if groups.keeps_words_apart(base, @in_base) {
+    any it in @suggestions { it.text_alone(base) == with_wording(base, @in_base, written) }
+  }
+}
+
 // True if the text between the passage at `index` and the one before it is the same in both. Before
 // the first passage and after the last, that reaches to the end of the text.
 pub spec fn is_gap_kept(base: [Char], merged: [Char], passages: [Passage], index: Int) -> Bool {
@@ -292,6 +300,13 @@ pub fn merge(
   // No applied passage has words that one of its editors didn't ask for.
   claim every passage in result.passages {
     if passage.verdict == :applied { passage.is_as_asked(chars_of(base), chars_of(result.text)) }
+  }
+
+  // Deletions never add up to join two words.
+  claim every passage in result.passages {
+    if passage.verdict == :applied {
+      passage.joins_no_words_unasked(chars_of(base), chars_of(result.text))
+    }
   }
 
   // A conflict is settled by the one ruling that lists its suggestions, as that one says, or else

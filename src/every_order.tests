@@ -94,12 +94,21 @@ fn entangled_with(base: Str, valid: [Suggestion], seed: Suggestion) -> List<Sugg
   found.map(it => it.0)
 }
 
+// True if the deletions would take the last white space from between two words, as none does alone.
+fn join_words(base: Str, cuts: [Suggestion]) -> Bool {
+  start = cuts.map(it => it.start).min() else panic("a chain isn't empty")
+  end = cuts.map(it => it.end).max() else panic("a chain isn't empty")
+  is_white = base.char_list().map(it => " \t\r\n".contains("{it}"))
+  (is_white.get(start - 1), is_white.get(end - 1), is_white.get(end)) == (false, true, false)
+    and cuts.all(it => apply_in_turn(base, [it]) != apply_in_turn(base, cuts))
+}
+
 fn is_applied(base: Str, valid: [Suggestion], chain: [Suggestion]) -> Bool {
   if chain.any(it => fix_of(base, valid, it).size > 0) {
     return fix_of(base, valid, chain[0]).size == chain.size
   }
 
-  chain.all(it => it.text == "")
+  (chain.all(it => it.text == "") and not join_words(base, chain))
     or chain.all(it => same_span(it, chain[0]) and it.text == chain[0].text)
     or chain.all(it => stands(base, it))
 }
@@ -289,6 +298,22 @@ pub fn Tweak.suggestion(self) -> Suggestion {
 test "random edits of a repetitive text merge as the model says" (tweaks: FewTweaks) {
   base = each("aaaaaa", "ababab", "aabaab")
   expect_as_the_model(base, tweaks.map(it => it.suggestion()))
+}
+
+test "every three deletions from a text of short words merge as the model says" {
+  base = each("a b\tc ", "a a\r\nb")
+  var cuts = List<Suggestion>()
+  for start in 0..base.size {
+    for end in start + 1..=base.size { cuts.push(Suggestion.delete("Ann", start, end)) }
+  }
+
+  for i in 0..cuts.size {
+    for j in i..cuts.size {
+      for k in j..cuts.size {
+        expect_as_the_model(base, [cuts[i], Suggestion { ..cuts[j], editor: "Bob" }, cuts[k]])
+      }
+    }
+  }
 }
 
 // A replacement is sent whole, or as a deletion with an insertion at one of its ends.

@@ -208,7 +208,7 @@ test "random rulings on random edits are as the model says, with any lead or non
   tweaks: FewTweaks,
   drawn: FewDrawn,
 ) {
-  base = each("aaaaaaa", "abababa")
+  base = each("aaaaaaa", "abababa", "aab ab a")
 
   // This rival makes sure that most runs have a conflict to rule on.
   var listed = tweaks.first_items(4).map(it => it.suggestion())

@@ -91,6 +91,15 @@ pub spec fn has_contested_stand(base: [Char], members: [Suggestion]) -> Bool {
   }
 }
 
+// True if the span ends with white space, and lies between two characters that aren't white space.
+pub spec fn keeps_words_apart(base: [Char], span: Span) -> Bool {
+  white_space = [' ', '\t', '\r', '\n']
+  0 < span.start < span.end < base.size
+    and white_space.has(base[span.end - 1])
+    and not white_space.has(base[span.start - 1])
+    and not white_space.has(base[span.end])
+}
+
 pub spec fn can_merge(base: [Char], valid: [Suggestion], members: [Suggestion]) -> Bool {
   if has_a_fix(base, valid, members) { return is_one_fix(base, valid, members) }
   can_merge_as_chain(base, members)
