@@ -193,6 +193,9 @@ too, and has their name in `won_by`.
 - **Any other chain of overlaps is one passage too.** It's applied if its edits are all deletions,
   or all have the same span and wording, which is written once, or all let their passages stand.
   Otherwise they're all refused, even if they put the same wording in place of different passages.
+- **Deletions that would join two words are a conflict all the same.** That's when they overlap and
+  aren't one fix, none of them covers their whole passage, and that passage ends with white space
+  and lies between two characters that aren't white space. White space is a space, tab, CR or LF.
 - **Replacing a passage with its own words asks to let it stand.** That leaves the base wording, and
   conflicts with any overlapping change.
 - **A deletion and the same editor's insertion at either end of it are a *pair*,** if both are
@@ -204,6 +207,8 @@ too, and has their name in `won_by`.
 
 - **A fix that's bundled with another change in one suggestion isn't recognized.** If Ann deletes
   the first "the" of "on the the mat", and Bob replaces "the mat" with "rug", both go: "on rug".
+- **Spacing isn't checked,** apart from that one rule for overlapping deletions. A single edit, or
+  edits that only touch, can still join two words or leave two spaces.
 - **A suggestion without quotes isn't checked.** If its positions were counted in another draft, or
   without the byte-order mark, it lands on the wrong words and the merge is still called clean.
 - **A ruling knows its conflict only by its suggestions.** If the base itself is changed, and the

@@ -143,7 +143,7 @@ pub spec fn Merge.reported(self) -> [Suggestion] {
 pub spec fn Passage.is_judged_fairly(self, base: [Char], valid: [Suggestion]) -> Bool {
   groups.is_extent(@in_base, @suggestions)
     and groups.are_joined(base, valid, @suggestions)
-    and (@verdict == :applied) == groups.can_merge(base, valid, @suggestions)
+    and (@verdict == :applied) == groups.can_merge(base, valid, @in_base, @suggestions)
 }
 
 // True if each passage lies wholly before the later ones, and no overlap or fix is split between

@@ -100,13 +100,23 @@ pub spec fn keeps_words_apart(base: [Char], span: Span) -> Bool {
     and not white_space.has(base[span.end])
 }
 
-pub spec fn can_merge(base: [Char], valid: [Suggestion], members: [Suggestion]) -> Bool {
-  if has_a_fix(base, valid, members) { return is_one_fix(base, valid, members) }
-  can_merge_as_chain(base, members)
+// True if deleting the whole span would join two words, and no one member covers it.
+pub spec fn would_join_words(base: [Char], span: Span, members: [Suggestion]) -> Bool {
+  keeps_words_apart(base, span) and every it in members { it.span() != span }
 }
 
-pub spec fn can_merge_as_chain(base: [Char], members: [Suggestion]) -> Bool {
-  all_delete(members)
+pub spec fn can_merge(
+  base: [Char],
+  valid: [Suggestion],
+  span: Span,
+  members: [Suggestion],
+) -> Bool {
+  if has_a_fix(base, valid, members) { return is_one_fix(base, valid, members) }
+  can_merge_as_chain(base, span, members)
+}
+
+pub spec fn can_merge_as_chain(base: [Char], span: Span, members: [Suggestion]) -> Bool {
+  (all_delete(members) and not would_join_words(base, span, members))
     or (share_one_span(members) and all_agree(members))
     or all_let_stand(base, members)
 }
@@ -138,8 +148,8 @@ pub spec fn is_in_text_order(suggestions: [Suggestion]) -> Bool {
 pub spec fn Group.is_right(self, base: [Char], valid: [Suggestion]) -> Bool {
   is_extent(@span, @members) and are_joined(base, valid, @members) and match @wording {
     some(wording) =>
-      can_merge(base, valid, @members) and ask_for(base, valid, @span, @members, wording)
-    none => not can_merge(base, valid, @members)
+      can_merge(base, valid, @span, @members) and ask_for(base, valid, @span, @members, wording)
+    none => not can_merge(base, valid, @span, @members)
   }
 }
 
@@ -296,7 +306,7 @@ spec fn is_held(sorted: [Suggestion], fix_of: [Int?], first: Int, index: Int) ->
 fn wording_of_chain(base: [Char], span: Span, members: [Suggestion]) -> List<Char>? {
   proved require 0 <= span.start and span.end <= base.size and is_extent(span, members)
 
-  claim (result is not none) == can_merge_as_chain(base, members)
+  claim (result is not none) == can_merge_as_chain(base, span, members)
   claim if result is some(wording) {
     if all_delete(members) {
       wording.is_empty()
@@ -306,7 +316,8 @@ fn wording_of_chain(base: [Char], span: Span, members: [Suggestion]) -> List<Cha
   }
 
   first = members[0]
-  if members.all(it => it.text == first.text and (it.text == "" or it.span() == first.span())) {
+  if members.all(it => it.text == first.text and (it.text == "" or it.span() == first.span()))
+      and (members.any(it => it.span() == span) or not is_between_words(base, span)) {
     return first.text.char_list()
   }
 
@@ -316,3 +327,13 @@ fn wording_of_chain(base: [Char], span: Span, members: [Suggestion]) -> List<Cha
 
   none
 }
+
+fn is_between_words(base: [Char], span: Span) -> Bool {
+  claim result == keeps_words_apart(base, span)
+
+  0 < span.start < span.end < base.size
+    and is_white_space(base[span.end - 1])
+    and not (is_white_space(base[span.start - 1]) or is_white_space(base[span.end]))
+}
+
+fn is_white_space(character: Char) -> Bool { character is ' ' | '\t' | '\r' | '\n' }
