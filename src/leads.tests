@@ -149,8 +149,8 @@ test "a worksheet has a conflict that the lead won only if a ruling belongs to i
   blank = on_the_insertions(none, none)
   only = each(blank, on_the_insertions(none, true), on_the_insertions(true, true))
   expect next_round([only]) == [only]
-  expect next_round([only, only]) == [blank]
-  expect next_round([Ruling.new(only.marks[1..].list())]).is_empty()
+  expect next_round([blank, only]) == [only]
+  expect next_round([Ruling.new(blank.marks[1..].list())]).is_empty()
 }
 
 test "a worksheet has a conflict that a ruling settled, even if it isn't given that ruling" {

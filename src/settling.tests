@@ -182,9 +182,27 @@ test "a worksheet keeps a conflict's only ruling, whatever it says" {
   expect next_round([a_fox, sly, aged], [only]) == [only]
 }
 
-test "a worksheet drops stale and repeated rulings, and leaves their conflicts blank" {
+test "a worksheet keeps stale and repeated rulings, and a conflict that has none comes blank" {
   listed = [a_fox, one_fox, sly, aged, aged]
   blank = [unmarked([a_fox, one_fox]), unmarked([sly, aged, aged])]
-  expect next_round(listed, for_ann() + [for_ann()[0]]) == blank
+  expect next_round(listed, for_ann() + [for_ann()[0]])
+    == [for_ann()[0], for_ann()[0], for_ann()[1], blank[1]]
   expect next_round(listed, []) == blank
+}
+
+test "a worksheet drops a blank entry that's stale, or is beside another" {
+  blank = [unmarked([a_fox, one_fox]), unmarked([sly, aged]), unmarked([sly])].list()
+  expect next_round([a_fox, one_fox, sly, aged], blank + blank + [for_ann()[1]])
+    == [blank[0], for_ann()[1]]
+}
+
+test "a worksheet is sorted by span, even outside the text, whatever the order of the rulings" {
+  early = by_marks([Suggestion.delete("Di", Int.min_value(), Int.max_value())], [])
+  late = by_marks([Suggestion.delete("Di", Int.max_value(), Int.min_value())], [])
+  tied = [by_marks([sly], []), by_marks([], [sly]), unmarked([sly], ""), unmarked([sly], "x")]
+  rulings = [late, for_ann()[1], early].list() + tied
+
+  sheet = next_round([sly, aged], rulings)
+  expect (sheet[0], sheet[5..]) == (early, [for_ann()[1], late])
+  expect next_round([sly, aged], rulings.reversed()) == sheet
 }

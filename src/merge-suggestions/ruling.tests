@@ -1,5 +1,5 @@
 // Runs the real main on rounds of rulings, and with a lead.
-import json
+import json { Json }
 import server/scenarios { CommandResult, run_command, write_file }
 import ./main
 
@@ -192,7 +192,9 @@ test "a blank or half-marked worksheet, given back, changes nothing" with scenar
   })
 }
 
-test "after a late file, the worksheet keeps the ruling that still holds" with scenarios {
+const no_conflict = `"line": null, "context": "no conflict has just these suggestions"`
+
+test "after a late file, the worksheet keeps the old rulings, and adds a blank one" with scenarios {
   with_files("The quick fox", fox, () => {
     write_rulings(for_ann())
     expect run_command("--rulings rulings base Ann Bob")
@@ -208,6 +210,9 @@ test "after a late file, the worksheet keeps the ruling that still holds" with s
           \{"line": 1, "context": "[The] quick fox", "wording": null, "suggestions": [
             \{"start": 0, "end": 3, "editor": "Ann", "text": "A", "accept": true},
             \{"start": 0, "end": 3, "editor": "Bob", "text": "One", "accept": false}]},
+          \{{no_conflict}, "wording": null, "suggestions": [
+            \{"start": 10, "end": 10, "editor": "Ann", "text": "sly ", "accept": true},
+            \{"start": 10, "end": 10, "editor": "Bob", "text": "old ", "accept": false}]},
           \{"line": 1, "context": "The quick []fox", "wording": null, "suggestions": [
             \{"start": 10, "end": 10, "editor": "Ann", "text": "sly ", "accept": null},
             \{"start": 10, "end": 10, "editor": "Bob", "text": "old ", "accept": null},
@@ -215,6 +220,61 @@ test "after a late file, the worksheet keeps the ruling that still holds" with s
 
         """,
     }
+  })
+}
+
+test "a ruling whose rival withdrew is reported until it's removed" with scenarios {
+  with_files("The quick fox", fox[2..4], () => {
+    write_rulings([entry(fox[2..4], ["false", "false"])])
+    stale = CommandResult {
+      exit_code: 1,
+      stdout: "The quick sly fox",
+      stderr: "refused ruling at 10: no conflict has just these suggestions\n",
+    }
+
+    expect run_command("--rulings rulings base Ann") == stale
+    sheet = run_command("--worksheet --rulings rulings base Ann").stdout
+    expect sheet == """
+      \{"rulings": [
+        \{{no_conflict}, "wording": null, "suggestions": [
+          \{"start": 10, "end": 10, "editor": "Ann", "text": "sly ", "accept": false},
+          \{"start": 10, "end": 10, "editor": "Bob", "text": "old ", "accept": false}]}]}
+
+      """
+
+    write_file("rulings", sheet)
+    expect run_command("--rulings rulings base Ann") == stale
+
+    write_rulings([entry(fox[2..4], ["null", "null"])])
+    expect run_command("--worksheet --rulings rulings base Ann")
+      == CommandResult { stdout: "\{\"rulings\": []}\n" }
+  })
+}
+
+data Row { accept: Bool? }
+data Entry { line: Int?, wording: Text?, suggestions: List<Row> }
+data Sheet is Json { rulings: List<Entry> }
+
+// Each entry's line, wording and marks.
+fn outline(worksheet: Str) -> List<Text> {
+  json.decode<Sheet>(worksheet).rulings.map(it => {
+    marks = it.suggestions.map(row => row.accept)
+    "{json.encode(it.line)} {json.encode(it.wording)} {json.encode(marks)}"
+  })
+}
+
+test "a wording stays on the worksheet when it's stale or repeated" with scenarios {
+  with_files("The quick fox", fox[2..4], () => {
+    worded = entry(fox[2..4], ["null", "null"], `"wily "`)
+    write_rulings([worded])
+    expect outline(run_command("--worksheet --rulings rulings base Ann Bob Ann").stdout)
+      == [`null "wily " [null,null]`, `1 null [null,null,null]`]
+
+    write_rulings([worded, entry(fox[2..4], ["false", "true"])])
+    run = run_command("--worksheet --rulings rulings base Ann Bob")
+    repeated = "refused ruling at 10: another ruling is on the same conflict\n"
+    expect run.stderr.ends_with(repeated.repeat(2))
+    expect outline(run.stdout).sorted() == [`1 "wily " [null,null]`, `1 null [false,true]`]
   })
 }
 
