@@ -101,6 +101,12 @@ pub data WorksheetEntry { conflict: Passage, ruling: Ruling }
 pub fn Merge.worksheet(self, rulings: [Ruling] = []) -> List<WorksheetEntry> {
   require every passage in @passages { passage.suggestions.size > 0 }
 
+  // No mark or wording is lost, and none is made up.
+  claim is_permutation(
+    result.map(entry => entry.ruling).filter(it => it.is_marked()),
+    rulings.filter(it => it.is_marked()),
+  )
+
   claim result.map(entry => entry.conflict) == @passages.filter(it => {
     it.verdict != :applied
       and (it.won_by is none or any ruling in rulings { ruling.belongs_to(it.suggestions) })

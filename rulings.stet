@@ -100,6 +100,13 @@ pub fn Ruling.is_decided(self) -> Bool {
   @wording is not none or @marks.all(mark => mark.accept is not none)
 }
 
+// True if the ruling has a wording or any mark, though it may still be undecided.
+pub fn Ruling.is_marked(self) -> Bool {
+  claim result == (@wording is not none or @marked(true).size > 0 or @marked(false).size > 0)
+
+  @wording is not none or @marks.any(mark => mark.accept is not none)
+}
+
 // From the earliest start to the latest end.
 pub fn Ruling.span(self) -> Span {
   claim result.start == @marks.map(mark => mark.suggestion.start).min()

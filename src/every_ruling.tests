@@ -20,6 +20,10 @@ fn Entry.is_decided(self) -> Bool {
   @wording is not none or not @marks.any(it => it.accept is none)
 }
 
+fn Entry.is_marked(self) -> Bool {
+  @wording is not none or not @marks.all(it => it.accept is none)
+}
+
 fn Entry.belongs_to(self, chain: [Suggestion]) -> Bool {
   (@listed() + chain).all(one => @listed().count(it => it == one) == chain.count(it => it == one))
 }
@@ -108,19 +112,31 @@ fn expect_as_the_model(base: Str, listed: [Suggestion], entries: [Entry], lead: 
   expect merged.is_clean() == (open.size + today.invalid.size + refused.size == 0)
 
   next_round = merged.worksheet(rulings).map(it => it.ruling)
-  kept =
-    today.conflicts.filter(chain => not won.has(chain) or entries.any(it => it.belongs_to(chain)))
-  expect next_round == kept.map(chain => {
-    [only] = entries.filter(it => it.belongs_to(chain))
-      else return Ruling.new(chain.map(suggestion => Mark { suggestion }))
-    ruling_of(only)
+  kept = entries.filter(it => it.is_marked())
+  blank = today.conflicts
+    .filter(chain => not kept.any(it => it.belongs_to(chain)))
+    .filter(chain => not won.has(chain) or entries.any(it => it.belongs_to(chain)))
+    .map(chain => Entry { marks: chain.map(suggestion => Mark { suggestion }), wording: none })
+  sheet = (kept + blank).map(ruling_of)
+  for one in sheet + next_round {
+    expect next_round.count(it => it == one) == sheet.count(it => it == one)
+  }
+
+  expect next_round.map(it => it.suggestions()).is_sorted_by(chain => {
+    (span_of(chain).start, span_of(chain).end, today.conflicts.has(chain))
   })
 
-  // Giving the worksheet back loses no decision.
-  expect merger.merge(base, listed, next_round, lead).passages == merged.passages
+  // Giving the worksheet back loses no decision. It only gains one if a blank entry, now dropped,
+  // had made a ruling repeated.
+  again = merger.merge(base, listed, next_round, lead)
+  expect again.passages == merger.merge(base, listed, kept.map(ruling_of), lead).passages
+  had_blank_twin = entries.any(a => not a.is_marked() and kept.any(b => a.belongs_to(b.listed())))
+  expect again.passages == merged.passages or had_blank_twin
+  expect again.worksheet(next_round).map(it => it.ruling) == next_round
 
   backward = entries.reversed().map(it => ruling_of(Entry { ..it, marks: it.marks.reversed() }))
   expect merger.merge(base, listed.reversed(), backward, lead) == merged
+  expect merged.worksheet(backward) == merged.worksheet(rulings)
 }
 
 fn ruling_of(entry: Entry) -> Ruling { Ruling.new(entry.marks, entry.wording) }
