@@ -34,6 +34,7 @@
 15. A passage that the lead won reads as it would if their suggestions in it were the only ones in
     the merge. Those are all accepted, and everyone else's are rejected.
 16. Both halves of a pair are applied, or both are in the same conflict.
+17. The worksheet never loses a mark or a wording.
 
 ## Other rules that a user would notice
 - One editor's suggestions can conflict with each other.
@@ -53,4 +54,5 @@
 - A ruling may accept one half of a pair and reject the other.
 - In a conflict that the lead won, another editor's suggestion is rejected even if it's the same as
   the lead's, or could have been made beside it.
-- A conflict that the lead won is on the worksheet, blank, if several entries belong to it.
+- A blank entry makes a decided one on the same conflict repeated. The next worksheet drops the
+  blank one, so the decided one then counts.

@@ -77,11 +77,18 @@ times each. So Dee reopens the conflict that she joins, and rulings on any other
       "Dee" inserts "red " at 26
     refused ruling at 26: no conflict has just these suggestions
 
-**Start the next round** with both options. A conflict that just one entry belongs to keeps that
-entry's marks and wording. Other conflicts come blank, and other entries are dropped. Write it to a
-new file, since the shell would empty the old one before it's read.
+**Start the next round** with both options. Write it to a new file, since the shell would empty the
+old one before it's read.
 
     $ out/merge-suggestions --worksheet --rulings rulings.json demo/base.txt demo/*.json > next.json
+
+An entry is *marked* if it has a wording, or any `accept` that isn't null.
+- Every marked entry is kept, with its marks and wording, even a stale or repeated one. So a refused
+  ruling is reported until you mend or remove it.
+- A kept entry that belongs to no conflict has a null `line`, and the `context` "no conflict has
+  just these suggestions".
+- A conflict that no marked entry belongs to gets one blank entry. Other entries are dropped.
+- Entries are sorted by span. Within one span, those of no conflict come first.
 
 A decided entry is refused for the first of these flaws. It then changes nothing, and holds up no
 other ruling.
@@ -162,8 +169,10 @@ for the first of these flaws that they have. To quote the base, write
     }
 
 A settled passage has the verdict `:settled`, and isn't among the `conflicts()`. `settled` and
-`refused_rulings` are as in `--json`, and `merged.worksheet(rulings)` returns each conflict with its
-kept or blank ruling.
+`refused_rulings` are as in `--json`, and `merged.worksheet(rulings)` returns the worksheet's
+entries. Each has a kept or blank `ruling`, and its `conflict`. Test `has_conflict` before you use
+that passage. If it's false, the ruling belongs to no conflict, and `conflict` is only a stand-in
+with the ruling's suggestions and span, which may lie outside the base.
 
 The lead is a fourth argument, which can be given by its label. A passage that they won is settled
 too, and has their name in `won_by`.

@@ -5,14 +5,14 @@ pub module
 
 must not panic
 
-part src/led, src/ruled
+part src/led, src/ruled, src/worksheet
 
 import ./src/fixes
 import ./src/groups { Group }
 import ./src/leads
 import ./src/pairs
 import ./src/settling { Docket }
-import ./rulings { Mark, RefusedRuling, Ruling, only_ruling_on }
+import ./rulings { Mark, RefusedRuling, Ruling, marked_among, only_ruling_on }
 import ./suggestions { Flaw, Span, Suggestion, chars_of, is_in_standard_order, with_wording }
 
 // A `conflict` is an open one, which neither a ruling nor the lead has settled.
@@ -91,12 +91,20 @@ pub fn Merge.is_clean(self) -> Bool {
     and @passages.all(passage => passage.verdict != :conflict)
 }
 
-// A conflict, open or settled, and a ruling that belongs to it, for the managing editor to fill in.
-pub data WorksheetEntry { conflict: Passage, ruling: Ruling }
+// A ruling for the managing editor to fill in or review, and the conflict that it belongs to, open
+// or settled.
+pub data WorksheetEntry {
+  conflict: Passage,
+  ruling: Ruling,
 
-// Returns an entry for each conflict, in the order of the text. If just one of the rulings belongs
-// to it, that's kept as it is, even if it's undecided or a clash. Otherwise its ruling is blank.
-// A conflict that the lead won is left out, unless a ruling belongs to it.
+  // If the ruling belongs to no conflict, `conflict` is only a stand-in. It has the ruling's
+  // suggestions and span, which may lie outside the base, and no wording or place in the text.
+  has_conflict: Bool = true,
+}
+
+// Returns every marked ruling as it is, even if it's stale or repeated, and a blank one for each
+// conflict that has none. A conflict that the lead won is left out, unless a ruling belongs to it.
+// The entries are sorted by span, and within one span, those of no conflict come first.
 // allow(slow-guard): it goes through the passages anyway
 pub fn Merge.worksheet(self, rulings: [Ruling] = []) -> List<WorksheetEntry> {
   require every passage in @passages { passage.suggestions.size > 0 }
@@ -107,29 +115,20 @@ pub fn Merge.worksheet(self, rulings: [Ruling] = []) -> List<WorksheetEntry> {
     rulings.filter(it => it.is_marked()),
   )
 
-  claim result.map(entry => entry.conflict) == @passages.filter(it => {
-    it.verdict != :applied
-      and (it.won_by is none or any ruling in rulings { ruling.belongs_to(it.suggestions) })
-  })
+  claim is_permutation(
+    result.filter(entry => not entry.ruling.is_marked()).map(entry => entry.conflict),
+    @passages.filter(it => it.needs_a_blank_entry(rulings)),
+  )
 
-  claim every entry in result {
-    blank = entry.conflict.suggestions.map(suggestion => Mark { suggestion })
-    match only_ruling_on(entry.conflict.suggestions, rulings) {
-      some(only) => entry.ruling == only
-      none => entry.ruling.wording is none and is_permutation(entry.ruling.marks, blank)
-    }
+  claim every entry in result { entry.is_placed_among(@passages) }
+  claim every j in 0..result.size {
+    every i in 0..j { result[i].sort_key() <= result[j].sort_key() }
   }
 
-  docket = Docket.new(rulings)
-  listed = @passages.filter(it => {
-    it.verdict != :applied and (it.won_by is none or docket.has_any_on(it.suggestions))
-  })
-
-  listed.map(conflict => {
-    ruling = docket.only_on(conflict.suggestions)
-      else Ruling.new(conflict.suggestions.map(suggestion => Mark { suggestion }))
-    WorksheetEntry { conflict, ruling }
-  })
+  var entries = blank_entries(@passages, Docket.new(rulings))
+  entries.append(kept_entries(@passages, marked_among(rulings)))
+  entries.sort_by(entry => entry.sort_key())
+  entries
 }
 
 pub spec fn suggestions_in(passages: [Passage]) -> [Suggestion] {

@@ -7,9 +7,9 @@ import ./suggestions { Span, Suggestion, is_in_standard_order }
 // One of a conflict's suggestions, and whether it's accepted. That's none until it's decided.
 pub data Mark { suggestion: Suggestion, accept: Bool? = none }
 
-fn Mark.sort_key(self) -> ((Int, Int, Str, Str, (Bool, Str), (Bool, Str)), Bool, Bool) {
-  (@suggestion.sort_key(), @accept == true, @accept == false)
-}
+type MarkKey = ((Int, Int, Str, Str, (Bool, Str), (Bool, Str)), Bool, Bool)
+
+fn Mark.sort_key(self) -> MarkKey { (@suggestion.sort_key(), @accept == true, @accept == false) }
 
 pub type Marks = List<Mark> where it.size > 0
 
@@ -105,6 +105,18 @@ pub fn Ruling.is_marked(self) -> Bool {
   claim result == (@wording is not none or @marked(true).size > 0 or @marked(false).size > 0)
 
   @wording is not none or @marks.any(mark => mark.accept is not none)
+}
+
+// Returns the rulings that are marked, in an order that doesn't depend on the one given.
+pub fn marked_among(rulings: [Ruling]) -> List<Ruling> {
+  var marked = rulings.filter(it => it.is_marked())
+  marked.sort_by(it => it.sort_key())
+  marked
+}
+
+// This has every field, so different rulings never tie.
+fn Ruling.sort_key(self) -> (List<MarkKey>, Bool, Str) {
+  (@marks.map(mark => mark.sort_key()), @wording is none, @wording else "")
 }
 
 // From the earliest start to the latest end.

@@ -40,6 +40,13 @@ pub fn Docket.has_any_on(self, members: [Suggestion]) -> Bool {
   @by_suggestions.has(members)
 }
 
+// True if a marked ruling belongs to the conflict with these members.
+pub fn Docket.has_marked_on(self, members: [Suggestion]) -> Bool {
+  claim result == any ruling in @rulings { ruling.belongs_to(members) and ruling.is_marked() }
+
+  @by_suggestions.get(members) is some(found) and found.any(ruling => ruling.is_marked())
+}
+
 pub spec fn lie_within(base: [Char], span: Span, members: [Suggestion]) -> Bool {
   0 <= span.start <= span.end <= base.size
     and groups.is_in_text_order(members)

@@ -1,7 +1,7 @@
 // Describes a merge for the command's user.
 import json { Json }
 import merger { Invalid, Merge, Passage, Settled }
-import merger/rulings { Mark, RefusedRuling, Ruling }
+import merger/rulings { Mark, RefusedRuling, Ruling, RulingFlaw }
 import merger/suggestions { Span, Suggestion }
 
 // How many characters of the base text are shown on each side of a conflict, to help find it.
@@ -94,22 +94,24 @@ pub fn worksheet(base: Str, merged: Merge, rulings: [Ruling]) -> Text {
   require lies_within(merged.passages, base.char_count())
   proved require lies_within(merged.passages, base.char_count())
   proved require every passage in merged.passages { passage.suggestions.size > 0 }
-  proved require every j in 0..merged.passages.size {
-    every i in 0..j {
-      merged.passages[i].in_base.start <= merged.passages[j].in_base.start
-    }
-  }
 
   characters = base.char_list()
   var written = List<Text>(), line = 1, counted = 0
   entries = merged.worksheet(rulings)
   for at, entry in entries {
-    invariant counted == (entries[..at].last()?.conflict.in_base.start else 0)
-    invariant line <= counted + 1
+    invariant 0 <= counted and line <= counted + 1
+    invariant every later in entries[at..] {
+      if later.has_conflict { counted <= later.conflict.in_base.start }
+    }
 
-    line += characters[counted..entry.conflict.in_base.start].count(it => it == '\n')
-    counted = entry.conflict.in_base.start
-    heading = "\"line\": {line}, \"context\": {excerpt(characters, entry.conflict)}"
+    heading = if entry.has_conflict {
+      line += characters[counted..entry.conflict.in_base.start].count(it => it == '\n')
+      counted = entry.conflict.in_base.start
+      "\"line\": {line}, \"context\": {excerpt(characters, entry.conflict)}"
+    } else {
+      "\"line\": null, \"context\": {json.quote(RulingFlaw.stale.message)}"
+    }
+
     wording = json.encode(entry.ruling.wording)
     rows = entry.ruling.marks.map(mark => "\n    {row_for(mark)}").join(",")
     written.push("\n  \{{heading}, \"wording\": {wording}, \"suggestions\": [{rows}]}")
