@@ -118,22 +118,45 @@ test "a ruling that settles a conflict comes before the lead" {
   expect led_by_ann([ruling]) == merge(fox, [sly, aged, a_fox], [ruling])
 }
 
-test "an undecided ruling leaves its conflict to the lead" {
-  expect led_by_ann([on_the_insertions(each(none, some(false)), none)]) == led_by_ann([])
+test "a blank ruling leaves its conflict to the lead" {
+  expect led_by_ann([on_the_insertions(none, none)]) == led_by_ann([])
 }
 
-test "a refused ruling leaves its conflict to the lead, and is refused all the same" {
+test "a half-marked ruling keeps the lead out, and isn't refused" {
+  mark = some(each(true, false))
+  merged = led_by_ann([each(on_the_insertions(mark, none), on_the_insertions(none, mark))])
+  expect (merged.text, merged.conflicts().size) == ("A quick fox", 1)
+  expect merged == merge(fox, [sly, aged, a_fox])
+}
+
+test "a refused ruling keeps the lead out, and is refused all the same" {
   for_bob = on_the_insertions(false, true)
   (rulings, flaw) = each(
     ([on_the_insertions(true, true)].list(), "clash"),
     ([for_bob, on_the_insertions(none, none)].list(), "repeated"),
     ([Ruling.new(for_bob.marks[1..].list())].list(), "stale"),
+    ([Ruling.new([Mark { suggestion: aged }], "")].list(), "stale"),
   )
 
   merged = led_by_ann(rulings)
-  expect (merged.text, merged.is_clean()) == ("A quick sly fox", false)
-  expect merged.settled.map(it => (it.accepted, it.rejected)) == [([sly], [aged])]
+  expect (merged.text, merged.is_clean()) == ("A quick fox", false)
+  expect merged.conflicts().map(it => it.suggestions) == [[sly, aged]]
   expect merged.refused_rulings.map(it => it.flaw.name) == [flaw]
+}
+
+test "a mark on a suggestion with other quotes doesn't keep the lead out" {
+  quoted = Suggestion { ..sly, follows: "quick " }
+  expect led_by_ann([Ruling.new([Mark { suggestion: quoted, accept: false }])]).text
+    == "A quick sly fox"
+}
+
+test "a marked ruling keeps the lead out of just the conflicts that it lists a suggestion of" {
+  listed = rivals[..3] + [sly]
+  against_bob = Mark { suggestion: aged, accept: false }
+  expect merge(fox, listed, [Ruling.new([against_bob])], "Ann").text == "A quick fox"
+
+  on_both = Ruling.new([Mark { suggestion: rivals[1] }, against_bob])
+  expect merge(fox, listed, [on_both], "Ann").text == fox
 }
 
 test "a worksheet leaves out what the lead won, and fills in no marks" {

@@ -72,7 +72,8 @@ assert led_by("Cy") == LINE.replace("the the", "the old the") * COUNT
 half = entries[::2]
 assert json.loads(rule(half, "--lead", "Cy", "--worksheet").stdout)["rulings"] == half
 report = json.loads(rule(entries * 2, "--lead", "Cy", "--json").stdout)
-assert (len(report["settled"]), len(report["refused_rulings"])) == (COUNT, 2 * COUNT)
+assert (len(report["conflicts"]), len(report["refused_rulings"])) == (COUNT, 2 * COUNT)
+assert len(json.loads(rule(half, "--lead", "Cy", "--json").stdout)["settled"]) == COUNT
 
 # In a text of one letter, what each ruling accepts could be made anywhere.
 entries = overrule_cy("a" * SIZE, {

@@ -351,11 +351,25 @@ test "only the conflict that the lead isn't in is reported, and on the worksheet
 }
 
 test "rulings come before the lead, and stay on the worksheet as they were" with scenarios {
+  open = CommandResult {
+    exit_code: 1,
+    stdout: "A quick fox",
+    stderr: """
+      conflict at 10: "The quick []fox"
+        "Ann" inserts "sly " at 10
+        "Bob" inserts "old " at 10
+
+      """,
+  }
+
   clash = "refused ruling at 10: what it accepts still conflicts\n"
   (marks, expected) = each(
     (["false", "true"], CommandResult { stdout: "A quick old fox" }),
-    (["null", "true"], CommandResult { stdout: "A quick sly fox" }),
-    (["true", "true"], CommandResult { exit_code: 1, stdout: "A quick sly fox", stderr: clash }),
+    (["null", "null"], CommandResult { stdout: "A quick sly fox" }),
+    (["false", "null"], open),
+    (["null", "true"], open),
+    (["true", "null"], open),
+    (["true", "true"], CommandResult { ..open, stderr: open.stderr + clash }),
   )
 
   with_files("The quick fox", led, () => {
@@ -366,5 +380,30 @@ test "rulings come before the lead, and stay on the worksheet as they were" with
     expect today.stdout.contains("\"sly \", \"accept\": {marks[0]}")
     expect run_command("--worksheet --lead Ann --rulings rulings base Ann Bob Cy")
       == CommandResult { ..expected, stdout: today.stdout }
+  })
+}
+
+test "a late file doesn't hand the lead a conflict that was ruled against them" with scenarios {
+  round = "--lead Ann --rulings rulings base Ann Bob Dee"
+  with_files("The quick fox", fox, () => {
+    for_bob = entry(fox[2..4], ["false", "true"])
+    write_rulings([for_bob])
+    late = run_command(round)
+    stale = "refused ruling at 10: no conflict has just these suggestions\n"
+    expect (late.exit_code, late.stdout) == (1, "A quick fox")
+    expect late.stderr.starts_with("conflict at 10:") and late.stderr.ends_with(stale)
+
+    sheet = run_command("--worksheet {round}")
+    expect outline(sheet.stdout) == ["null null [false,true]", "1 null [null,null,null]"]
+    write_file("rulings", sheet.stdout)
+    expect (run_command(round), run_command("--worksheet {round}")) == (late, sheet)
+
+    again = entry(fox[2..], ["false", "true", "false"])
+    write_rulings([for_bob, again])
+    expect run_command(round)
+      == CommandResult { exit_code: 1, stdout: "A quick old fox", stderr: stale }
+
+    write_rulings([again])
+    expect run_command(round) == CommandResult { stdout: "A quick old fox" }
   })
 }
