@@ -12,7 +12,7 @@ import ./src/groups { Group }
 import ./src/leads
 import ./src/pairs
 import ./src/settling { Docket }
-import ./rulings { Mark, RefusedRuling, Ruling, marked_among, only_ruling_on }
+import ./rulings { Mark, RefusedRuling, Ruling, has_marked_ruling_about, marked_among, only_ruling_on }
 import ./suggestions { Flaw, Span, Suggestion, chars_of, is_in_standard_order, with_wording }
 
 // A `conflict` is an open one, which neither a ruling nor the lead has settled.
@@ -326,6 +326,11 @@ pub fn merge(
   }
 
   claim report_the_settled(result.settled, result.passages, rulings)
+
+  // The lead never wins a conflict that the managing editor has begun to rule on.
+  claim every passage in result.passages {
+    if has_marked_ruling_about(passage.suggestions, rulings) { passage.won_by is none }
+  }
 
   // Each other ruling that's decided is refused once, for its first flaw.
   claim is_permutation(result.refused_rulings, settling.refusals_among(result.passages, rulings))

@@ -77,6 +77,13 @@ pub spec fn only_ruling_on(suggestions: [Suggestion], rulings: [Ruling]) -> Ruli
   if found.size == 1 { found[0] } else { none }
 }
 
+// True if a marked ruling lists any of these suggestions, whatever else it lists.
+pub spec fn has_marked_ruling_about(suggestions: [Suggestion], rulings: [Ruling]) -> Bool {
+  any ruling in rulings {
+    ruling.is_marked() and any mark in ruling.marks { suggestions.has(mark.suggestion) }
+  }
+}
+
 pub fn Ruling.suggestions(self) -> List<Suggestion> { @marks.map(mark => mark.suggestion) }
 
 pub fn Ruling.accepted(self) -> List<Suggestion> {

@@ -80,6 +80,7 @@ fn expect_as_the_model(base: Str, listed: [Suggestion], entries: [Entry], lead: 
     own = chain.filter(it => it.editor == lead)
     alone = outcome_of(base, own)
     if own.is_empty() or alone.conflicts.size > 0 { continue }
+    if entries.any(it => it.is_marked() and it.listed().any(one => chain.has(one))) { continue }
 
     span = span_of(chain)
     wording = within(base, span, alone.text)
