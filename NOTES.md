@@ -23,11 +23,11 @@
 9. If several editors each make one suggestion, and each alone would give the same text, the merge
    is clean and gives that text.
 10. A ruling never decides a suggestion that it doesn't list, and changes no text outside its own
-    conflict. Conflicts are found before any ruling.
+    conflict. Conflicts are found before any ruling. Rule 18 is the one exception.
 11. A passage that's settled by marks reads as it would if the suggestions that its ruling accepts
     were the only ones in the merge. One that's settled by a wording reads as that wording.
 12. A ruling that's undecided or refused changes nothing, and holds up no ruling on another
-    conflict.
+    conflict. Rule 18 is the one exception.
 13. The lead never overrides a ruling that settles a conflict, and has no effect on which rulings
     are refused, or why.
 14. Naming a lead changes no text outside the conflicts that they have a suggestion in.
@@ -35,6 +35,7 @@
     the merge. Those are all accepted, and everyone else's are rejected.
 16. Both halves of a pair are applied, or both are in the same conflict.
 17. The worksheet never loses a mark or a wording.
+18. The lead never wins a conflict that has a suggestion of a marked entry.
 
 ## Other rules that a user would notice
 - One editor's suggestions can conflict with each other.

@@ -90,7 +90,7 @@ An entry is *marked* if it has a wording, or any `accept` that isn't null.
 - A conflict that no marked entry belongs to gets one blank entry. Other entries are dropped.
 - Entries are sorted by span. Within one span, those of no conflict come first.
 
-A decided entry is refused for the first of these flaws. It then changes nothing, and holds up no
+A decided entry is refused for the first of these flaws. It then settles nothing, and holds up no
 other ruling.
 
 | Flaw | When |
@@ -116,6 +116,8 @@ suggestions in it are accepted and made, and everyone else's are rejected.
   Giving `--lead` twice is a wrong command line.
 - **Rulings come first,** and are refused just as without a lead. The lead gets only the conflicts
   that they leave open. Applied passages and invalid suggestions stay as they are.
+- **The lead doesn't win a conflict if a marked entry lists any of its suggestions,** quotes
+  included, even an entry that's undecided or refused. It stays open until a ruling settles it.
 - **A conflict stays open if the lead's own suggestions in it conflict,** as two different
   insertions at one spot do, since they can't all be made. It needs a ruling.
 - **What the lead won is reported like what a ruling settled.** It isn't on standard error, and

@@ -12,7 +12,9 @@ import ./src/groups { Group }
 import ./src/leads
 import ./src/pairs
 import ./src/settling { Docket }
-import ./rulings { Mark, RefusedRuling, Ruling, has_marked_ruling_about, marked_among, only_ruling_on }
+import ./rulings {
+  Mark, RefusedRuling, Ruling, has_marked_ruling_about, marked_among, only_ruling_on,
+}
 import ./suggestions { Flaw, Span, Suggestion, chars_of, is_in_standard_order, with_wording }
 
 // A `conflict` is an open one, which neither a ruling nor the lead has settled.
@@ -199,16 +201,24 @@ pub spec fn Passage.is_as_ruled(self, base: [Char], rulings: [Ruling], merged: [
   }
 }
 
-// True if a conflict that the rulings left open is won exactly if the lead has a wording for it,
-// and then reads that way.
-pub spec fn Passage.is_as_led(self, base: [Char], lead: Str?, merged: [Char]) -> Bool {
+// True if a conflict that the rulings left open is won exactly if the lead has a wording for it
+// and no marked ruling lists any of its suggestions, and then reads that way.
+pub spec fn Passage.is_as_led(
+  self,
+  base: [Char],
+  rulings: [Ruling],
+  lead: Str?,
+  merged: [Char],
+) -> Bool {
   written = merged.slice(@in_merged.start, @in_merged.end) else return false
   if @won_by is none {
-    if @verdict == :conflict { leads.is_led(base, @in_base, @suggestions, lead, none) }
+    if @verdict == :conflict {
+      leads.is_led(base, @in_base, @suggestions, rulings, lead, none)
+    }
   } else {
     @verdict == :settled
       and @won_by == lead
-      and leads.is_led(base, @in_base, @suggestions, lead, written)
+      and leads.is_led(base, @in_base, @suggestions, rulings, lead, written)
   }
 }
 
@@ -265,8 +275,8 @@ pub spec fn is_gap_kept(base: [Char], merged: [Char], passages: [Passage], index
 }
 
 // Applies the suggestions that are compatible, making the same fix only once, and refuses the rest
-// unless a ruling settles their conflict, or else the editor named `lead` wins it. All their
-// positions refer to `base`.
+// unless a ruling settles their conflict, or else the editor named `lead` wins it. The lead
+// wins no conflict that has a suggestion of a marked ruling. All positions refer to `base`.
 pub fn merge(
   base: Str,
   suggestions: [Suggestion],
@@ -322,7 +332,7 @@ pub fn merge(
   }
 
   claim every passage in result.passages {
-    passage.is_as_led(chars_of(base), lead, chars_of(result.text))
+    passage.is_as_led(chars_of(base), rulings, lead, chars_of(result.text))
   }
 
   claim report_the_settled(result.settled, result.passages, rulings)
@@ -575,9 +585,12 @@ fn merge_valid(
   claim every passage in passages { passage.is_written(base, valid, chars_of(text)) }
   claim every index in 0..=passages.size { is_gap_kept(base, chars_of(text), passages, index) }
   claim every passage in passages { passage.is_as_ruled(base, docket.rulings, chars_of(text)) }
-  claim every passage in passages { passage.is_as_led(base, lead, chars_of(text)) }
+  claim every passage in passages {
+    passage.is_as_led(base, docket.rulings, lead, chars_of(text))
+  }
 
-  spec led = leads.award(base, settling.settle(base, groups.gather(base, valid), docket), lead)
+  spec ruled = settling.settle(base, groups.gather(base, valid), docket)
+  spec led = leads.award(base, ruled, docket, lead)
   claim passages.size == led.size and chars_of(text) == groups.text_up_to(base, led, base.size)
   claim every i, passage in passages {
     passage.reports(led[i]) and passage.shows(base, chars_of(text), led[i])
@@ -596,7 +609,7 @@ fn merge_valid(
     )
   }
 
-  decided = leads.award(base, settling.settle(base, in_order, docket), lead)
+  decided = leads.award(base, settling.settle(base, in_order, docket), docket, lead)
   (merged, reports) = apply_groups(base, decided)
   proof flat_map_same(reports, passage => passage.suggestions, gathered, group => group.members)
   (text_of(merged), reports)

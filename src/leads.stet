@@ -1,6 +1,7 @@
 // Settles in the lead editor's favor the conflicts that the rulings left open.
 import ./groups { Group }
-import ./settling { lie_within }
+import ./settling { Docket, lie_within }
+import ../rulings { Ruling, has_marked_ruling_about }
 import ../suggestions { Span, Suggestion }
 
 // True if this is the wording that the lead gives an open conflict, or is none if it stays open.
@@ -8,20 +9,29 @@ pub spec fn is_led(
   base: [Char],
   span: Span,
   members: [Suggestion],
+  rulings: [Ruling],
   lead: Str?,
   wording: [Char]?,
 ) -> Bool {
   name = lead else return wording is none
+  if has_marked_ruling_about(members, rulings) { return wording is none }
+
   lie_within(base, span, members)
     and wording_of(base, span, members, name) returns _
     and wording_of(base, span, members, name) == wording
 }
 
 // True if the group is the one that the rulings left, but for the wording that the lead gives it.
-pub spec fn is_after_lead(base: [Char], ruled: Group, lead: Str?, group: Group) -> Bool {
+pub spec fn is_after_lead(
+  base: [Char],
+  ruled: Group,
+  rulings: [Ruling],
+  lead: Str?,
+  group: Group,
+) -> Bool {
   if ruled.wording is not none { return group == ruled }
 
-  is_led(base, ruled.span, ruled.members, lead, group.wording)
+  is_led(base, ruled.span, ruled.members, rulings, lead, group.wording)
     and if group.wording is none {
       group == ruled
     } else {
@@ -32,17 +42,22 @@ pub spec fn is_after_lead(base: [Char], ruled: Group, lead: Str?, group: Group) 
     }
 }
 
-// Gives each open conflict the lead's wording, if they have one for it.
-pub fn award(base: [Char], take ruled: List<Group>, lead: Str?) -> List<Group> {
+// Gives each open conflict the lead's wording, if they have one for it and no marked ruling lists
+// any of its suggestions.
+pub fn award(base: [Char], take ruled: List<Group>, docket: Docket, lead: Str?) -> List<Group> {
   proved require every group in ruled { lie_within(base, group.span, group.members) }
 
   claim result.size == (old ruled).size
-  claim every i, group in result { is_after_lead(base, (old ruled)[i], lead, group) }
+  claim every i, group in result {
+    is_after_lead(base, (old ruled)[i], docket.rulings, lead, group)
+  }
+
   claim if lead is none { identical(result, old ruled) }
 
   name = lead else return ruled
   for edit group in ruled {
     if group.wording is none
+        and not docket.has_marked_about(group.members)
         and wording_of(base, group.span, group.members, name) is some(wording) {
       group.wording = wording
       group.is_settled = true

@@ -22,7 +22,7 @@ pub proof fn the_rest_is_as_without_a_lead(
   spec characters = chars_of(base)
   spec valid = valid_in(characters, listed)
   spec ruled = settling.settle(characters, groups.gather(characters, valid), Docket.new(rulings))
-  spec after = leads.award(characters, ruled, lead)
+  spec after = leads.award(characters, ruled, Docket.new(rulings), lead)
   spec with_lead = merge_valid(characters, valid, Docket.new(rulings), lead)
   prove led.text == with_lead.0 and led.passages == with_lead.1
   prove led.passages.size == ruled.size and plain.passages.size == ruled.size
@@ -35,7 +35,7 @@ pub proof fn the_rest_is_as_without_a_lead(
     passage.is_same_unless_won(lead, chars_of(led.text), plain.passages[i], chars_of(plain.text))
   } by {
     prove ruled[i].won_by is none
-    prove leads.is_after_lead(characters, ruled[i], lead, after[i])
+    prove leads.is_after_lead(characters, ruled[i], rulings, lead, after[i])
   }
 
   settling.refusals_ignore_the_lead(led.passages, plain.passages, rulings)
@@ -62,8 +62,9 @@ pub spec fn Passage.is_same_unless_won(
     }
 }
 
-// The lead wins a conflict that the rulings left open exactly if they have suggestions in it that
-// would merge cleanly alone, and it then reads as it would in that merge.
+// The lead wins a conflict that the rulings left open exactly if no marked ruling lists any of its
+// suggestions, and they have some in it that would merge cleanly alone. It then reads as it would
+// in that merge.
 pub proof fn the_lead_is_followed(
   base: Str,
   listed: [Suggestion],
@@ -81,18 +82,19 @@ pub proof fn the_lead_is_followed(
 
   spec alone = merge(base, own)
   spec written = chars_of(merged.text)[conflict.in_merged.start..conflict.in_merged.end]
-  claim (conflict.verdict == :settled) == (own.size > 0 and alone.is_clean())
+  spec is_barred = has_marked_ruling_about(conflict.suggestions, rulings)
+  claim (conflict.verdict == :settled) == (not is_barred and own.size > 0 and alone.is_clean())
   claim if conflict.verdict == :settled {
     chars_of(alone.text) == with_wording(chars_of(base), conflict.in_base, written)
   }
 
   spec characters = chars_of(base)
-  prove conflict.is_as_led(characters, lead, chars_of(merged.text))
+  prove conflict.is_as_led(characters, rulings, lead, chars_of(merged.text))
   each_passage_is_sorted(merged.passages)
   filtering_keeps_order(conflict.suggestions, lead)
   prove every it in own { conflict.suggestions.has(it) }
   prove every it in own { it.flaw(characters) is none }
-  if own.size > 0 {
+  if not is_barred and own.size > 0 {
     spec found = leads.wording_of(characters, conflict.in_base, conflict.suggestions, lead)
     prove found == settling.merge_within(characters, conflict.in_base, own)
     within_is_as_alone(base, conflict.in_base, own, found)

@@ -1,12 +1,13 @@
 // Finds the conflict that each ruling belongs to, and settles it or refuses the ruling.
 import ./groups { Group }
 import ../merger { Passage, Verdict }
-import ../rulings { RefusedRuling, Ruling, RulingFlaw, only_ruling_on }
+import ../rulings { RefusedRuling, Ruling, RulingFlaw, has_marked_ruling_about, only_ruling_on }
 import ../suggestions { Span, Suggestion, chars_of, with_wording }
 
 // The rulings, looked up by the suggestions that they list.
 pub type Docket {
   by_suggestions: Map<List<Suggestion>, List<Ruling>>,
+  marked: Set<Suggestion>,  // Every suggestion that a marked ruling lists.
   pub readonly rulings: ProofOnly<List<Ruling>>,
 }
   claim every ruling in @rulings {
@@ -15,12 +16,14 @@ pub type Docket {
   claim every listed, found in @by_suggestions {
     found.size > 0 and found == @rulings.filter(ruling => ruling.belongs_to(listed))
   }
+  claim every it: Suggestion { @marked.has(it) == has_marked_ruling_about([it], @rulings) }
 
 pub fn Docket.new(rulings: [Ruling]) -> Docket {
   claim result.rulings == rulings
 
   Docket {
     by_suggestions: rulings.group_by(ruling => ruling.suggestions()),
+    marked: Set.of(rulings.flat_map(it => if it.is_marked() { it.suggestions() } else { [] })),
     rulings: proof_only(rulings),
   }
 }
@@ -45,6 +48,13 @@ pub fn Docket.has_marked_on(self, members: [Suggestion]) -> Bool {
   claim result == any ruling in @rulings { ruling.belongs_to(members) and ruling.is_marked() }
 
   @by_suggestions.get(members) is some(found) and found.any(ruling => ruling.is_marked())
+}
+
+// True if a marked ruling lists any of these members, though it may not belong to their conflict.
+pub fn Docket.has_marked_about(self, members: [Suggestion]) -> Bool {
+  claim result == has_marked_ruling_about(members, @rulings)
+
+  members.any(it => @marked.has(it))
 }
 
 pub spec fn lie_within(base: [Char], span: Span, members: [Suggestion]) -> Bool {
