@@ -128,8 +128,11 @@ pub fn Merge.worksheet(self, rulings: [Ruling] = []) -> List<WorksheetEntry> {
   }
 
   var entries = blank_entries(@passages, Docket.new(rulings))
+  spec blank = entries
   entries.append(kept_entries(@passages, marked_among(rulings)))
+  spec kept = entries[blank.size..]
   entries.sort_by(entry => entry.sort_key())
+  proof entries_stay_apart(entries, blank, kept)
   entries
 }
 
@@ -145,12 +148,16 @@ pub spec fn Merge.reported(self) -> [Suggestion] {
   @valid() + @invalid.map(entry => entry.suggestion)
 }
 
-// True if the passage can't be cut in two, and is applied exactly if its suggestions can merge.
-// Whether they're in a fix depends on all the `valid` suggestions.
+// True if the passage can't be cut in two, and is applied exactly if its suggestions can merge, or
+// else is a run of linked passages that can't all be applied. Whether suggestions are in a fix
+// depends on all the `valid` ones.
 pub spec fn Passage.is_judged_fairly(self, base: [Char], valid: [Suggestion]) -> Bool {
-  groups.is_extent(@in_base, @suggestions)
-    and groups.are_joined(base, valid, @suggestions)
+  is_judged_alone = groups.are_joined(base, valid, @suggestions)
     and (@verdict == :applied) == groups.can_merge(base, valid, @in_base, @suggestions)
+  is_run_in_conflict = @verdict != :applied and groups.is_refused_run(base, valid, @suggestions)
+  groups.is_extent(@in_base, @suggestions)
+    and groups.is_in_text_order(@suggestions)
+    and (is_judged_alone or is_run_in_conflict)
 }
 
 // True if each passage lies wholly before the later ones, and no overlap or fix is split between
@@ -363,6 +370,12 @@ pub fn merge(
     every suggestion in passage.suggestions { valid.has(suggestion) }
   }
 
+  prove every passage in passages {
+    if passage.verdict == :applied { passage.joins_no_words_unasked(characters, chars_of(text)) }
+  } by {
+    applied_joins_no_words(characters, valid, chars_of(text), passage)
+  }
+
   invalid = find_invalid(characters, flawed_in(characters, suggestions))
   settled = find_settled(passages, docket)
   refused_rulings = in_order_of_span(settling.find_refused(passages, rulings, docket))
@@ -506,20 +519,20 @@ pub proof fn nobody_is_overruled(
 }
 
 // Nobody is held up by edits elsewhere: each suggestion in a conflict overlaps another one in it,
-// or lies in the passage of a fix.
+// lies in the passage of a fix, or makes a pair with another one in it.
 pub proof fn no_bystander_is_refused(base: [Char], valid: [Suggestion], conflict: Passage, i: Int) {
   require conflict.is_judged_fairly(base, valid) and conflict.verdict == :conflict
   require 0 <= i < conflict.suggestions.size
 
   spec all = conflict.suggestions
-  spec overlaps_another = any j, theirs in all { i != j and all[i].span().overlaps(theirs.span()) }
-  spec is_within_a_fix = any a in all {
-    any b in all {
-      fixes.are_one_fix(base, valid, a, b) and a.start <= all[i].start <= b.start
-    }
-  }
+  claim groups.is_entangled(base, valid, all, i) or pairs.has_other_half(all[i], all)
 
-  claim overlaps_another or is_within_a_fix
+  if groups.is_refused_run(base, valid, all) {
+    groups.refused_run_has_no_bystander(base, valid, all, i)
+  } else {
+    prove all.size > 1 or fixes.is_in_a_fix(base, valid, all[0])
+    groups.joined_are_entangled(base, valid, all, i)
+  }
 }
 
 // If any editor asks to let a passage stand, the merged text has the base wording there, unless a
@@ -540,9 +553,33 @@ pub proof fn what_is_let_stand_is_kept(
     == base[passage.in_base.start..passage.in_base.end]
 }
 
+proof fn applied_joins_no_words(
+  base: [Char],
+  valid: [Suggestion],
+  merged: [Char],
+  passage: Passage,
+) {
+  require passage.is_judged_fairly(base, valid) and passage.is_written(base, valid, merged)
+  require passage.verdict == :applied
+
+  claim passage.joins_no_words_unasked(base, merged)
+
+  spec members = passage.suggestions
+  spec written = merged[passage.in_merged.start..passage.in_merged.end]
+  if groups.all_delete(members) and not groups.has_a_fix(base, valid, members) {
+    prove every it in members {
+      if it.span() == passage.in_base {
+        it.text_alone(base) == with_wording(base, passage.in_base, written)
+      }
+    }
+  } else {
+    prove members[0].text_alone(base) == with_wording(base, passage.in_base, written)
+  }
+}
+
 fn valid_in(base: [Char], suggestions: [Suggestion]) -> List<Suggestion> {
   claim every it in result { it.flaw(base) is none }
-  claim groups.is_in_text_order(result)
+  claim groups.is_in_text_order(result) and is_in_standard_order(result)
 
   in_standard_order(suggestions.filter(it => it.flaw(base) is none))
 }
@@ -582,6 +619,7 @@ fn merge_valid(
   claim suggestions_in(passages) == valid
   claim every passage in passages { passage.is_judged_fairly(base, valid) }
   claim are_apart(base, valid, passages)
+  claim keep_pairs_whole(passages)
   claim every passage in passages { passage.is_written(base, valid, chars_of(text)) }
   claim every index in 0..=passages.size { is_gap_kept(base, chars_of(text), passages, index) }
   claim every passage in passages { passage.is_as_ruled(base, docket.rulings, chars_of(text)) }

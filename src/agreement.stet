@@ -35,6 +35,8 @@ pub proof fn editors_who_agree_get_their_text(base: Str, listed: [Suggestion], w
   if wanted == chars_of(base) {
     prove every it in valid { it.lets_stand(wanted) }
     prove every passage in merged.passages { passage.verdict == :applied } by {
+      groups.refused_run_has_a_pair(wanted, valid, passage.suggestions)
+      prove passage.suggestions[0].text != ""
       prove groups.all_let_stand(wanted, passage.suggestions)
       prove not groups.has_a_fix(wanted, valid, passage.suggestions)
     }
@@ -95,6 +97,10 @@ proof fn one_change_is_one_passage(
   claim fixes.is_a_fix(base, valid, wanted) or groups.share_one_span(passages[0].suggestions)
 
   prove fixes.is_a_fix(base, valid, wanted) or groups.share_one_span(valid)
+
+  groups.refused_run_has_a_pair(base, valid, passages[0].suggestions)
+  prove not groups.is_refused_run(base, valid, passages[0].suggestions)
+  prove if groups.share_one_span(valid) { passages[0].suggestions[0].span() == passages[0].in_base }
 
   if passages.size > 1 {
     prove passages[0].suggestions[0].span().precedes(passages[1].suggestions[0].span())

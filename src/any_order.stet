@@ -40,8 +40,8 @@ pub proof fn every_order_gives_the_merged_text(
 }
 
 // Nothing is refused needlessly. A conflict has two suggestions for which it matters which one is
-// applied last, unless it has a fix in it, is there to let a passage stand, or has the same wording
-// for different passages.
+// applied last, unless it has a fix in it, is there to let a passage stand, is a run of linked
+// passages, or has the same wording for different passages, as deletions that join words do.
 pub proof fn order_matters_in_a_conflict(base: Str, listed: [Suggestion], conflict: Passage) {
   spec valid = merger.merge(base, listed).valid()
   spec edits = conflict.suggestions
@@ -49,6 +49,7 @@ pub proof fn order_matters_in_a_conflict(base: Str, listed: [Suggestion], confli
   require merger.merge(base, listed).conflicts().has(conflict)
   require not groups.has_a_fix(chars_of(base), valid, edits)
   require not groups.has_contested_stand(chars_of(base), edits)
+  require not groups.is_refused_run(chars_of(base), valid, edits)
   require not groups.all_agree(edits)
 
   claim any i in 0..edits.size {
@@ -450,6 +451,11 @@ proof fn made_is_in_chains(
   } by {
     stands_are_applied_together(base, valid, passage)
     neighbors_share_a_passage(base, valid, passages, order, at)
+    prove every it in passage.suggestions { order.has(it) and not it.lets_stand(base) }
+    prove every it in passage.suggestions {
+      done.has(it) or any other in done { fixes.are_one_fix(base, valid, other, it) }
+    }
+
     passage_has_its_chain(base, valid, done, passage)
   }
 }

@@ -18,6 +18,10 @@ pub spec fn are_linked(earlier: [Suggestion], later: [Suggestion]) -> Bool {
   }
 }
 
+pub spec fn has_other_half(half: Suggestion, among: [Suggestion]) -> Bool {
+  any it in among { are_a_pair(half, it) or are_a_pair(it, half) }
+}
+
 pub spec fn have_same_editors(one: [Suggestion], other: [Suggestion]) -> Bool {
   has_editors_of(one, other) and has_editors_of(other, one)
 }
@@ -49,7 +53,8 @@ pub fn meet_at(at: Int, earlier: [Suggestion], later: [Suggestion]) -> Bool {
 pub fn editors_match(one: [Suggestion], other: [Suggestion]) -> Bool {
   claim result == have_same_editors(one, other)
 
-  editors_where(one, _ => true) == editors_where(other, _ => true)
+  (ones, others) = (editors_where(one, _ => true), editors_where(other, _ => true))
+  one.all(it => others.has(it.editor)) and other.all(it => ones.has(it.editor))
 }
 
 fn editors_where(listed: [Suggestion], is_wanted: pure fn(Suggestion) -> Bool) -> Set<Str> {

@@ -42,6 +42,18 @@ proof fn order_is_ignored_with(
   spec others = settling.settle(characters, gathered, Docket.new(other))
   prove identical(ones, others)
 
+  prove every members: List<Suggestion> {
+    has_marked_ruling_about(members, one) == has_marked_ruling_about(members, other)
+  } by {
+    prove every it in one { other.has(it) }
+    prove every it in other { one.has(it) }
+  }
+
+  spec ones_led = leads.award(characters, ones, Docket.new(one), lead)
+  spec others_led = leads.award(characters, others, Docket.new(other), lead)
+  prove every i in 0..ones.size { ones_led[i] == others_led[i] }
+  prove identical(ones_led, others_led)
+
   spec passages = merge(base, listed, one, lead).passages
   prove merge(base, listed, other, lead).passages == passages
   prove merge(base, listed, one, lead).settled == merge(base, listed, other, lead).settled

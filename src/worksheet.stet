@@ -25,6 +25,8 @@ pub spec fn Passage.needs_a_blank_entry(self, rulings: [Ruling]) -> Bool {
 }
 
 fn blank_entries(passages: [Passage], docket: Docket) -> List<WorksheetEntry> {
+  proved require every passage in passages { passage.suggestions.size > 0 }
+
   claim result.map(entry => entry.conflict)
     == passages.filter(it => it.needs_a_blank_entry(docket.rulings))
   claim every entry in result {
@@ -37,10 +39,21 @@ fn blank_entries(passages: [Passage], docket: Docket) -> List<WorksheetEntry> {
       and not docket.has_marked_on(it.suggestions)
   })
 
-  listed.map(conflict => {
-    ruling = Ruling.new(conflict.suggestions.map(suggestion => Mark { suggestion }))
-    WorksheetEntry { conflict, ruling }
-  })
+  listed.map(conflict => WorksheetEntry { conflict, ruling: blank_ruling(conflict.suggestions) })
+}
+
+fn blank_ruling(listed: [Suggestion]) -> Ruling {
+  proved require listed.size > 0
+
+  claim is_permutation(result.marks.map(it => it.suggestion), listed) and not result.is_marked()
+
+  marks = listed.map(suggestion => Mark { suggestion })
+  spec unsorted = marks
+  prove marks.map(it => it.suggestion) == listed
+  ruling = Ruling.new(marks)
+  proof permutation_map(ruling.marks, unsorted, it => it.suggestion)
+  prove every it in ruling.marks { it.accept is none }
+  ruling
 }
 
 fn kept_entries(passages: [Passage], kept: [Ruling]) -> List<WorksheetEntry> {
@@ -68,4 +81,50 @@ fn stand_in_for(ruling: Ruling) -> Passage {
     base_wording: "",
     suggestions: ruling.suggestions(),
   }
+}
+
+// In whatever order they're put, the blank entries and the kept ones can be told apart again.
+proof fn entries_stay_apart(
+  entries: [WorksheetEntry],
+  blank: [WorksheetEntry],
+  kept: [WorksheetEntry],
+) {
+  require is_permutation(entries, blank + kept)
+  require every entry in blank { not entry.ruling.is_marked() }
+  require every entry in kept { entry.ruling.is_marked() }
+
+  claim is_permutation(
+    entries.map(entry => entry.ruling).filter(it => it.is_marked()),
+    kept.map(entry => entry.ruling),
+  )
+
+  claim is_permutation(
+    entries.filter(entry => not entry.ruling.is_marked()).map(entry => entry.conflict),
+    blank.map(entry => entry.conflict),
+  )
+
+  spec marked = entries.filter(entry => entry.ruling.is_marked())
+  spec unmarked = entries.filter(entry => not entry.ruling.is_marked())
+  prove is_permutation(marked, kept) by {
+    permutation_filter(entries, blank + kept, entry => entry.ruling.is_marked())
+    filter_none(blank, entry => entry.ruling.is_marked())
+    filter_all(kept, entry => entry.ruling.is_marked())
+  }
+
+  prove is_permutation(unmarked, blank) by {
+    permutation_filter(entries, blank + kept, entry => not entry.ruling.is_marked())
+    filter_all(blank, entry => not entry.ruling.is_marked())
+    filter_none(kept, entry => not entry.ruling.is_marked())
+  }
+
+  marked_rulings_of(entries)
+  permutation_map(marked, kept, entry => entry.ruling)
+  permutation_map(unmarked, blank, entry => entry.conflict)
+}
+
+proof fn marked_rulings_of(entries: [WorksheetEntry]) {
+  claim entries.map(entry => entry.ruling).filter(it => it.is_marked())
+    == entries.filter(entry => entry.ruling.is_marked()).map(entry => entry.ruling)
+
+  if entries.size > 0 { marked_rulings_of(entries[..entries.size - 1]) }
 }
