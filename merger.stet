@@ -7,7 +7,6 @@ must not panic
 
 part src/led, src/ruled, src/worksheet
 
-import ./src/fixes
 import ./src/groups { Group }
 import ./src/leads
 import ./src/pairs
@@ -530,7 +529,6 @@ pub proof fn no_bystander_is_refused(base: [Char], valid: [Suggestion], conflict
   if groups.is_refused_run(base, valid, all) {
     groups.refused_run_has_no_bystander(base, valid, all, i)
   } else {
-    prove all.size > 1 or fixes.is_in_a_fix(base, valid, all[0])
     groups.joined_are_entangled(base, valid, all, i)
   }
 }
@@ -563,18 +561,6 @@ proof fn applied_joins_no_words(
   require passage.verdict == :applied
 
   claim passage.joins_no_words_unasked(base, merged)
-
-  spec members = passage.suggestions
-  spec written = merged[passage.in_merged.start..passage.in_merged.end]
-  if groups.all_delete(members) and not groups.has_a_fix(base, valid, members) {
-    prove every it in members {
-      if it.span() == passage.in_base {
-        it.text_alone(base) == with_wording(base, passage.in_base, written)
-      }
-    }
-  } else {
-    prove members[0].text_alone(base) == with_wording(base, passage.in_base, written)
-  }
 }
 
 fn valid_in(base: [Char], suggestions: [Suggestion]) -> List<Suggestion> {

@@ -250,15 +250,11 @@ pub fn gather(base: [Char], valid: [Suggestion]) -> List<Group> {
   var groups = List<Group>(), first = 0
   while first < valid.size {
     invariant 0 <= first <= valid.size and members_of(groups) == valid[..first]
-    invariant every group in groups { group.is_final(base, valid) }
-    invariant are_apart(base, valid, groups)
     invariant are_separate(base, valid, valid[..first], valid[first..])
     invariant not pairs.are_linked(valid[..first], valid[first..])
 
     (run, end) = run_from(base, valid, fix_of, first)
     judged = judge_run(base, valid, run, valid[first..end])
-    prove valid[first..] == valid[first..end] + valid[end..]
-    prove valid[..end] == valid[..first] + valid[first..end]
     proof joining_keeps_apart(base, valid, groups, judged)
     groups.append(judged)
     first = end
@@ -328,7 +324,6 @@ fn judge_run(
   }
 
   proof run_has_its_extent(base, valid, run)
-  prove is_refused_run(base, valid, members)
   span = Span { start: run[0].span.start, end: run[run.size - 1].span.end }
   [Group { span, members, wording: none }]
 }

@@ -26,13 +26,10 @@ proof fn run_grows(base: [Char], valid: [Suggestion], run: [Group], next: Group,
   claim every done in run { are_separate(base, valid, done.members, valid[after..]) }
   claim every done in run { not pairs.are_linked(done.members, valid[after..]) }
 
-  prove valid[end..] == next.members + valid[after..]
   prove every done in run { are_separate(base, valid, done.members, next.members) }
   prove every done in run { not pairs.are_linked(done.members, valid[after..]) } by {
     no_pair_reaches_across(done.members, next.members[0], valid[after..])
   }
-
-  if run.last() is some(last) { prove pairs.are_linked(last.members, next.members) }
 }
 
 proof fn applied_run_is_apart(base: [Char], valid: [Suggestion], run: [Group]) {
@@ -43,8 +40,6 @@ proof fn applied_run_is_apart(base: [Char], valid: [Suggestion], run: [Group]) {
   prove every j in 0..run.size {
     every i in 0..j - 1 { not pairs.are_linked(run[i].members, run[j].members) }
   } by {
-    prove are_separate(base, valid, run[i].members, run[i + 1].members)
-    prove are_separate(base, valid, run[i + 1].members, run[j].members)
     no_pair_reaches_across(run[i].members, run[i + 1].members[0], run[j].members)
   }
 }
@@ -60,7 +55,6 @@ proof fn run_has_its_extent(base: [Char], valid: [Suggestion], run: [Group]) {
     spec previous = run[run.size - 2]
     run_has_its_extent(base, valid, rest)
     spans_keep_order(previous.span, previous.members, last.span, last.members)
-    prove members_of(run) == members_of(rest) + last.members
   }
 }
 
@@ -70,15 +64,6 @@ proof fn joining_keeps_apart(base: [Char], valid: [Suggestion], one: [Group], ot
   require not pairs.are_linked(members_of(one), members_of(other))
 
   claim are_apart(base, valid, one + other)
-
-  prove every a in one {
-    every b in other {
-      are_separate(base, valid, a.members, b.members) and not pairs.are_linked(a.members, b.members)
-    }
-  } by {
-    prove every it in a.members { members_of(one).has(it) }
-    prove every it in b.members { members_of(other).has(it) }
-  }
 }
 
 pub proof fn joined_are_entangled(
@@ -93,22 +78,6 @@ pub proof fn joined_are_entangled(
   claim is_entangled(base, valid, members, i)
 }
 
-proof fn entangled_stay_so(
-  base: [Char],
-  valid: [Suggestion],
-  one: [Suggestion],
-  other: [Suggestion],
-  i: Int,
-) {
-  claim if is_entangled(base, valid, one, i) { is_entangled(base, valid, one + other, i) }
-  claim if is_entangled(base, valid, other, i - one.size) {
-    is_entangled(base, valid, one + other, i)
-  }
-
-  prove every j, it in one { (one + other)[j] == it }
-  prove every j, it in other { (one + other)[one.size + j] == it }
-}
-
 proof fn entangled_or_alone(base: [Char], valid: [Suggestion], run: [Group], i: Int) {
   require every group in run { are_joined(base, valid, group.members) }
   require 0 <= i < members_of(run).size
@@ -118,14 +87,10 @@ proof fn entangled_or_alone(base: [Char], valid: [Suggestion], run: [Group], i: 
 
   spec rest = run[..run.size - 1]
   spec last = run[run.size - 1]
-  prove members_of(run) == members_of(rest) + last.members
-  entangled_stay_so(base, valid, members_of(rest), last.members, i)
   if i < members_of(rest).size {
     entangled_or_alone(base, valid, rest, i)
   } else if last.members.size > 1 {
     joined_are_entangled(base, valid, last.members, i - members_of(rest).size)
-  } else {
-    prove last.members == [members_of(run)[i]]
   }
 }
 
@@ -175,7 +140,6 @@ pub proof fn refused_run_has_a_pair(base: [Char], valid: [Suggestion], all: [Sug
   prove every run: List<Group> {
     if run.size > 1 and members_of(run) == all and is_run(base, valid, run) { has_a_pair }
   } by {
-    prove pairs.are_linked(run[0].members, run[1].members)
     prove are_separate(base, valid, run[0].members, run[1].members)
     prove every it in run[0].members { all.has(it) }
     prove every it in run[1].members { all.has(it) }

@@ -44,9 +44,6 @@ proof fn order_is_ignored_with(
 
   prove every members: List<Suggestion> {
     has_marked_ruling_about(members, one) == has_marked_ruling_about(members, other)
-  } by {
-    prove every it in one { other.has(it) }
-    prove every it in other { one.has(it) }
   }
 
   spec ones_led = leads.award(characters, ones, Docket.new(one), lead)
@@ -104,15 +101,11 @@ proof fn merge_is_its_groups(base: Str, valid: [Suggestion]) {
   claim chars_of(merge(base, valid).text)
     == groups.text_up_to(characters, gathered, characters.size)
 
-  filter_all(valid, it => it.flaw(characters) is none)
   filter_none(valid, it => it.flaw(characters) is not none)
   one_standard_order(valid_in(characters, valid), valid)
   spec after = settling.settle(characters, gathered, Docket.new([]))
-  prove every i in 0..gathered.size { after[i] == gathered[i] }
   prove identical(after, gathered)
   passages_are_the_groups(base, valid, [])
-  prove identical(valid_in(characters, valid), valid)
-  prove merge(base, valid).text == merge_valid(characters, valid, Docket.new([]), none).0
   prove merge(base, valid).passages.size == gathered.size
   prove every i, group in gathered {
     (group.wording is not none) == (merge(base, valid).passages[i].verdict != :conflict)

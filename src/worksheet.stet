@@ -48,12 +48,8 @@ fn blank_ruling(listed: [Suggestion]) -> Ruling {
   claim is_permutation(result.marks.map(it => it.suggestion), listed) and not result.is_marked()
 
   marks = listed.map(suggestion => Mark { suggestion })
-  spec unsorted = marks
   prove marks.map(it => it.suggestion) == listed
-  ruling = Ruling.new(marks)
-  proof permutation_map(ruling.marks, unsorted, it => it.suggestion)
-  prove every it in ruling.marks { it.accept is none }
-  ruling
+  Ruling.new(marks)
 }
 
 fn kept_entries(passages: [Passage], kept: [Ruling]) -> List<WorksheetEntry> {
@@ -108,14 +104,9 @@ proof fn entries_stay_apart(
   prove is_permutation(marked, kept) by {
     permutation_filter(entries, blank + kept, entry => entry.ruling.is_marked())
     filter_none(blank, entry => entry.ruling.is_marked())
-    filter_all(kept, entry => entry.ruling.is_marked())
   }
 
-  prove is_permutation(unmarked, blank) by {
-    permutation_filter(entries, blank + kept, entry => not entry.ruling.is_marked())
-    filter_all(blank, entry => not entry.ruling.is_marked())
-    filter_none(kept, entry => not entry.ruling.is_marked())
-  }
+  prove is_permutation(unmarked, blank)
 
   marked_rulings_of(entries)
   permutation_map(marked, kept, entry => entry.ruling)
