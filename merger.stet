@@ -123,7 +123,7 @@ pub fn Merge.worksheet(self, rulings: [Ruling] = []) -> List<WorksheetEntry> {
 
   claim every entry in result { entry.is_placed_among(@passages) }
   claim every j in 0..result.size {
-    every i in 0..j { result[i].sort_key() <= result[j].sort_key() }
+    every i in 0..j { result[i].may_come_before(result[j]) }
   }
 
   var entries = blank_entries(@passages, Docket.new(rulings))

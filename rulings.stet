@@ -115,7 +115,7 @@ pub fn Ruling.is_marked(self) -> Bool {
 }
 
 // Returns the rulings that are marked, in an order that doesn't depend on the one given.
-pub fn marked_among(rulings: [Ruling]) -> List<Ruling> {
+internal fn marked_among(rulings: [Ruling]) -> List<Ruling> {
   claim is_permutation(result, rulings.filter(it => it.is_marked()))
   claim every it in result { it.is_marked() }
 

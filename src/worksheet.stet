@@ -14,7 +14,13 @@ pub spec fn WorksheetEntry.is_placed_among(self, passages: [Passage]) -> Bool {
     }
 }
 
-pub fn WorksheetEntry.sort_key(self) -> (Int, Int, Bool) {
+pub spec fn WorksheetEntry.may_come_before(self, other: WorksheetEntry) -> Bool {
+  (mine, theirs) = (@conflict.in_base, other.conflict.in_base)
+  if mine == theirs { return other.has_conflict or not @has_conflict }
+  mine.start < theirs.start or (mine.start == theirs.start and mine.end < theirs.end)
+}
+
+fn WorksheetEntry.sort_key(self) -> (Int, Int, Bool) {
   (@conflict.in_base.start, @conflict.in_base.end, @has_conflict)
 }
 
