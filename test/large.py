@@ -68,3 +68,13 @@ lengths = range(1, 250_001)
 run = merge({"Ann": [(0, n, "") for n in lengths], "Bob": [(SIZE - n, SIZE, "") for n in lengths]})
 assert (run.returncode, run.stdout) == (1, "a" * SIZE)
 assert len(run.stderr.splitlines()) == 1 + 2 * len(lengths)
+
+# Pairs link every passage into one run, which a single rival turns into one conflict.
+starts = range(0, SIZE, 16)
+tracked = [(at, at + 16, "") for at in starts] + [(at, at, "b") for at in starts]
+run = merge({"Ann": tracked})
+assert (run.returncode, run.stdout, run.stderr) == (0, "b" * len(starts), "")
+
+run = merge({"Ann": tracked, "Bob": [(SIZE - 2, SIZE - 1, "c")]})
+assert (run.returncode, run.stdout) == (1, "a" * SIZE)
+assert len(run.stderr.splitlines()) == 2 + len(tracked)

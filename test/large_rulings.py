@@ -75,6 +75,11 @@ report = json.loads(rule(entries * 2, "--lead", "Cy", "--json").stdout)
 assert (len(report["conflicts"]), len(report["refused_rulings"])) == (COUNT, 2 * COUNT)
 assert len(json.loads(rule(half, "--lead", "Cy", "--json").stdout)["settled"]) == COUNT
 
+# Without Bob's file those last rulings are stale, and are all kept.
+kept = json.loads(run(["Ann", "Cy"], "--rulings", "rulings", "--worksheet").stdout)["rulings"]
+assert [it["suggestions"] for it in kept] == [it["suggestions"] for it in half]
+assert all(it["line"] is None for it in kept)
+
 # In a text of one letter, what each ruling accepts could be made anywhere.
 entries = overrule_cy("a" * SIZE, {
     "Ann": in_each_line(0, 3, ""),
