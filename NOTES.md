@@ -18,8 +18,9 @@
 5. An open conflict, or a faulty suggestion, doesn't hold up an unrelated edit.
 6. An applied edit lands on the words it was aimed at, and text that nobody edited never changes.
 7. A suggestion that misquotes the base changes nothing, and holds up nothing.
-8. An applied passage reads as each of its editors wanted. Only deletions can add up to more, and
-   not if their passage ends with white space and lies between two characters that aren't.
+8. An applied passage reads as each of its editors wanted. Only deletions can add up to more.
+   If their passage ends with white space and lies between two characters that aren't, it reads as
+   at least one of them wanted.
 9. If several editors each make one suggestion, and each alone would give the same text, the merge
    is clean and gives that text.
 10. A ruling never decides a suggestion that it doesn't list, and changes no text outside its own

@@ -87,7 +87,8 @@ An entry is *marked* if it has a wording, or any `accept` that isn't null.
   ruling is reported until you mend or remove it.
 - A kept entry that belongs to no conflict has a null `line`, and the `context` "no conflict has
   just these suggestions".
-- A conflict that no marked entry belongs to gets one blank entry. Other entries are dropped.
+- A conflict that no marked entry belongs to gets one blank entry, though one that the lead won may
+  be left out, as below. Other entries are dropped.
 - Entries are sorted by span. Within one span, those of no conflict come first.
 
 A decided entry is refused for the first of these flaws. It then settles nothing, and holds up no
@@ -229,9 +230,10 @@ too, and has their name in `won_by`.
 
 Proved of `merge` without rulings or a lead, for every base text and list of suggestions:
 - Making the applied suggestions one at a time, in any order, gives exactly the merged text.
-- A conflict's suggestions can be made in two orders that give different texts. Three kinds of
+- A conflict's suggestions can be made in two orders that give different texts. Five kinds of
   conflict are refused even if the order doesn't matter: one with a fix in it, one where a passage
-  that's let stand overlaps a different passage, and one that gives different passages one wording.
+  that's let stand overlaps a different passage, one that gives different passages one wording,
+  deletions that would join two words, and a run of linked passages.
 - If each editor makes just one suggestion, and all are valid and would each give the same text, the
   merge is clean and gives that text.
 - `is_clean()` is true exactly if every suggestion was applied.
@@ -247,8 +249,11 @@ Proved of every `merge`, with or without rulings and a lead:
 - Suggestions are grouped into passages, and each passage is applied or a conflict, just as "How
   edits combine" says. So unless a ruling or the lead decides it, no editor overrules another and
   what's let stand is kept. A conflict holds up nothing outside it.
+- Both halves of a pair are applied, or both are in the same conflict, open or settled.
 - An applied passage reads as each of its suggestions would alone, except that overlapping deletions
   that aren't one fix remove the whole passage. An open conflict keeps the base wording.
+- If an applied passage ends with white space in the base, and lies between two characters that
+  aren't white space, it reads as at least one of its suggestions would alone.
 - Each passage is at the places reported, and the text outside the passages is unchanged.
 - `editors()` names everyone with a suggestion in the passage and nobody else, sorted, once each.
 
@@ -258,16 +263,17 @@ Proved of rulings and the lead:
   the only ones. Each suggestion is reported as accepted or rejected, as the ruling says.
 - Each decided ruling that settles nothing is refused once, with its span and its first flaw, and no
   other is. The refusals are sorted by span.
-- The lead wins a conflict exactly if the rulings leave it open, and the lead has suggestions in it
-  that don't conflict with each other. The passage then reads as if those were the only ones.
-  They're reported as accepted, and all the others as rejected.
+- The lead wins a conflict exactly if the rulings leave it open, no marked entry lists any of its
+  suggestions, and the lead has suggestions in it that don't conflict with each other. The passage
+  then reads as if those were the only ones. They're reported as accepted, and all the others as
+  rejected.
 - The lead never overrides a ruling that settles a conflict, or changes which rulings are refused.
-  An undecided or refused ruling doesn't stop the lead, even if it rejects their suggestion.
 - Rulings and the lead change nothing else. The same suggestions are invalid, and each passage that
   they don't settle has the same suggestions, verdict and words.
-- The library's `worksheet` lists the conflicts in order. Each has its ruling if just one belongs to
-  it, and otherwise a blank one. It leaves out just those that the lead won and no ruling belongs
-  to.
+- The library's `worksheet` has each marked ruling that it's given, unchanged and as many times,
+  with the conflict that it belongs to, if there's one. Its only other entries are one blank for
+  each conflict that no marked ruling belongs to, unless the lead won it and no ruling belongs to
+  it. They're sorted by span, and within one span, those of no conflict come first.
 
 Proved of the command:
 - It can't panic.
@@ -297,6 +303,7 @@ Only tested:
   of up to five, on repetitive texts and with quotes too. The command's two reports and its exit
   code are compared with that model on random files without quotes.
 - That rulings and the lead agree with a slow model too, on random edits with up to three rulings.
+- That the order of a worksheet's other ties doesn't depend on the order of the rulings.
 - All that `--worksheet` prints: that it has every entry and reads back as the same rulings, and its
   layout, `line` and `context`.
 - `Suggestion.insert`, `delete` and `replace`, and which reason is given for an invalid suggestion

@@ -20,7 +20,7 @@ import ./suggestions { Flaw, Span, Suggestion, chars_of, is_in_standard_order, w
 pub type Verdict = applied | conflict | settled
 
 // A part of the base text that one suggestion, or several that overlap or are one fix, asked to
-// change.
+// change. A conflict may also be a whole run of such parts, which pairs link.
 pub data Passage {
   verdict: Verdict,
   in_base: Span,
