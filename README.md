@@ -88,7 +88,8 @@ An entry is *marked* if it has a wording, or any `accept` that isn't null.
 - A kept entry that belongs to no conflict has a null `line`, and the `context` "no conflict has
   just these suggestions".
 - A conflict that no marked entry belongs to gets one blank entry, though one that the lead won may
-  be left out, as below. Other entries are dropped.
+  be left out, as below. Other entries are dropped. So a ruling that was repeated only by a blank
+  entry counts in the next round.
 - Entries are sorted by span. Within one span, those of no conflict come first.
 
 A decided entry is refused for the first of these flaws. It then settles nothing, and holds up no
@@ -108,7 +109,8 @@ suggestions, counts as one that can't be parsed.
 ## A lead editor
 
 With `--lead NAME`, each conflict that the lead has a suggestion in is settled their way. All their
-suggestions in it are accepted and made, and everyone else's are rejected.
+suggestions in it are accepted and made. Everyone else's are rejected, even one that's the same as
+the lead's, or could have been made beside it.
 
     $ out/merge-suggestions --lead Ann demo/base.txt demo/*.json
     The brown sly fox jumps over the lazy dog!

@@ -1,4 +1,4 @@
-// Proves rule 9 of NOTES.md, from nothing but what `merge` claims.
+// Proves that editors who each want the same text get it, from nothing but what `merge` claims.
 import ./fixes
 import ./groups
 import ./wordings

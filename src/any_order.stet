@@ -1,5 +1,6 @@
-// Proves rule 1 of NOTES.md. The merger only compares wordings, and never tries an order, so these
-// lemmas show that its answers are those of applying the edits one at a time.
+// Proves that overlapping suggestions are applied only if every order gives the same text. The
+// merger only compares wordings, and never tries an order, so these lemmas show that its answers
+// are those of applying the edits one at a time.
 import ./fixes
 import ./groups
 import ./in_turn {

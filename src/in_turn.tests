@@ -1,4 +1,4 @@
-// The proofs of rule 1 are only as good as `text_after`, so these tests check what it says.
+// The proofs in any_order.stet are only as good as `text_after`, so these tests check what it says.
 import ./every_order { FewTweaks }
 
 spec fn in_order(base: Str, edits: [Suggestion]) -> [Char] {
