@@ -1,39 +1,6 @@
-// Runs the real main on rounds of rulings, and with a lead.
-import json { Json }
+// Runs the real main on rounds of rulings.
 import server/scenarios { CommandResult, run_command, write_file }
-import ./main
-
-// A suggestion, with its editor, start, end and text.
-type Edit = (Str, Int, Int, Str)
-
-fn fields_of(it: Edit) -> Text {
-  "\"start\": {it.1}, \"end\": {it.2}, \"text\": {json.quote(it.3)}"
-}
-
-// Runs the scene with the file `base`, and a file for each editor that has the editor's name.
-fn with_files(base: Str, edits: [Edit], scene: fn()) {
-  scenarios.run(main.main, autostart: false, files: [("base", base.bytes)], () => {
-    for editor, own in edits.group_by(it => it.0) {
-      listed = own.map(it => "\{{fields_of(it)}}").join(", ")
-      write_file(editor, "\{\"editor\": \"{editor}\", \"suggestions\": [{listed}]}")
-    }
-
-    scene()
-  })
-}
-
-// The marks and the wording are JSON.
-fn entry(edits: [Edit], marks: [Str], wording: Str = "null") -> Text {
-  rows = List.filled_by(edits.size, i => {
-    "\{\"editor\": \"{edits[i].0}\", {fields_of(edits[i])}, \"accept\": {marks[i]}}"
-  })
-
-  "\{\"wording\": {wording}, \"suggestions\": [{rows.join(", ")}]}"
-}
-
-fn write_rulings(entries: [Text]) {
-  write_file("rulings", "\{\"rulings\": [{entries.join(", ")}]}")
-}
+import ./scenes { Edit, dog, entry, fox, outline, with_files, write_rulings }
 
 const two_lines = "One.\nThe quick fox"
 const insertions: [Edit] = [("Ann", 15, 15, "sly "), ("Bob", 15, 15, "old "), ("Cy", 0, 3, "Two")]
@@ -65,13 +32,6 @@ test "a refused ruling gets a line after the conflicts and the invalid suggestio
   })
 }
 
-const dog: [Edit] = [
-  ("Ann", 0, 15, "it"),
-  ("Bob", 4, 7, "small"),
-  ("Cy", 8, 11, "brown"),
-  ("Cy", 19, 19, "!"),
-]
-
 test "--json lists a settled passage apart from the open conflicts" with scenarios {
   expected = `
     {"text":"the small brown dog ran!",
@@ -95,14 +55,6 @@ test "--json lists a settled passage apart from the open conflicts" with scenari
       == CommandResult { stdout: "{one_line}\n" }
   })
 }
-
-const fox: [Edit] = [
-  ("Ann", 0, 3, "A"),
-  ("Bob", 0, 3, "One"),
-  ("Ann", 10, 10, "sly "),
-  ("Bob", 10, 10, "old "),
-  ("Dee", 10, 10, "red "),
-]
 
 fn for_ann() -> List<Text> {
   [entry(fox[..2], ["true", "false"]), entry(fox[2..4], ["true", "false"])]
@@ -140,10 +92,11 @@ test "a file with no rulings only adds two empty lists to --json" with scenarios
     write_rulings([])
     expect run_command("--rulings rulings base Ann Bob Cy") == run_command("base Ann Bob Cy")
 
-    today = run_command("--json base Ann Bob Cy")
-    stdout = today.stdout.trim_suffix("}\n") + `,"settled":[],"refused_rulings":[]}` + "\n"
+    without_rulings = run_command("--json base Ann Bob Cy")
+    stdout =
+      without_rulings.stdout.trim_suffix("}\n") + `,"settled":[],"refused_rulings":[]}` + "\n"
     expect run_command("--json --rulings rulings base Ann Bob Cy")
-      == CommandResult { ..today, stdout }
+      == CommandResult { ..without_rulings, stdout }
   })
 }
 
@@ -169,11 +122,11 @@ test "a bad file of rulings, or a second one, stops the run before any output" w
 
 test "a blank or half-marked worksheet, given back, changes nothing" with scenarios {
   with_files(two_lines, insertions, () => {
-    today = run_command("base Ann Bob Cy")
+    without_rulings = run_command("base Ann Bob Cy")
     blank = run_command("--worksheet base Ann Bob Cy")
     expect blank == CommandResult {
       exit_code: 1,
-      stderr: today.stderr,
+      stderr: without_rulings.stderr,
       stdout: """
         \{"rulings": [
           \{"line": 2, "context": "One.\\nThe quick []fox", "wording": null, "suggestions": [
@@ -186,7 +139,7 @@ test "a blank or half-marked worksheet, given back, changes nothing" with scenar
     half_marked = blank.stdout.replace(`"sly ", "accept": null`, `"sly ", "accept": true`)
     for contents in [blank.stdout, half_marked] {
       write_file("rulings", contents)
-      expect run_command("--rulings rulings base Ann Bob Cy") == today
+      expect run_command("--rulings rulings base Ann Bob Cy") == without_rulings
       expect run_command("--worksheet --rulings rulings base Ann Bob Cy").stdout == contents
     }
   })
@@ -251,18 +204,6 @@ test "a ruling whose rival withdrew is reported until it's removed" with scenari
   })
 }
 
-data Row { accept: Bool? }
-data Entry { line: Int?, wording: Text?, suggestions: List<Row> }
-data Sheet is Json { rulings: List<Entry> }
-
-// Each entry's line, wording and marks.
-fn outline(worksheet: Str) -> List<Text> {
-  json.decode<Sheet>(worksheet).rulings.map(it => {
-    marks = it.suggestions.map(row => row.accept)
-    "{json.encode(it.line)} {json.encode(it.wording)} {json.encode(marks)}"
-  })
-}
-
 test "a wording stays on the worksheet when it's stale or repeated" with scenarios {
   with_files("The quick fox", fox[2..4], () => {
     worded = entry(fox[2..4], ["null", "null"], `"wily "`)
@@ -284,126 +225,5 @@ test "a merge with no conflicts has an empty worksheet, and --json has none" wit
 
     run = run_command("--worksheet --json base Ann Bob")
     expect (run.exit_code, run.stdout) == (2, "")
-  })
-}
-
-const led: [Edit] = [("Ann", 10, 10, "sly "), ("Bob", 10, 10, "old "), ("Cy", 0, 3, "A")]
-
-test "--lead settles that editor's conflicts, and can't be given twice" with scenarios {
-  with_files("The quick fox", led, () => {
-    expect run_command("--lead Ann base Ann Bob Cy") == CommandResult { stdout: "A quick sly fox" }
-    expect run_command("--lead Bob base Ann Bob Cy") == CommandResult { stdout: "A quick old fox" }
-
-    twice = run_command("--lead Ann --lead Bob base Ann Bob Cy")
-    expect (twice.exit_code, twice.stdout) == (2, "")
-  })
-}
-
-test "a lead who's in no conflict only adds two empty lists to --json" with scenarios {
-  lead = each("Cy", "ann")
-  with_files("The quick fox", led, () => {
-    today = run_command("base Ann Bob Cy")
-    expect (today.exit_code, today.stdout) == (1, "A quick fox")
-    expect run_command("--lead {lead} base Ann Bob Cy") == today
-
-    as_json = run_command("--json base Ann Bob Cy")
-    stdout = as_json.stdout.trim_suffix("}\n") + `,"settled":[],"refused_rulings":[]}` + "\n"
-    expect run_command("--json --lead {lead} base Ann Bob Cy")
-      == CommandResult { ..as_json, stdout }
-  })
-}
-
-test "--json reports what the lead won just as if a ruling had settled it" with scenarios {
-  edits = dog[..3] + [("Bob", 12, 15, "cat"), dog[3]]
-  with_files("the big red dog ran", edits, () => {
-    write_rulings([entry(edits[..4], ["false", "true", "false", "true"])])
-    run = run_command("--json --lead Bob base Ann Bob Cy")
-    expect run.exit_code == 0 and run.stdout.starts_with(`{"text":"the small red cat ran!"`)
-    expect run == run_command("--json --rulings rulings base Ann Bob Cy")
-  })
-}
-
-test "only the conflict that the lead isn't in is reported, and on the worksheet" with scenarios {
-  with_files("The quick fox", fox[..2] + [fox[3], ("Cy", 10, 10, "red ")], () => {
-    run = run_command("--lead Ann base Ann Bob Cy")
-    expect run == CommandResult {
-      exit_code: 1,
-      stdout: "A quick fox",
-      stderr: """
-        conflict at 10: "The quick []fox"
-          "Bob" inserts "old " at 10
-          "Cy" inserts "red " at 10
-
-        """,
-    }
-
-    expect run_command("--worksheet --lead Ann base Ann Bob Cy") == CommandResult {
-      ..run,
-      stdout: """
-        \{"rulings": [
-          \{"line": 1, "context": "The quick []fox", "wording": null, "suggestions": [
-            \{"start": 10, "end": 10, "editor": "Bob", "text": "old ", "accept": null},
-            \{"start": 10, "end": 10, "editor": "Cy", "text": "red ", "accept": null}]}]}
-
-        """,
-    }
-  })
-}
-
-test "rulings come before the lead, and stay on the worksheet as they were" with scenarios {
-  open = CommandResult {
-    exit_code: 1,
-    stdout: "A quick fox",
-    stderr: """
-      conflict at 10: "The quick []fox"
-        "Ann" inserts "sly " at 10
-        "Bob" inserts "old " at 10
-
-      """,
-  }
-
-  clash = "refused ruling at 10: what it accepts still conflicts\n"
-  (marks, expected) = each(
-    (["false", "true"], CommandResult { stdout: "A quick old fox" }),
-    (["null", "null"], CommandResult { stdout: "A quick sly fox" }),
-    (["false", "null"], open),
-    (["null", "true"], open),
-    (["true", "null"], open),
-    (["true", "true"], CommandResult { ..open, stderr: open.stderr + clash }),
-  )
-
-  with_files("The quick fox", led, () => {
-    write_rulings([entry(led[..2], marks)])
-    expect run_command("--lead Ann --rulings rulings base Ann Bob Cy") == expected
-
-    today = run_command("--worksheet --rulings rulings base Ann Bob Cy")
-    expect today.stdout.contains("\"sly \", \"accept\": {marks[0]}")
-    expect run_command("--worksheet --lead Ann --rulings rulings base Ann Bob Cy")
-      == CommandResult { ..expected, stdout: today.stdout }
-  })
-}
-
-test "a late file doesn't hand the lead a conflict that was ruled against them" with scenarios {
-  round = "--lead Ann --rulings rulings base Ann Bob Dee"
-  with_files("The quick fox", fox, () => {
-    for_bob = entry(fox[2..4], ["false", "true"])
-    write_rulings([for_bob])
-    late = run_command(round)
-    stale = "refused ruling at 10: no conflict has just these suggestions\n"
-    expect (late.exit_code, late.stdout) == (1, "A quick fox")
-    expect late.stderr.starts_with("conflict at 10:") and late.stderr.ends_with(stale)
-
-    sheet = run_command("--worksheet {round}")
-    expect outline(sheet.stdout) == ["null null [false,true]", "1 null [null,null,null]"]
-    write_file("rulings", sheet.stdout)
-    expect (run_command(round), run_command("--worksheet {round}")) == (late, sheet)
-
-    again = entry(fox[2..], ["false", "true", "false"])
-    write_rulings([for_bob, again])
-    expect run_command(round)
-      == CommandResult { exit_code: 1, stdout: "A quick old fox", stderr: stale }
-
-    write_rulings([again])
-    expect run_command(round) == CommandResult { stdout: "A quick old fox" }
   })
 }
