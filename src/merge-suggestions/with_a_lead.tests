@@ -122,3 +122,35 @@ test "a late file doesn't hand the lead a conflict that was ruled against them" 
     expect run_command(round) == CommandResult { stdout: "A quick old fox" }
   })
 }
+
+const contested_pair: [Edit] = [("Ann", 4, 9, ""), ("Bob", 4, 9, "big"), ("Ann", 9, 9, "slow")]
+
+test "a wording for a run of linked passages comes before the lead" with scenarios {
+  with_files("The quick fox", contested_pair, () => {
+    write_rulings([entry(contested_pair, ["null", "null", "null"], `"swift"`)])
+    expect run_command("--lead Ann --rulings rulings base Ann Bob")
+      == CommandResult { stdout: "The swift fox" }
+  })
+}
+
+test "a ruling that leaves out half of a pair is stale, and keeps the lead out" with scenarios {
+  round = "--lead Bob --rulings rulings base Ann Bob"
+  with_files("The quick fox", contested_pair, () => {
+    write_rulings([entry(contested_pair[..2], ["false", "true"])])
+    expect run_command(round) == CommandResult {
+      exit_code: 1,
+      stdout: "The quick fox",
+      stderr: """
+        conflict at 4..9: "The [quick] fox"
+          "Ann" deletes 4..9
+          "Bob" replaces 4..9 with "big"
+          "Ann" inserts "slow" at 9
+        refused ruling at 4..9: no conflict has just these suggestions
+
+        """,
+    }
+
+    expect outline(run_command("--worksheet {round}").stdout)
+      == ["null null [false,true]", "1 null [null,null,null]"]
+  })
+}

@@ -227,3 +227,19 @@ test "a merge with no conflicts has an empty worksheet, and --json has none" wit
     expect (run.exit_code, run.stdout) == (2, "")
   })
 }
+
+test "stale entries between conflicts, or past the end, don't upset the lines" with scenarios {
+  edits = [("Ann", 0, 1, "x"), ("Ann", 4, 5, "x"), ("Bob", 0, 1, "y"), ("Bob", 4, 5, "y")]
+  with_files("a\nb\nc", edits, () => {
+    write_rulings([entry([("Cy", 2, 3, "z")], ["false"]), entry([("Cy", 99, 99, "z")], ["true"])])
+    run = run_command("--worksheet --rulings rulings base Ann Bob")
+    expect run.exit_code == 1
+    expect outline(run.stdout)
+      == ["1 null [null,null]", "null null [false]", "3 null [null,null]", "null null [true]"]
+    expect run.stderr.ends_with("""
+      refused ruling at 2..3: no conflict has just these suggestions
+      refused ruling at 99: no conflict has just these suggestions
+
+      """)
+  })
+}
