@@ -293,14 +293,14 @@ Where the proofs stop:
 - Passages that no pair links are judged apart, so a clean merge can still be a text that no editor
   wanted. If one editor replaces "quick" with "big", and another inserts "est" after it, the text
   has "bigest". "Limits" has other cases.
-- "One at a time" means what src/in_turn.stet says: an edit overwrites its own passage, and the
+- "One at a time" means what src/proofs/in_turn.stet says: an edit overwrites its own passage, and the
   whole of each earlier edit that it overlaps. But a fix that's already made isn't made again, and
   letting a passage stand writes nothing unless there's an earlier change there to undo.
 - The proofs assume that memory doesn't run out. They trust the operating system, and the claims of
   Stet's standard library, including its JSON.
 
 Only tested:
-- That src/in_turn.stet and the library each agree with a second model, which tries every order.
+- That src/proofs/in_turn.stet and the library each agree with a second model, which tries every order.
   The library gets every three edits of some three-letter texts with three wordings, and random sets
   of up to five, on repetitive texts and with quotes too. The command's two reports and its exit
   code are compared with that model on random files without quotes.

@@ -5,7 +5,7 @@ pub module
 
 must not panic
 
-part src/led, src/ruled, src/worksheet
+part src/proofs/about_the_lead, src/proofs/about_rulings, src/worksheet
 
 import ./src/groups { Group }
 import ./src/leads

@@ -1,6 +1,6 @@
 // Gathers suggestions into groups, each of which is applied or refused as a whole.
 
-part linked
+part proofs/about_runs
 
 import ./fixes { are_one_fix, is_in_a_fix }
 import ./pairs

@@ -1,5 +1,5 @@
 // Small facts about wordings, for proofs.
-import ../suggestions { Span, chars_of, with_wording }
+import ../../suggestions { Span, chars_of, with_wording }
 
 pub proof fn different_characters(one: Str, other: Str) {
   require one != other

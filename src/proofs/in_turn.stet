@@ -1,7 +1,7 @@
 // Says what it means to apply edits one at a time, which is what "every order gives the same text"
 // is about. It's only for proofs, and shares only the meaning of "one fix" with the merger.
-import ./fixes
-import ../suggestions { Span, Suggestion, chars_of }
+import ../fixes
+import ../../suggestions { Span, Suggestion, chars_of }
 
 // A part of the base text that has been overwritten, and the words that stand there now.
 pub data Rewrite { span: Span, text: Text }

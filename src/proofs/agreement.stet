@@ -1,9 +1,9 @@
 // Proves that editors who each want the same text get it, from nothing but what `merge` claims.
-import ./fixes
-import ./groups
+import ../fixes
+import ../groups
 import ./wordings
-import ../merger { Passage, are_apart, is_gap_kept, merge }
-import ../suggestions { Suggestion, chars_of, with_wording }
+import ../../merger { Passage, are_apart, is_gap_kept, merge }
+import ../../suggestions { Suggestion, chars_of, with_wording }
 
 // If several editors each make one suggestion, and each alone would give the same text, the merge
 // is clean and gives that text.

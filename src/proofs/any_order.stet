@@ -1,14 +1,14 @@
 // Proves that overlapping suggestions are applied only if every order gives the same text. The
 // merger only compares wordings, and never tries an order, so these lemmas show that its answers
 // are those of applying the edits one at a time.
-import ./fixes
-import ./groups
+import ../fixes
+import ../groups
 import ./in_turn {
   Rewrite, are_in_order, covers, is_overwritten, made, rewrites_after, text_after, text_up_to,
 }
 import ./wordings
-import ../merger { Passage, are_apart, suggestions_in }
-import ../suggestions { Span, Suggestion, chars_of, with_wording }
+import ../../merger { Passage, are_apart, suggestions_in }
+import ../../suggestions { Span, Suggestion, chars_of, with_wording }
 
 // Applying the accepted suggestions one at a time, in any order at all, gives the merged text.
 pub proof fn every_order_gives_the_merged_text(

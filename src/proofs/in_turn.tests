@@ -1,5 +1,5 @@
 // The proofs in any_order.stet are only as good as `text_after`, so these tests check what it says.
-import ./every_order { FewTweaks }
+import ../every_order { FewTweaks }
 
 spec fn in_order(base: Str, edits: [Suggestion]) -> [Char] {
   text_after(chars_of(base), edits, edits)
