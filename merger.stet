@@ -5,7 +5,8 @@ pub module
 
 must not panic
 
-part src/proofs/about_the_lead, src/proofs/about_rulings, src/worksheet
+part src/worksheet
+part src/proofs/about_rulings, src/proofs/about_the_lead, src/proofs/about_the_worksheet
 
 import ./src/groups { Group }
 import ./src/leads
@@ -90,49 +91,6 @@ pub fn Merge.is_clean(self) -> Bool {
   @invalid.is_empty()
     and @refused_rulings.is_empty()
     and @passages.all(passage => passage.verdict != :conflict)
-}
-
-// A ruling for the managing editor to fill in or review, and the conflict that it belongs to, open
-// or settled.
-pub data WorksheetEntry {
-  conflict: Passage,
-  ruling: Ruling,
-
-  // If the ruling belongs to no conflict, `conflict` is only a stand-in. It has the ruling's
-  // suggestions and span, which may lie outside the base, and no wording or place in the text.
-  has_conflict: Bool = true,
-}
-
-// Returns every marked ruling as it is, even if it's stale or repeated, and a blank one for each
-// conflict that has none. A conflict that the lead won is left out, unless a ruling belongs to it.
-// The entries are sorted by span, and within one span, those of no conflict come first.
-// allow(slow-guard): it goes through the passages anyway
-pub fn Merge.worksheet(self, rulings: [Ruling] = []) -> List<WorksheetEntry> {
-  require every passage in @passages { passage.suggestions.size > 0 }
-
-  // No mark or wording is lost, and none is made up.
-  claim is_permutation(
-    result.map(entry => entry.ruling).filter(it => it.is_marked()),
-    rulings.filter(it => it.is_marked()),
-  )
-
-  claim is_permutation(
-    result.filter(entry => not entry.ruling.is_marked()).map(entry => entry.conflict),
-    @passages.filter(it => it.needs_a_blank_entry(rulings)),
-  )
-
-  claim every entry in result { entry.is_placed_among(@passages) }
-  claim every j in 0..result.size {
-    every i in 0..j { result[i].may_come_before(result[j]) }
-  }
-
-  var entries = blank_entries(@passages, Docket.new(rulings))
-  spec blank = entries
-  entries.append(kept_entries(@passages, marked_among(rulings)))
-  spec kept = entries[blank.size..]
-  entries.sort_by(entry => entry.sort_key())
-  proof entries_stay_apart(entries, blank, kept)
-  entries
 }
 
 pub spec fn suggestions_in(passages: [Passage]) -> [Suggestion] {

@@ -1,6 +1,49 @@
-// Makes the entries of a worksheet.
+// Makes the worksheet, on which the managing editor fills in the next round of rulings.
 
 part of merger
+
+// A ruling for the managing editor to fill in or review, and the conflict that it belongs to, open
+// or settled.
+pub data WorksheetEntry {
+  conflict: Passage,
+  ruling: Ruling,
+
+  // If the ruling belongs to no conflict, `conflict` is only a stand-in. It has the ruling's
+  // suggestions and span, which may lie outside the base, and no wording or place in the text.
+  has_conflict: Bool = true,
+}
+
+// Returns every marked ruling as it is, even if it's stale or repeated, and a blank one for each
+// conflict that has none. A conflict that the lead won is left out, unless a ruling belongs to it.
+// The entries are sorted by span, and within one span, those of no conflict come first.
+// allow(slow-guard): it goes through the passages anyway
+pub fn Merge.worksheet(self, rulings: [Ruling] = []) -> List<WorksheetEntry> {
+  require every passage in @passages { passage.suggestions.size > 0 }
+
+  // No mark or wording is lost, and none is made up.
+  claim is_permutation(
+    result.map(entry => entry.ruling).filter(it => it.is_marked()),
+    rulings.filter(it => it.is_marked()),
+  )
+
+  claim is_permutation(
+    result.filter(entry => not entry.ruling.is_marked()).map(entry => entry.conflict),
+    @passages.filter(it => it.needs_a_blank_entry(rulings)),
+  )
+
+  claim every entry in result { entry.is_placed_among(@passages) }
+  claim every j in 0..result.size {
+    every i in 0..j { result[i].may_come_before(result[j]) }
+  }
+
+  var entries = blank_entries(@passages, Docket.new(rulings))
+  spec blank = entries
+  entries.append(kept_entries(@passages, marked_among(rulings)))
+  spec kept = entries[blank.size..]
+  entries.sort_by(entry => entry.sort_key())
+  proof entries_stay_apart(entries, blank, kept)
+  entries
+}
 
 // True if the entry has the conflict that its ruling belongs to, or a stand-in if there's none.
 pub spec fn WorksheetEntry.is_placed_among(self, passages: [Passage]) -> Bool {
@@ -83,45 +126,4 @@ fn stand_in_for(ruling: Ruling) -> Passage {
     base_wording: "",
     suggestions: ruling.suggestions(),
   }
-}
-
-// In whatever order they're put, the blank entries and the kept ones can be told apart again.
-proof fn entries_stay_apart(
-  entries: [WorksheetEntry],
-  blank: [WorksheetEntry],
-  kept: [WorksheetEntry],
-) {
-  require is_permutation(entries, blank + kept)
-  require every entry in blank { not entry.ruling.is_marked() }
-  require every entry in kept { entry.ruling.is_marked() }
-
-  claim is_permutation(
-    entries.map(entry => entry.ruling).filter(it => it.is_marked()),
-    kept.map(entry => entry.ruling),
-  )
-
-  claim is_permutation(
-    entries.filter(entry => not entry.ruling.is_marked()).map(entry => entry.conflict),
-    blank.map(entry => entry.conflict),
-  )
-
-  spec marked = entries.filter(entry => entry.ruling.is_marked())
-  spec unmarked = entries.filter(entry => not entry.ruling.is_marked())
-  prove is_permutation(marked, kept) by {
-    permutation_filter(entries, blank + kept, entry => entry.ruling.is_marked())
-    filter_none(blank, entry => entry.ruling.is_marked())
-  }
-
-  prove is_permutation(unmarked, blank)
-
-  marked_rulings_of(entries)
-  permutation_map(marked, kept, entry => entry.ruling)
-  permutation_map(unmarked, blank, entry => entry.conflict)
-}
-
-proof fn marked_rulings_of(entries: [WorksheetEntry]) {
-  claim entries.map(entry => entry.ruling).filter(it => it.is_marked())
-    == entries.filter(entry => entry.ruling.is_marked()).map(entry => entry.ruling)
-
-  if entries.size > 0 { marked_rulings_of(entries[..entries.size - 1]) }
 }
