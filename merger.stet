@@ -6,7 +6,8 @@ pub module
 must not panic
 
 part src/worksheet
-part src/proofs/about_rulings, src/proofs/about_the_lead, src/proofs/about_the_worksheet
+part src/proofs/vocabulary, src/proofs/about_merging, src/proofs/about_rulings
+part src/proofs/about_the_lead, src/proofs/about_the_worksheet
 
 import ./src/groups { Group }
 import ./src/leads
@@ -91,151 +92,6 @@ pub fn Merge.is_clean(self) -> Bool {
   @invalid.is_empty()
     and @refused_rulings.is_empty()
     and @passages.all(passage => passage.verdict != :conflict)
-}
-
-pub spec fn suggestions_in(passages: [Passage]) -> [Suggestion] {
-  passages.flat_map(passage => passage.suggestions)
-}
-
-// Every suggestion that has no flaw, whether it was applied or is in a conflict.
-pub spec fn Merge.valid(self) -> [Suggestion] { suggestions_in(@passages) }
-
-// Every suggestion that the result reports, whether it was applied or refused.
-pub spec fn Merge.reported(self) -> [Suggestion] {
-  @valid() + @invalid.map(entry => entry.suggestion)
-}
-
-// True if the passage can't be cut in two, and is applied exactly if its suggestions can merge, or
-// else is a run of linked passages that can't all be applied. Whether suggestions are in a fix
-// depends on all the `valid` ones.
-pub spec fn Passage.is_judged_fairly(self, base: [Char], valid: [Suggestion]) -> Bool {
-  is_judged_alone = groups.are_joined(base, valid, @suggestions)
-    and (@verdict == :applied) == groups.can_merge(base, valid, @in_base, @suggestions)
-  is_run_in_conflict = @verdict != :applied and groups.is_refused_run(base, valid, @suggestions)
-  groups.is_extent(@in_base, @suggestions)
-    and groups.is_in_text_order(@suggestions)
-    and (is_judged_alone or is_run_in_conflict)
-}
-
-// True if each passage lies wholly before the later ones, and no overlap or fix is split between
-// two.
-pub spec fn are_apart(base: [Char], valid: [Suggestion], passages: [Passage]) -> Bool {
-  every j in 0..passages.size {
-    every i in 0..j {
-      passages[i].in_base.precedes(passages[j].in_base)
-        and groups.are_separate(base, valid, passages[i].suggestions, passages[j].suggestions)
-    }
-  }
-}
-
-// True if the halves of each pair are in one passage, or else are both applied, for the same
-// editors.
-pub spec fn keep_pairs_whole(passages: [Passage]) -> Bool {
-  every j, later in passages {
-    every i in 0..j {
-      if pairs.are_linked(passages[i].suggestions, later.suggestions) {
-        passages[i].verdict == :applied
-          and later.verdict == :applied
-          and pairs.have_same_editors(passages[i].suggestions, later.suggestions)
-      }
-    }
-  }
-}
-
-// True if the merged text has the suggested wording here, or the base wording in an open conflict.
-// `is_as_ruled` says what a settled passage has.
-pub spec fn Passage.is_written(self, base: [Char], valid: [Suggestion], merged: [Char]) -> Bool {
-  original = base.slice(@in_base.start, @in_base.end) else return false
-  written = merged.slice(@in_merged.start, @in_merged.end) else return false
-  chars_of(@base_wording) == original and match @verdict {
-    :applied => groups.ask_for(base, valid, @in_base, @suggestions, written)
-    :conflict => written == original
-    :settled => true
-  }
-}
-
-// True if, the lead aside, a conflict is settled exactly if the rulings give it a wording, and then
-// reads that way.
-pub spec fn Passage.is_as_ruled(self, base: [Char], rulings: [Ruling], merged: [Char]) -> Bool {
-  written = merged.slice(@in_merged.start, @in_merged.end) else return false
-  match @verdict_before_lead() {
-    :applied => true
-    :conflict => settling.is_ruled(base, @in_base, @suggestions, rulings, none)
-    :settled => settling.is_ruled(base, @in_base, @suggestions, rulings, written)
-  }
-}
-
-// True if a conflict that the rulings left open is won exactly if the lead has a wording for it
-// and no marked ruling lists any of its suggestions, and then reads that way.
-pub spec fn Passage.is_as_led(
-  self,
-  base: [Char],
-  rulings: [Ruling],
-  lead: Str?,
-  merged: [Char],
-) -> Bool {
-  written = merged.slice(@in_merged.start, @in_merged.end) else return false
-  if @won_by is none {
-    if @verdict == :conflict {
-      leads.is_led(base, @in_base, @suggestions, rulings, lead, none)
-    }
-  } else {
-    @verdict == :settled
-      and @won_by == lead
-      and leads.is_led(base, @in_base, @suggestions, rulings, lead, written)
-  }
-}
-
-// True if this is the passage, with just the lead's suggestions accepted if they won it, and
-// otherwise divided as its only ruling marks them.
-pub spec fn Settled.reports(self, passage: Passage, rulings: [Ruling]) -> Bool {
-  is_divided_right = if passage.won_by is some(lead) {
-    @accepted == passage.suggestions.filter(it => it.editor == lead)
-      and @rejected == passage.suggestions.filter(it => it.editor != lead)
-  } else {
-    only_ruling_on(passage.suggestions, rulings) is some(ruling)
-      and @accepted == ruling.marked(true)
-      and @rejected == ruling.marks.filter(mark => mark.accept != true).map(mark => mark.suggestion)
-  }
-
-  @verdict == :settled
-    and @in_base == passage.in_base
-    and @in_merged == passage.in_merged
-    and @base_wording == passage.base_wording
-    and is_divided_right
-    and is_permutation(@accepted + @rejected, passage.suggestions)
-}
-
-pub spec fn report_the_settled(settled: [Settled], passages: [Passage], rulings: [Ruling]) -> Bool {
-  decided = passages.filter(passage => passage.verdict == :settled)
-  settled.size == decided.size and every i, it in settled { it.reports(decided[i], rulings) }
-}
-
-// True if the passage reads as each of its editors wanted. Only deletions can add up to more.
-pub spec fn Passage.is_as_asked(self, base: [Char], merged: [Char]) -> Bool {
-  written = merged.slice(@in_merged.start, @in_merged.end) else return false
-  (written.is_empty() and every it in @suggestions { it.text == "" })
-    or every it in @suggestions { it.text_alone(base) == with_wording(base, @in_base, written) }
-}
-
-// True if a passage that keeps two words apart reads as at least one of its editors wanted.
-pub spec fn Passage.joins_no_words_unasked(self, base: [Char], merged: [Char]) -> Bool {
-  written = merged.slice(@in_merged.start, @in_merged.end) else return false
-  if groups.keeps_words_apart(base, @in_base) {
-    any it in @suggestions { it.text_alone(base) == with_wording(base, @in_base, written) }
-  }
-}
-
-// True if the text between the passage at `index` and the one before it is the same in both. Before
-// the first passage and after the last, that reaches to the end of the text.
-pub spec fn is_gap_kept(base: [Char], merged: [Char], passages: [Passage], index: Int) -> Bool {
-  previous = passages.get(index - 1)
-  next = passages.get(index)
-  original =
-    base.slice(previous?.in_base.end else 0, next?.in_base.start else base.size) else return false
-  written = merged.slice(previous?.in_merged.end else 0, next?.in_merged.start else merged.size)
-    else return false
-  written == original
 }
 
 // Applies the suggestions that are compatible, making the same fix only once, and refuses the rest
@@ -339,188 +195,6 @@ pub fn merge(
   Merge { text, passages, invalid, settled, refused_rulings }
 }
 
-// However the editors and their suggestions are listed, the whole result is the same.
-pub proof fn listing_order_is_ignored(
-  base: Str,
-  one: [Suggestion],
-  other: [Suggestion],
-  rulings: [Ruling],
-) {
-  require is_permutation(one, other)
-
-  claim every lead: Text? {
-    merge(base, one, rulings, lead) == merge(base, other, rulings, lead)
-  }
-
-  spec characters = chars_of(base)
-  prove identical(valid_in(characters, one), valid_in(characters, other)) by {
-    sorting_forgets_order(
-      one.filter(it => it.flaw(characters) is none),
-      other.filter(it => it.flaw(characters) is none),
-    )
-  }
-
-  prove identical(flawed_in(characters, one), flawed_in(characters, other)) by {
-    sorting_forgets_order(
-      one.filter(it => it.flaw(characters) is not none),
-      other.filter(it => it.flaw(characters) is not none),
-    )
-  }
-}
-
-// A suggestion that misquotes the base changes nothing, and holds up nothing.
-pub proof fn misquotes_have_no_effect(base: Str, listed: [Suggestion], rulings: [Ruling]) {
-  spec others = listed.filter(suggestion => not suggestion.misquotes(chars_of(base)))
-  claim every lead: Text? {
-    merge(base, listed, rulings, lead).text == merge(base, others, rulings, lead).text
-      and merge(base, listed, rulings, lead).passages == merge(base, others, rulings, lead).passages
-  }
-
-  spec characters = chars_of(base)
-  misquotes_are_not_valid(characters, listed)
-  prove identical(valid_in(characters, listed), valid_in(characters, others))
-}
-
-proof fn misquotes_are_not_valid(base: [Char], listed: [Suggestion]) {
-  claim listed.filter(it => it.flaw(base) is none)
-    == listed.filter(it => not it.misquotes(base)).filter(it => it.flaw(base) is none)
-
-  if listed.size > 0 { misquotes_are_not_valid(base, listed[..listed.size - 1]) }
-}
-
-// A caller who reads `applied`, `settled`, `conflicts` and `invalid` finds each suggestion exactly
-// once.
-pub proof fn none_goes_missing(base: Str, suggestions: [Suggestion], rulings: [Ruling]) {
-  claim every lead: Text? {
-    merged = merge(base, suggestions, rulings, lead)
-    is_permutation(
-      suggestions_in(merged.applied())
-        + merged.settled.flat_map(it => it.accepted + it.rejected)
-        + suggestions_in(merged.conflicts())
-        + merged.invalid.map(entry => entry.suggestion),
-      suggestions,
-    )
-  } by {
-    spec merged = merge(base, suggestions, rulings, lead)
-    verdicts_share_out(merged.passages)
-    settled_keep_their_suggestions(
-      merged.settled,
-      merged.passages.filter(passage => passage.verdict == :settled),
-    )
-  }
-}
-
-// Without rulings or a lead, a merge is called clean exactly if every suggestion is among the
-// applied ones.
-pub proof fn clean_means_all_applied(base: Str, suggestions: [Suggestion]) {
-  spec merged = merge(base, suggestions)
-  claim merged.is_clean() == is_permutation(suggestions_in(merged.applied()), suggestions)
-
-  none_goes_missing(base, suggestions, [])
-  if merged.conflicts().size > 0 {
-    prove merged.conflicts()[0].suggestions.size > 0
-    prove suggestions_in(merged.conflicts()).size > 0
-  }
-}
-
-proof fn settled_keep_their_suggestions(settled: [Settled], passages: [Passage]) {
-  require settled.size == passages.size
-  require every i, it in settled {
-    is_permutation(it.accepted + it.rejected, passages[i].suggestions)
-  }
-
-  claim is_permutation(settled.flat_map(it => it.accepted + it.rejected), suggestions_in(passages))
-
-  if settled.size > 0 {
-    settled_keep_their_suggestions(settled[..settled.size - 1], passages[..settled.size - 1])
-  }
-}
-
-proof fn verdicts_share_out(passages: [Passage]) {
-  claim is_permutation(
-    suggestions_in(passages.filter(passage => passage.verdict == :applied))
-      + suggestions_in(passages.filter(passage => passage.verdict == :settled))
-      + suggestions_in(passages.filter(passage => passage.verdict == :conflict)),
-    suggestions_in(passages),
-  )
-
-  if passages.size > 0 { verdicts_share_out(passages[..passages.size - 1]) }
-}
-
-// The next three lemmas require only what `merge` claims, so they hold of each of its results.
-
-// No editor's wording wins over another's: an applied suggestion overlaps no valid one that asks
-// for another text, unless both are deletions.
-pub proof fn nobody_is_overruled(
-  base: [Char],
-  valid: [Suggestion],
-  passages: [Passage],
-  i: Int,
-  j: Int,
-) {
-  require are_apart(base, valid, passages)
-  require every passage in passages { passage.is_judged_fairly(base, valid) }
-  require 0 <= i < passages.size and 0 <= j < passages.size and passages[i].verdict == :applied
-
-  claim every mine in passages[i].suggestions {
-    every theirs in passages[j].suggestions {
-      if mine.span().overlaps(theirs.span()) {
-        mine.text_alone(base) == theirs.text_alone(base) or (mine.text == "" and theirs.text == "")
-      }
-    }
-  }
-
-  prove every it in passages[i].suggestions {
-    if it.lets_stand(base) { it.text_alone(base) == base }
-  }
-}
-
-// Nobody is held up by edits elsewhere: each suggestion in a conflict overlaps another one in it,
-// lies in the passage of a fix, or makes a pair with another one in it.
-pub proof fn no_bystander_is_refused(base: [Char], valid: [Suggestion], conflict: Passage, i: Int) {
-  require conflict.is_judged_fairly(base, valid) and conflict.verdict == :conflict
-  require 0 <= i < conflict.suggestions.size
-
-  spec all = conflict.suggestions
-  claim groups.is_entangled(base, valid, all, i) or pairs.has_other_half(all[i], all)
-
-  if groups.is_refused_run(base, valid, all) {
-    groups.refused_run_has_no_bystander(base, valid, all, i)
-  } else {
-    groups.joined_are_entangled(base, valid, all, i)
-  }
-}
-
-// If any editor asks to let a passage stand, the merged text has the base wording there, unless a
-// ruling or the lead has decided otherwise.
-pub proof fn what_is_let_stand_is_kept(
-  base: [Char],
-  valid: [Suggestion],
-  merged: [Char],
-  passage: Passage,
-) {
-  require passage.is_judged_fairly(base, valid) and passage.is_written(base, valid, merged)
-  require passage.verdict != :settled
-  require any suggestion in passage.suggestions {
-    suggestion.flaw(base) is none and suggestion.lets_stand(base)
-  }
-
-  claim merged[passage.in_merged.start..passage.in_merged.end]
-    == base[passage.in_base.start..passage.in_base.end]
-}
-
-proof fn applied_joins_no_words(
-  base: [Char],
-  valid: [Suggestion],
-  merged: [Char],
-  passage: Passage,
-) {
-  require passage.is_judged_fairly(base, valid) and passage.is_written(base, valid, merged)
-  require passage.verdict == :applied
-
-  claim passage.joins_no_words_unasked(base, merged)
-}
-
 fn valid_in(base: [Char], suggestions: [Suggestion]) -> List<Suggestion> {
   claim every it in result { it.flaw(base) is none }
   claim groups.is_in_text_order(result) and is_in_standard_order(result)
@@ -530,12 +204,6 @@ fn valid_in(base: [Char], suggestions: [Suggestion]) -> List<Suggestion> {
 
 fn flawed_in(base: [Char], suggestions: [Suggestion]) -> List<Suggestion> {
   in_standard_order(suggestions.filter(it => it.flaw(base) is not none))
-}
-
-proof fn sorting_forgets_order(one: List<Suggestion>, other: List<Suggestion>) {
-  require is_permutation(one, other)
-
-  claim identical(in_standard_order(one), in_standard_order(other))
 }
 
 // Sorting is what keeps the caller's order out of the result.
