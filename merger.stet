@@ -12,7 +12,7 @@ part src/proofs/about_the_lead, src/proofs/about_the_worksheet
 
 import ./src/groups { Group }
 import ./src/leads
-import ./src/pairs
+import ./src/runs
 import ./src/settling { Docket }
 import ./rulings {
   Mark, RefusedRuling, Ruling, has_marked_ruling_about, marked_among, only_ruling_on,

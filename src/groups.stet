@@ -1,9 +1,8 @@
-// Gathers suggestions into groups, each of which is applied or refused as a whole.
+// Finds and judges one group: suggestions that are applied or refused as a whole.
 
-part proofs/about_runs
+part proofs/about_groups
 
 import ./fixes { are_one_fix, is_in_a_fix }
-import ./pairs
 import ../suggestions { Span, Suggestion, chars_of, with_wording }
 
 // Suggestions that are joined by overlaps and fixes, and the span that they cover between them. A
@@ -67,15 +66,6 @@ pub spec fn are_separate(
       a.span().precedes(b.span()) and not are_one_fix(base, valid, a, b)
     }
   }
-}
-
-pub proof fn spans_keep_order(one: Span, earlier: [Suggestion], other: Span, later: [Suggestion]) {
-  require is_extent(one, earlier) and is_extent(other, later)
-  require every a in earlier {
-    every b in later { a.span().precedes(b.span()) }
-  }
-
-  claim one.precedes(other)
 }
 
 pub spec fn all_agree(members: [Suggestion]) -> Bool {
@@ -166,65 +156,6 @@ pub spec fn Group.is_right(self, base: [Char], valid: [Suggestion]) -> Bool {
   }
 }
 
-pub spec fn members_of(in_order: [Group]) -> [Suggestion] {
-  in_order.flat_map(group => group.members)
-}
-
-// True if each group was found and judged alone, and a pair links it to the one before.
-pub spec fn is_run(base: [Char], valid: [Suggestion], run: [Group]) -> Bool {
-  every j, group in run {
-    group.is_right(base, valid)
-      and (j == 0 or pairs.are_linked(run[j - 1].members, group.members))
-      and every i in 0..j { are_separate(base, valid, run[i].members, group.members) }
-  }
-}
-
-// True if none of the groups is a conflict, and all have the same editors.
-pub spec fn can_all_apply(run: [Group]) -> Bool {
-  every i, group in run {
-    group.wording is not none
-      and (i == 0 or pairs.have_same_editors(run[i - 1].members, group.members))
-  }
-}
-
-// True if the members are those of several linked groups, which can't all be applied.
-pub spec fn is_refused_run(base: [Char], valid: [Suggestion], members: [Suggestion]) -> Bool {
-  opaque
-
-  any run: List<Group> {
-    run.size > 1
-      and members_of(run) == members
-      and is_run(base, valid, run)
-      and not can_all_apply(run)
-  }
-}
-
-// True if the group is as it was found and judged, or is a whole run that's refused.
-pub spec fn Group.is_final(self, base: [Char], valid: [Suggestion]) -> Bool {
-  is_run_in_conflict = @wording is none and is_refused_run(base, valid, @members)
-  is_extent(@span, @members)
-    and is_in_text_order(@members)
-    and (@is_right(base, valid) or is_run_in_conflict)
-    and not @is_settled
-    and @won_by is none
-}
-
-// True if the groups are in order, and split no overlap or fix. Any two that a pair links are both
-// applied, for the same editors.
-pub spec fn are_apart(base: [Char], valid: [Suggestion], in_order: [Group]) -> Bool {
-  every j, later in in_order {
-    every i in 0..j {
-      earlier = in_order[i]
-      are_separate(base, valid, earlier.members, later.members)
-        and if pairs.are_linked(earlier.members, later.members) {
-          earlier.wording is not none
-            and later.wording is not none
-            and pairs.have_same_editors(earlier.members, later.members)
-        }
-    }
-  }
-}
-
 // The base text as far as `end`, with the wording of each group that has one in its place.
 pub spec fn text_up_to(base: [Char], in_order: [Group], end: Int) -> [Char] {
   last = in_order.last() else return base.slice(0, end) else []
@@ -237,107 +168,8 @@ pub spec fn text_up_to(base: [Char], in_order: [Group], end: Int) -> [Char] {
     + (base.slice(last.span.end, end) else [])
 }
 
-// Splits all the valid suggestions into groups, in the order of the text.
-pub fn gather(base: [Char], valid: [Suggestion]) -> List<Group> {
-  proved require is_in_text_order(valid)
-  proved require every it in valid { 0 <= it.start <= it.end <= base.size }
-
-  claim members_of(result) == valid
-  claim every group in result { group.is_final(base, valid) }
-  claim are_apart(base, valid, result)
-
-  fix_of = fixes.find(base, valid)
-  var groups = List<Group>(), first = 0
-  while first < valid.size {
-    invariant 0 <= first <= valid.size and members_of(groups) == valid[..first]
-    invariant are_separate(base, valid, valid[..first], valid[first..])
-    invariant not pairs.are_linked(valid[..first], valid[first..])
-
-    (run, end) = run_from(base, valid, fix_of, first)
-    judged = judge_run(base, valid, run, valid[first..end])
-    proof joining_keeps_apart(base, valid, groups, judged)
-    groups.append(judged)
-    first = end
-  }
-
-  groups
-}
-
-// Returns the run of linked groups that begins with `valid[first]`, and the index where it ends.
-// They're adjacent, since whatever is sorted between the halves of a pair overlaps one of them.
-fn run_from(base: [Char], valid: [Suggestion], fix_of: [Int?], first: Int) -> (List<Group>, Int) {
-  proved require 0 <= first < valid.size and is_in_text_order(valid)
-  proved require every it in valid { 0 <= it.start <= it.end <= base.size }
-  proved require fixes.are_fixes_of(base, valid, fix_of)
-
-  spec after = result.1
-  claim first < after <= valid.size and members_of(result.0) == valid[first..after]
-  claim result.0.size > 0 and is_run(base, valid, result.0)
-  claim every group in result.0 { not group.is_settled and group.won_by is none }
-  claim are_separate(base, valid, valid[first..after], valid[after..])
-  claim not pairs.are_linked(valid[first..after], valid[after..])
-
-  var run = List<Group>(), end = first, goes_on = true
-  while goes_on and end < valid.size {
-    invariant first <= end <= valid.size and members_of(run) == valid[first..end]
-    invariant (end == first) == run.is_empty()
-    invariant is_run(base, valid, run)
-    invariant every done in run { not done.is_settled and done.won_by is none }
-    invariant every done in run { are_separate(base, valid, done.members, valid[end..]) }
-    invariant goes_on
-      == (run.is_empty() or pairs.are_linked(run[run.size - 1].members, valid[end..]))
-    invariant every i in 0..run.size - 1 { not pairs.are_linked(run[i].members, valid[end..]) }
-
-    group = group_from(base, valid, fix_of, end)
-    proof run_grows(base, valid, run, group, end)
-    end += group.members.size
-    goes_on = pairs.meet_at(group.span.end, group.members, valid[end..])
-    run.push(group)
-  }
-
-  prove every done in run { not pairs.are_linked(done.members, valid[end..]) }
-  prove every it in valid[first..end] {
-    any done in run { done.members.has(it) }
-  }
-
-  (run, end)
-}
-
-// Returns the run as it is if it can all be applied, and otherwise one conflict of all its members.
-fn judge_run(
-  base: [Char],
-  valid: [Suggestion],
-  take run: List<Group>,
-  members: [Suggestion],
-) -> List<Group> {
-  proved require run.size > 0 and is_run(base, valid, run)
-  proved require members_of(run) == members and is_in_text_order(members)
-  proved require every group in run { not group.is_settled and group.won_by is none }
-
-  claim members_of(result) == members
-  claim every group in result { group.is_final(base, valid) }
-  claim are_apart(base, valid, result)
-
-  if run.size == 1 or can_apply(run) {
-    proof applied_run_is_apart(base, valid, run)
-    return run
-  }
-
-  proof run_has_its_extent(base, valid, run)
-  span = Span { start: run[0].span.start, end: run[run.size - 1].span.end }
-  [Group { span, members, wording: none }]
-}
-
-// If the editors differed, one of them would get just a part of what they asked for, or more.
-fn can_apply(run: [Group]) -> Bool {
-  claim result == can_all_apply(run)
-
-  run.all(it => it.wording is not none)
-    and every i in 1..run.size { pairs.editors_match(run[i - 1].members, run[i].members) }
-}
-
 // Returns the group that begins with `valid[first]`.
-fn group_from(base: [Char], valid: [Suggestion], fix_of: [Int?], first: Int) -> Group {
+pub fn group_from(base: [Char], valid: [Suggestion], fix_of: [Int?], first: Int) -> Group {
   proved require 0 <= first < valid.size and is_in_text_order(valid)
   proved require every it in valid { 0 <= it.start <= it.end <= base.size }
   proved require fixes.are_fixes_of(base, valid, fix_of)

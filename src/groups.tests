@@ -1,3 +1,5 @@
+import ./runs { gather }
+
 // Returns each group's start, end and number of members.
 fn outline(spans: [(Int, Int)]) -> List<(Int, Int, Int)> {
   sorted = spans

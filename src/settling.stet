@@ -3,6 +3,7 @@
 part proofs/about_refusals
 
 import ./groups { Group }
+import ./runs
 import ../merger { Passage, Verdict }
 import ../rulings { RefusedRuling, Ruling, RulingFlaw, has_marked_ruling_about, only_ruling_on }
 import ../suggestions { Span, Suggestion, chars_of, with_wording }
@@ -135,9 +136,9 @@ pub fn wording_of(base: [Char], span: Span, ruling: Ruling) -> List<Char>? {
 pub fn merge_within(base: [Char], span: Span, accepted: [Suggestion]) -> List<Char>? {
   proved require lie_within(base, span, accepted)
 
-  claim groups.gather(base, accepted) returns _
+  claim runs.gather(base, accepted) returns _
 
-  spec alone = groups.gather(base, accepted)
+  spec alone = runs.gather(base, accepted)
   claim (result is not none) == every group in alone { group.wording is not none }
   claim if result is some(wording) {
     with_wording(base, span, wording) == groups.text_up_to(base, alone, base.size)
@@ -145,7 +146,7 @@ pub fn merge_within(base: [Char], span: Span, accepted: [Suggestion]) -> List<Ch
 
   // They're gathered afresh, since a rejected suggestion may be all that joined two of them, or
   // that kept them from being one fix.
-  gathered = groups.gather(base, accepted)
+  gathered = runs.gather(base, accepted)
   prove every group in gathered { span.start <= group.span.start <= group.span.end <= span.end }
   prove every i in 1..gathered.size { gathered[i - 1].span.end <= gathered[i].span.start }
   var written = List<Char>(), base_at = span.start

@@ -47,14 +47,14 @@ fn merge_valid(
     passage.is_as_led(base, docket.rulings, lead, chars_of(text))
   }
 
-  spec ruled = settling.settle(base, groups.gather(base, valid), docket)
+  spec ruled = settling.settle(base, runs.gather(base, valid), docket)
   spec led = leads.award(base, ruled, docket, lead)
   claim passages.size == led.size and chars_of(text) == groups.text_up_to(base, led, base.size)
   claim every i, passage in passages {
     passage.reports(led[i]) and passage.shows(base, chars_of(text), led[i])
   }
 
-  in_order = groups.gather(base, valid)
+  in_order = runs.gather(base, valid)
   spec gathered = in_order
   prove every j in 0..gathered.size {
     every i in 0..j { gathered[i].span.precedes(gathered[j].span) }

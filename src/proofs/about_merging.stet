@@ -152,10 +152,10 @@ pub proof fn no_bystander_is_refused(base: [Char], valid: [Suggestion], conflict
   require 0 <= i < conflict.suggestions.size
 
   spec all = conflict.suggestions
-  claim groups.is_entangled(base, valid, all, i) or pairs.has_other_half(all[i], all)
+  claim groups.is_entangled(base, valid, all, i) or runs.has_other_half(all[i], all)
 
-  if groups.is_refused_run(base, valid, all) {
-    groups.refused_run_has_no_bystander(base, valid, all, i)
+  if runs.is_refused_run(base, valid, all) {
+    runs.refused_run_has_no_bystander(base, valid, all, i)
   } else {
     groups.joined_are_entangled(base, valid, all, i)
   }

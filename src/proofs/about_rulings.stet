@@ -31,7 +31,7 @@ proof fn order_is_ignored_with(
 
   spec characters = chars_of(base)
   spec valid = valid_in(characters, listed)
-  spec gathered = groups.gather(characters, valid)
+  spec gathered = runs.gather(characters, valid)
   prove every members: List<Suggestion> {
     only_ruling_on(members, one) == only_ruling_on(members, other)
   } by {
@@ -71,7 +71,7 @@ proof fn refusals_have_one_order(one: List<RefusedRuling>, other: List<RefusedRu
 proof fn passages_are_the_groups(base: Str, listed: [Suggestion], rulings: [Ruling]) {
   spec characters = chars_of(base)
   spec merged = merge(base, listed, rulings)
-  spec gathered = groups.gather(characters, valid_in(characters, listed))
+  spec gathered = runs.gather(characters, valid_in(characters, listed))
   claim merged.invalid == find_invalid(characters, flawed_in(characters, listed))
   claim merged.passages.size == gathered.size
   claim every i, passage in merged.passages {
@@ -96,7 +96,7 @@ proof fn merge_is_its_groups(base: Str, valid: [Suggestion]) {
 
   require is_in_standard_order(valid) and every it in valid { it.flaw(characters) is none }
 
-  spec gathered = groups.gather(characters, valid)
+  spec gathered = runs.gather(characters, valid)
   claim merge(base, valid).is_clean() == every group in gathered { group.wording is not none }
   claim chars_of(merge(base, valid).text)
     == groups.text_up_to(characters, gathered, characters.size)

@@ -1,6 +1,6 @@
 // Lemmas about the groups that pairs link.
 
-part of groups
+part of runs
 
 // A pair's halves touch, so no group lies between them.
 proof fn no_pair_reaches_across(earlier: [Suggestion], between: Suggestion, later: [Suggestion]) {
@@ -8,7 +8,7 @@ proof fn no_pair_reaches_across(earlier: [Suggestion], between: Suggestion, late
   require every it in earlier { it.span().precedes(between.span()) }
   require every it in later { between.span().precedes(it.span()) }
 
-  claim not pairs.are_linked(earlier, later)
+  claim not are_linked(earlier, later)
 }
 
 // A group that's linked to what follows it is linked to the very next group.
@@ -20,14 +20,14 @@ proof fn run_grows(base: [Char], valid: [Suggestion], run: [Group], next: Group,
   require 0 <= end and after <= valid.size and next.members == valid[end..after]
   require are_separate(base, valid, next.members, valid[after..])
   require every done in run { are_separate(base, valid, done.members, valid[end..]) }
-  require if run.last() is some(last) { pairs.are_linked(last.members, valid[end..]) }
+  require if run.last() is some(last) { are_linked(last.members, valid[end..]) }
 
   claim is_run(base, valid, run + [next])
   claim every done in run { are_separate(base, valid, done.members, valid[after..]) }
-  claim every done in run { not pairs.are_linked(done.members, valid[after..]) }
+  claim every done in run { not are_linked(done.members, valid[after..]) }
 
   prove every done in run { are_separate(base, valid, done.members, next.members) }
-  prove every done in run { not pairs.are_linked(done.members, valid[after..]) } by {
+  prove every done in run { not are_linked(done.members, valid[after..]) } by {
     no_pair_reaches_across(done.members, next.members[0], valid[after..])
   }
 }
@@ -38,7 +38,7 @@ proof fn applied_run_is_apart(base: [Char], valid: [Suggestion], run: [Group]) {
   claim are_apart(base, valid, run)
 
   prove every j in 0..run.size {
-    every i in 0..j - 1 { not pairs.are_linked(run[i].members, run[j].members) }
+    every i in 0..j - 1 { not are_linked(run[i].members, run[j].members) }
   } by {
     no_pair_reaches_across(run[i].members, run[i + 1].members[0], run[j].members)
   }
@@ -54,35 +54,23 @@ proof fn run_has_its_extent(base: [Char], valid: [Suggestion], run: [Group]) {
     spec rest = run[..run.size - 1]
     spec previous = run[run.size - 2]
     run_has_its_extent(base, valid, rest)
-    spans_keep_order(previous.span, previous.members, last.span, last.members)
+    groups.spans_keep_order(previous.span, previous.members, last.span, last.members)
   }
 }
 
 proof fn joining_keeps_apart(base: [Char], valid: [Suggestion], one: [Group], other: [Group]) {
   require are_apart(base, valid, one) and are_apart(base, valid, other)
   require are_separate(base, valid, members_of(one), members_of(other))
-  require not pairs.are_linked(members_of(one), members_of(other))
+  require not are_linked(members_of(one), members_of(other))
 
   claim are_apart(base, valid, one + other)
 }
 
-pub proof fn joined_are_entangled(
-  base: [Char],
-  valid: [Suggestion],
-  members: [Suggestion],
-  i: Int,
-) {
-  require are_joined(base, valid, members) and 0 <= i < members.size
-  require members.size > 1 or is_in_a_fix(base, valid, members[0])
-
-  claim is_entangled(base, valid, members, i)
-}
-
 proof fn entangled_or_alone(base: [Char], valid: [Suggestion], run: [Group], i: Int) {
-  require every group in run { are_joined(base, valid, group.members) }
+  require every group in run { groups.are_joined(base, valid, group.members) }
   require 0 <= i < members_of(run).size
 
-  claim is_entangled(base, valid, members_of(run), i)
+  claim groups.is_entangled(base, valid, members_of(run), i)
     or any group in run { group.members == [members_of(run)[i]] }
 
   spec rest = run[..run.size - 1]
@@ -90,7 +78,7 @@ proof fn entangled_or_alone(base: [Char], valid: [Suggestion], run: [Group], i: 
   if i < members_of(rest).size {
     entangled_or_alone(base, valid, rest, i)
   } else if last.members.size > 1 {
-    joined_are_entangled(base, valid, last.members, i - members_of(rest).size)
+    groups.joined_are_entangled(base, valid, last.members, i - members_of(rest).size)
   }
 }
 
@@ -100,12 +88,12 @@ proof fn run_has_no_bystander(base: [Char], valid: [Suggestion], run: [Group], i
 
   require run.size > 1 and is_run(base, valid, run) and 0 <= i < all.size
 
-  claim is_entangled(base, valid, all, i) or pairs.has_other_half(all[i], all)
+  claim groups.is_entangled(base, valid, all, i) or has_other_half(all[i], all)
 
   entangled_or_alone(base, valid, run, i)
   if run.find_where(group => group.members == [all[i]]) is some(at) {
     spec neighbor = if at == 0 { run[1] } else { run[at - 1] }
-    prove pairs.has_other_half(all[i], neighbor.members)
+    prove has_other_half(all[i], neighbor.members)
     prove every it in neighbor.members { all.has(it) }
   }
 }
@@ -118,11 +106,11 @@ pub proof fn refused_run_has_no_bystander(
 ) {
   require is_refused_run(base, valid, all) and 0 <= i < all.size
 
-  claim is_entangled(base, valid, all, i) or pairs.has_other_half(all[i], all)
+  claim groups.is_entangled(base, valid, all, i) or has_other_half(all[i], all)
 
   prove every run: List<Group> {
     if run.size > 1 and members_of(run) == all and is_run(base, valid, run) {
-      is_entangled(base, valid, all, i) or pairs.has_other_half(all[i], all)
+      groups.is_entangled(base, valid, all, i) or has_other_half(all[i], all)
     }
   } by {
     run_has_no_bystander(base, valid, run, i)
@@ -132,7 +120,7 @@ pub proof fn refused_run_has_no_bystander(
 // Only an editor with two different suggestions can link passages.
 pub proof fn refused_run_has_a_pair(base: [Char], valid: [Suggestion], all: [Suggestion]) {
   spec has_a_pair = any a in all {
-    any b in all { pairs.are_a_pair(a, b) and a != b }
+    any b in all { are_a_pair(a, b) and a != b }
   }
 
   claim if is_refused_run(base, valid, all) { has_a_pair }

@@ -21,7 +21,7 @@ pub proof fn the_rest_is_as_without_a_lead(
 
   spec characters = chars_of(base)
   spec valid = valid_in(characters, listed)
-  spec ruled = settling.settle(characters, groups.gather(characters, valid), Docket.new(rulings))
+  spec ruled = settling.settle(characters, runs.gather(characters, valid), Docket.new(rulings))
   spec after = leads.award(characters, ruled, Docket.new(rulings), lead)
   spec with_lead = merge_valid(characters, valid, Docket.new(rulings), lead)
   prove led.text == with_lead.0 and led.passages == with_lead.1

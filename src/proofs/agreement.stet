@@ -1,6 +1,7 @@
 // Proves that editors who each want the same text get it, from nothing but what `merge` claims.
 import ../fixes
 import ../groups
+import ../runs
 import ./wordings
 import ../../merger { Passage, are_apart, is_gap_kept, merge }
 import ../../suggestions { Suggestion, chars_of, with_wording }
@@ -35,7 +36,7 @@ pub proof fn editors_who_agree_get_their_text(base: Str, listed: [Suggestion], w
   if wanted == chars_of(base) {
     prove every it in valid { it.lets_stand(wanted) }
     prove every passage in merged.passages { passage.verdict == :applied } by {
-      groups.refused_run_has_a_pair(wanted, valid, passage.suggestions)
+      runs.refused_run_has_a_pair(wanted, valid, passage.suggestions)
       prove passage.suggestions[0].text != ""
       prove groups.all_let_stand(wanted, passage.suggestions)
       prove not groups.has_a_fix(wanted, valid, passage.suggestions)
@@ -98,8 +99,8 @@ proof fn one_change_is_one_passage(
 
   prove fixes.is_a_fix(base, valid, wanted) or groups.share_one_span(valid)
 
-  groups.refused_run_has_a_pair(base, valid, passages[0].suggestions)
-  prove not groups.is_refused_run(base, valid, passages[0].suggestions)
+  runs.refused_run_has_a_pair(base, valid, passages[0].suggestions)
+  prove not runs.is_refused_run(base, valid, passages[0].suggestions)
   prove if groups.share_one_span(valid) { passages[0].suggestions[0].span() == passages[0].in_base }
 
   if passages.size > 1 {

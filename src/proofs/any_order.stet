@@ -3,6 +3,7 @@
 // are those of applying the edits one at a time.
 import ../fixes
 import ../groups
+import ../runs
 import ./in_turn {
   Rewrite, are_in_order, covers, is_overwritten, made, rewrites_after, text_after, text_up_to,
 }
@@ -50,7 +51,7 @@ pub proof fn order_matters_in_a_conflict(base: Str, listed: [Suggestion], confli
   require merger.merge(base, listed).conflicts().has(conflict)
   require not groups.has_a_fix(chars_of(base), valid, edits)
   require not groups.has_contested_stand(chars_of(base), edits)
-  require not groups.is_refused_run(chars_of(base), valid, edits)
+  require not runs.is_refused_run(chars_of(base), valid, edits)
   require not groups.all_agree(edits)
 
   claim any i in 0..edits.size {

@@ -20,7 +20,7 @@ pub spec fn Merge.reported(self) -> [Suggestion] {
 pub spec fn Passage.is_judged_fairly(self, base: [Char], valid: [Suggestion]) -> Bool {
   is_judged_alone = groups.are_joined(base, valid, @suggestions)
     and (@verdict == :applied) == groups.can_merge(base, valid, @in_base, @suggestions)
-  is_run_in_conflict = @verdict != :applied and groups.is_refused_run(base, valid, @suggestions)
+  is_run_in_conflict = @verdict != :applied and runs.is_refused_run(base, valid, @suggestions)
   groups.is_extent(@in_base, @suggestions)
     and groups.is_in_text_order(@suggestions)
     and (is_judged_alone or is_run_in_conflict)
@@ -42,10 +42,10 @@ pub spec fn are_apart(base: [Char], valid: [Suggestion], passages: [Passage]) ->
 pub spec fn keep_pairs_whole(passages: [Passage]) -> Bool {
   every j, later in passages {
     every i in 0..j {
-      if pairs.are_linked(passages[i].suggestions, later.suggestions) {
+      if runs.are_linked(passages[i].suggestions, later.suggestions) {
         passages[i].verdict == :applied
           and later.verdict == :applied
-          and pairs.have_same_editors(passages[i].suggestions, later.suggestions)
+          and runs.have_same_editors(passages[i].suggestions, later.suggestions)
       }
     }
   }

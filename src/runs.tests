@@ -1,6 +1,5 @@
 import ../merger { Merge, merge }
 import ../rulings { Mark, Ruling }
-import ../suggestions { Span }
 
 fn expect_clean(merged: Merge, text: Str) {
   expect (merged.text, merged.is_clean()) == (text, true)
