@@ -259,9 +259,12 @@ fn wording_of_chain(base: [Char], span: Span, members: [Suggestion]) -> List<Cha
     }
   }
 
+  if members.all(it => it.text == "") {
+    return if joins_words(base, span, members) { none } else { List<Char>() }
+  }
+
   first = members[0]
-  if members.all(it => it.text == first.text and (it.text == "" or it.span() == first.span())) {
-    if is_between_words(base, span) and members.all(it => it.span() != span) { return none }
+  if members.all(it => it.span() == first.span() and it.text == first.text) {
     return first.text.char_list()
   }
 
@@ -270,6 +273,14 @@ fn wording_of_chain(base: [Char], span: Span, members: [Suggestion]) -> List<Cha
   }
 
   none
+}
+
+// True if the deletions together would join two words. If one covers the whole span, its editor
+// asked for just that, so it's allowed.
+fn joins_words(base: [Char], span: Span, deletions: [Suggestion]) -> Bool {
+  claim result == would_join_words(base, span, deletions)
+
+  is_between_words(base, span) and deletions.all(it => it.span() != span)
 }
 
 fn is_between_words(base: [Char], span: Span) -> Bool {
