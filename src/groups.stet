@@ -7,13 +7,23 @@ import ../suggestions { Span, Suggestion, chars_of, with_wording }
 
 // Suggestions that are joined by overlaps and fixes, and the span that they cover between them. A
 // conflict may also be a whole run of such groups, which pairs link.
-pub data Group {
-  span: Span,
-  members: List<Suggestion>,
-  wording: List<Char>?,      // What they ask for in that span, or none if they conflict.
-  is_settled: Bool = false,  // True if they conflict, and the wording is a ruling's or the lead's.
-  won_by: Text? = none,      // The lead's name, if the wording is theirs.
-} where members.size > 0
+pub data Group { span: Span, members: List<Suggestion>, outcome: Outcome } where members.size > 0
+
+// What becomes of a group, with the wording that goes in its span. A group starts out applied or a
+// conflict, and only a conflict can then be ruled on or won.
+pub type Outcome =
+  | applied(List<Char>)
+  | conflict  // It's open, so the base wording stays.
+  | ruled(List<Char>)
+  | won(List<Char>, Text)  // The lead's wording, and their name.
+
+// What goes in the group's span, or none if the base wording stays.
+pub spec fn Group.wording(self) -> [Char]? {
+  match @outcome {
+    :applied(wording) | :ruled(wording) | :won(wording, _) => wording
+    :conflict => none
+  }
+}
 
 pub spec fn has_a_fix(base: [Char], valid: [Suggestion], members: [Suggestion]) -> Bool {
   any it in members { is_in_a_fix(base, valid, it) }
@@ -147,12 +157,14 @@ pub spec fn is_in_text_order(suggestions: [Suggestion]) -> Bool {
   }
 }
 
-// True if the group can't be cut in two, and has the wording that the rules give it.
+// True if the group can't be cut in two, and has the outcome that the rules give it before any
+// ruling or lead.
 pub spec fn Group.is_right(self, base: [Char], valid: [Suggestion]) -> Bool {
-  is_extent(@span, @members) and are_joined(base, valid, @members) and match @wording {
-    some(wording) =>
+  is_extent(@span, @members) and are_joined(base, valid, @members) and match @outcome {
+    :applied(wording) =>
       can_merge(base, valid, @span, @members) and ask_for(base, valid, @span, @members, wording)
-    none => not can_merge(base, valid, @span, @members)
+    :conflict => not can_merge(base, valid, @span, @members)
+    :ruled(_) | :won(_, _) => false
   }
 }
 
@@ -160,7 +172,7 @@ pub spec fn Group.is_right(self, base: [Char], valid: [Suggestion]) -> Bool {
 pub spec fn text_up_to(base: [Char], in_order: [Group], end: Int) -> [Char] {
   last = in_order.last() else return base.slice(0, end) else []
   text_up_to(base, in_order[..in_order.size - 1], last.span.start)
-    + (if last.wording is some(wording) {
+    + (if last.wording() is some(wording) {
       wording
     } else {
       base.slice(last.span.start, last.span.end) else []
@@ -176,7 +188,7 @@ pub fn group_from(base: [Char], valid: [Suggestion], fix_of: [Int?], first: Int)
 
   spec after = first + result.members.size
   claim first < after <= valid.size and result.members == valid[first..after]
-  claim result.is_right(base, valid) and not result.is_settled and result.won_by is none
+  claim result.is_right(base, valid)
   claim are_separate(base, valid, result.members, valid[after..])
 
   (span, end) = reach_of_group(valid, fix_of, first)
@@ -189,16 +201,16 @@ pub fn group_from(base: [Char], valid: [Suggestion], fix_of: [Int?], first: Int)
 
   prove members[0].text_alone(base)
     == with_wording(base, span, chars_of(members[0].text) + base[members[0].end..span.end])
-  wording = if fix_of[first..end].all(fix => fix is none) {
-    wording_of_chain(base, span, members)
+  outcome = if fix_of[first..end].all(fix => fix is none) {
+    judge_chain(base, span, members)
   } else if fix_of[first..end].all(fix => fix == fix_of[first]) {
     // Any one of a fix's suggestions makes it.
-    some(members[0].text.char_list() + base[members[0].end..span.end])
+    Outcome.applied(members[0].text.char_list() + base[members[0].end..span.end])
   } else {
-    none
+    Outcome.conflict
   }
 
-  Group { span, members, wording }
+  Group { span, members, outcome }
 }
 
 // Returns the span of the group that begins with `sorted[first]`, and the index where it ends. Its
@@ -246,12 +258,17 @@ spec fn is_held(sorted: [Suggestion], fix_of: [Int?], first: Int, index: Int) ->
   }
 }
 
-// Returns the wording that a chain of overlaps asks for, if there's no fix in it and it can merge.
-fn wording_of_chain(base: [Char], span: Span, members: [Suggestion]) -> List<Char>? {
+// Returns the outcome of a chain of overlaps that has no fix in it.
+fn judge_chain(base: [Char], span: Span, members: [Suggestion]) -> Outcome {
   proved require 0 <= span.start and span.end <= base.size and is_extent(span, members)
 
-  claim (result is not none) == can_merge_as_chain(base, span, members)
-  claim if result is some(wording) {
+  claim if can_merge_as_chain(base, span, members) {
+    result is :applied(_)
+  } else {
+    result is :conflict
+  }
+
+  claim if result is :applied(wording) {
     if all_delete(members) {
       wording.is_empty()
     } else {
@@ -260,19 +277,19 @@ fn wording_of_chain(base: [Char], span: Span, members: [Suggestion]) -> List<Cha
   }
 
   if members.all(it => it.text == "") {
-    return if joins_words(base, span, members) { none } else { List<Char>() }
+    return if joins_words(base, span, members) { :conflict } else { :applied([]) }
   }
 
   first = members[0]
   if members.all(it => it.span() == first.span() and it.text == first.text) {
-    return first.text.char_list()
+    return :applied(first.text.char_list())
   }
 
   if members.all(it => base[it.start..it.end] == it.text.char_list()) {
-    return copy base[span.start..span.end]
+    return :applied(copy base[span.start..span.end])
   }
 
-  none
+  :conflict
 }
 
 // True if the deletions together would join two words. If one covers the whole span, its editor

@@ -31,7 +31,11 @@ test "insertions at one spot are a group without the passage that starts there" 
 fn agreed(wordings: [Str]) -> Text? {
   groups = gather(['a', 'b'], wordings.map(text => Suggestion.replace("Ann", 0, 2, text)))
   expect groups.size == 1
-  groups[0].wording.map(wording => Text.from_chars(wording))
+  match groups[0].outcome {
+    :applied(wording) => Text.from_chars(wording)
+    :conflict => none
+    :ruled(_) | :won(_, _) => panic("nothing has settled it")
+  }
 }
 
 test "a wording is agreed only if every member asks for it" {

@@ -21,7 +21,7 @@ pub spec fn is_led(
     and wording_of(base, span, members, name) == wording
 }
 
-// True if the group is the one that the rulings left, but for the wording that the lead gives it.
+// True if the group is the one that the rulings left, but for the outcome that the lead gives it.
 pub spec fn is_after_lead(
   base: [Char],
   ruled: Group,
@@ -29,17 +29,12 @@ pub spec fn is_after_lead(
   lead: Str?,
   group: Group,
 ) -> Bool {
-  if ruled.wording is not none { return group == ruled }
+  if ruled.outcome is not :conflict { return group == ruled }
 
-  is_led(base, ruled.span, ruled.members, rulings, lead, group.wording)
-    and if group.wording is none {
-      group == ruled
-    } else {
-      group.span == ruled.span
-        and group.members == ruled.members
-        and group.is_settled
-        and group.won_by == lead
-    }
+  group.span == ruled.span
+    and group.members == ruled.members
+    and (group.outcome is :conflict or (group.outcome is :won(_, name) and name == lead))
+    and is_led(base, ruled.span, ruled.members, rulings, lead, group.wording())
 }
 
 // Gives each open conflict the lead's wording, if they have one for it and no marked ruling lists
@@ -56,12 +51,10 @@ pub fn award(base: [Char], take ruled: List<Group>, docket: Docket, lead: Str?) 
 
   name = lead else return ruled
   for edit group in ruled {
-    if group.wording is none
+    if group.outcome is :conflict
         and not docket.has_marked_about(group.members)
         and wording_of(base, group.span, group.members, name) is some(wording) {
-      group.wording = wording
-      group.is_settled = true
-      group.won_by = name
+      group.outcome = :won(wording, name)
     }
   }
 

@@ -53,7 +53,8 @@ pub spec fn is_run(base: [Char], valid: [Suggestion], run: [Group]) -> Bool {
 // True if none of the groups is a conflict, and all have the same editors.
 pub spec fn can_all_apply(run: [Group]) -> Bool {
   every i, group in run {
-    group.wording is not none and (i == 0 or have_same_editors(run[i - 1].members, group.members))
+    group.outcome is :applied(_)
+      and (i == 0 or have_same_editors(run[i - 1].members, group.members))
   }
 }
 
@@ -71,12 +72,10 @@ pub spec fn is_refused_run(base: [Char], valid: [Suggestion], members: [Suggesti
 
 // True if the group is as it was found and judged, or is a whole run that's refused.
 pub spec fn is_final(base: [Char], valid: [Suggestion], group: Group) -> Bool {
-  is_run_in_conflict = group.wording is none and is_refused_run(base, valid, group.members)
+  is_run_in_conflict = group.outcome is :conflict and is_refused_run(base, valid, group.members)
   is_extent(group.span, group.members)
     and is_in_text_order(group.members)
     and (group.is_right(base, valid) or is_run_in_conflict)
-    and not group.is_settled
-    and group.won_by is none
 }
 
 // True if the groups are in order, and split no overlap or fix. Any two that a pair links are both
@@ -87,8 +86,8 @@ pub spec fn are_apart(base: [Char], valid: [Suggestion], in_order: [Group]) -> B
       earlier = in_order[i]
       are_separate(base, valid, earlier.members, later.members)
         and if are_linked(earlier.members, later.members) {
-          earlier.wording is not none
-            and later.wording is not none
+          earlier.outcome is :applied(_)
+            and later.outcome is :applied(_)
             and have_same_editors(earlier.members, later.members)
         }
     }
@@ -131,7 +130,6 @@ fn run_from(base: [Char], valid: [Suggestion], fix_of: [Int?], first: Int) -> (L
   spec after = result.1
   claim first < after <= valid.size and members_of(result.0) == valid[first..after]
   claim result.0.size > 0 and is_run(base, valid, result.0)
-  claim every group in result.0 { not group.is_settled and group.won_by is none }
   claim are_separate(base, valid, valid[first..after], valid[after..])
   claim not are_linked(valid[first..after], valid[after..])
 
@@ -140,7 +138,6 @@ fn run_from(base: [Char], valid: [Suggestion], fix_of: [Int?], first: Int) -> (L
     invariant first <= end <= valid.size and members_of(run) == valid[first..end]
     invariant (end == first) == run.is_empty()
     invariant is_run(base, valid, run)
-    invariant every done in run { not done.is_settled and done.won_by is none }
     invariant every done in run { are_separate(base, valid, done.members, valid[end..]) }
     invariant goes_on == (run.is_empty() or are_linked(run[run.size - 1].members, valid[end..]))
     invariant every i in 0..run.size - 1 { not are_linked(run[i].members, valid[end..]) }
@@ -169,7 +166,6 @@ fn judge_run(
 ) -> List<Group> {
   proved require run.size > 0 and is_run(base, valid, run)
   proved require members_of(run) == members and is_in_text_order(members)
-  proved require every group in run { not group.is_settled and group.won_by is none }
 
   claim members_of(result) == members
   claim every group in result { is_final(base, valid, group) }
@@ -182,7 +178,7 @@ fn judge_run(
 
   proof run_has_its_extent(base, valid, run)
   span = Span { start: run[0].span.start, end: run[run.size - 1].span.end }
-  [Group { span, members, wording: none }]
+  [Group { span, members, outcome: :conflict }]
 }
 
 // True if none of the groups is a conflict, and all have the same editors. If the editors differed,
@@ -190,7 +186,7 @@ fn judge_run(
 fn can_apply(run: [Group]) -> Bool {
   claim result == can_all_apply(run)
 
-  run.all(it => it.wording is not none)
+  run.all(it => it.outcome is :applied(_))
     and every i in 1..run.size { editors_match(run[i - 1].members, run[i].members) }
 }
 

@@ -81,27 +81,24 @@ pub spec fn is_ruled(
     and wording_of(base, span, ruling) == wording
 }
 
-// True if the group is the one that was gathered, but for the wording that the rulings give it.
+// True if the group is the one that was gathered, but for the outcome that the rulings give it.
 pub spec fn is_after_rulings(
   base: [Char],
   gathered: Group,
   rulings: [Ruling],
   group: Group,
 ) -> Bool {
-  if gathered.wording is not none { return group == gathered }
+  if gathered.outcome is not :conflict { return group == gathered }
 
   group.span == gathered.span
     and group.members == gathered.members
-    and group.won_by == gathered.won_by
-    and group.is_settled == (group.wording is not none)
-    and is_ruled(base, group.span, group.members, rulings, group.wording)
+    and group.outcome is :conflict | :ruled(_)
+    and is_ruled(base, group.span, group.members, rulings, group.wording())
 }
 
 // Gives each conflict the wording that its ruling decides on, if it has one.
 pub fn settle(base: [Char], take gathered: List<Group>, docket: Docket) -> List<Group> {
-  proved require every group in gathered {
-    lie_within(base, group.span, group.members) and not group.is_settled
-  }
+  proved require every group in gathered { lie_within(base, group.span, group.members) }
 
   claim result.size == (old gathered).size
   claim every i, group in result {
@@ -109,9 +106,10 @@ pub fn settle(base: [Char], take gathered: List<Group>, docket: Docket) -> List<
   }
 
   for edit group in gathered {
-    if group.wording is none and docket.only_on(group.members) is some(ruling) {
-      group.wording = wording_of(base, group.span, ruling)
-      group.is_settled = group.wording is not none
+    if group.outcome is :conflict
+        and docket.only_on(group.members) is some(ruling)
+        and wording_of(base, group.span, ruling) is some(wording) {
+      group.outcome = :ruled(wording)
     }
   }
 
@@ -139,7 +137,7 @@ pub fn merge_within(base: [Char], span: Span, accepted: [Suggestion]) -> List<Ch
   claim runs.gather(base, accepted) returns _
 
   spec alone = runs.gather(base, accepted)
-  claim (result is not none) == every group in alone { group.wording is not none }
+  claim (result is not none) == every group in alone { group.outcome is :applied(_) }
   claim if result is some(wording) {
     with_wording(base, span, wording) == groups.text_up_to(base, alone, base.size)
   }
@@ -152,14 +150,15 @@ pub fn merge_within(base: [Char], span: Span, accepted: [Suggestion]) -> List<Ch
   var written = List<Char>(), base_at = span.start
   for at, group in gathered {
     invariant base_at == (gathered[..at].last()?.span.end else span.start)
-    invariant every i in 0..at { gathered[i].wording is not none }
+    invariant every i in 0..at { gathered[i].outcome is :applied(_) }
     invariant every end in base_at..=base.size {
       base[..span.start] + written + base[base_at..end]
         == groups.text_up_to(base, gathered[..at], end)
     }
 
+    :applied(wording) = group.outcome else return none
     written.extend(base[base_at..group.span.start])
-    written.extend(try group.wording)
+    written.extend(wording)
     base_at = group.span.end
   }
 

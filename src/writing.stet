@@ -4,11 +4,12 @@
 part of merger
 
 spec fn Passage.reports(self, group: Group) -> Bool {
-  @in_base == group.span
-    and @suggestions == group.members
-    and @won_by == group.won_by
-    and (@verdict == :conflict) == (group.wording is none)
-    and (@verdict == :settled) == (group.wording is not none and group.is_settled)
+  @in_base == group.span and @suggestions == group.members and match group.outcome {
+    :applied(_) => @verdict == :applied and @won_by is none
+    :conflict => @verdict == :conflict and @won_by is none
+    :ruled(_) => @verdict == :settled and @won_by is none
+    :won(_, lead) => @verdict == :settled and @won_by == lead
+  }
 }
 
 // True if the merged text has the group's wording here, or the base wording if it has none.
@@ -16,7 +17,7 @@ spec fn Passage.shows(self, base: [Char], merged: [Char], group: Group) -> Bool 
   original = base.slice(@in_base.start, @in_base.end) else return false
   written = merged.slice(@in_merged.start, @in_merged.end) else return false
   chars_of(@base_wording) == original
-    and written == if group.wording is some(agreed) { agreed } else { original }
+    and written == if group.wording() is some(agreed) { agreed } else { original }
 }
 
 // Builds the merged text from left to right, so its length so far is each group's rebased start.
@@ -61,16 +62,17 @@ fn write_group(base: [Char], take group: Group, merged_start: Size) -> (List<Cha
   claim result.1.in_merged.start == merged_start
     and result.1.in_merged.end == merged_start + result.0.size
   claim chars_of(result.1.base_wording) == base[group.span.start..group.span.end]
-  claim match group.wording {
+  claim match group.wording() {
     some(agreed) => result.0 == agreed
     none => result.0 == base[group.span.start..group.span.end]
   }
 
   original = base[group.span.start..group.span.end]
-  (verdict, wording) = match take group.wording {
-    some(ruled) if group.is_settled => (Verdict.settled, ruled)
-    some(agreed) => (Verdict.applied, agreed)
-    none => (Verdict.conflict, copy original)
+  (verdict, wording, won_by): (Verdict, List<Char>, Text?) = match take group.outcome {
+    :applied(agreed) => (:applied, agreed, none)
+    :conflict => (:conflict, copy original, none)
+    :ruled(decided) => (:settled, decided, none)
+    :won(own, lead) => (:settled, own, lead)
   }
 
   passage = Passage {
@@ -79,7 +81,7 @@ fn write_group(base: [Char], take group: Group, merged_start: Size) -> (List<Cha
     in_merged: Span { start: merged_start, end: merged_start + wording.size },
     base_wording: text_of(original),
     suggestions: take group.members,
-    won_by: take group.won_by,
+    won_by,
   }
 
   (wording, passage)

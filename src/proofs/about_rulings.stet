@@ -77,7 +77,7 @@ proof fn passages_are_the_groups(base: Str, listed: [Suggestion], rulings: [Ruli
   claim every i, passage in merged.passages {
     passage.in_base == gathered[i].span
       and passage.suggestions == gathered[i].members
-      and (passage.verdict == :applied) == (gathered[i].wording is not none)
+      and (passage.verdict == :applied) == (gathered[i].outcome is :applied(_))
       and (passage.verdict == :settled
         or passage.shows(characters, chars_of(merged.text), gathered[i]))
   }
@@ -97,7 +97,7 @@ proof fn merge_is_its_groups(base: Str, valid: [Suggestion]) {
   require is_in_standard_order(valid) and every it in valid { it.flaw(characters) is none }
 
   spec gathered = runs.gather(characters, valid)
-  claim merge(base, valid).is_clean() == every group in gathered { group.wording is not none }
+  claim merge(base, valid).is_clean() == every group in gathered { group.outcome is :applied(_) }
   claim chars_of(merge(base, valid).text)
     == groups.text_up_to(characters, gathered, characters.size)
 
@@ -108,7 +108,7 @@ proof fn merge_is_its_groups(base: Str, valid: [Suggestion]) {
   passages_are_the_groups(base, valid, [])
   prove merge(base, valid).passages.size == gathered.size
   prove every i, group in gathered {
-    (group.wording is not none) == (merge(base, valid).passages[i].verdict != :conflict)
+    (group.outcome is :applied(_)) == (merge(base, valid).passages[i].verdict != :conflict)
   }
 
   prove merge(base, valid).invalid.is_empty() and merge(base, valid).refused_rulings.is_empty()

@@ -34,7 +34,7 @@ pub proof fn the_rest_is_as_without_a_lead(
   prove every i, passage in led.passages {
     passage.is_same_unless_won(lead, chars_of(led.text), plain.passages[i], chars_of(plain.text))
   } by {
-    prove ruled[i].won_by is none
+    prove ruled[i].outcome is not :won(_, _)
     prove leads.is_after_lead(characters, ruled[i], rulings, lead, after[i])
   }
 
