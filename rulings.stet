@@ -61,10 +61,13 @@ pub proof fn order_of_marks_is_ignored(one: Marks, other: Marks, wording: Text?)
   sorting_forgets_order(one, other)
 }
 
-// The suggestions of the marks that say this.
-pub spec fn Ruling.marked(self, accept: Bool?) -> [Suggestion] {
+// The suggestions whose `accept` is this.
+pub spec fn Ruling.suggestions_with(self, accept: Bool?) -> [Suggestion] {
   @marks.filter(mark => mark.accept == accept).map(mark => mark.suggestion)
 }
+
+// The old name of `suggestions_with`, which callers' claims may still use.
+pub spec fn Ruling.marked(self, accept: Bool?) -> [Suggestion] { @suggestions_with(accept) }
 
 // True if the ruling has exactly these suggestions, which have to be in a passage's order.
 pub spec fn Ruling.belongs_to(self, suggestions: [Suggestion]) -> Bool {
@@ -87,7 +90,7 @@ pub spec fn has_marked_ruling_about(suggestions: [Suggestion], rulings: [Ruling]
 pub fn Ruling.suggestions(self) -> List<Suggestion> { @marks.map(mark => mark.suggestion) }
 
 pub fn Ruling.accepted(self) -> List<Suggestion> {
-  claim result == @marked(true) and is_in_standard_order(result)
+  claim result == @suggestions_with(true) and is_in_standard_order(result)
 
   @marks.filter(mark => mark.accept == true).map(mark => mark.suggestion)
 }
@@ -95,21 +98,24 @@ pub fn Ruling.accepted(self) -> List<Suggestion> {
 // The suggestions that are rejected if the ruling settles its conflict. Beside a wording, they
 // needn't be marked.
 pub fn Ruling.rejected(self) -> List<Suggestion> {
-  claim is_permutation(@marked(true) + result, @marks.map(mark => mark.suggestion))
+  claim is_permutation(@suggestions_with(true) + result, @marks.map(mark => mark.suggestion))
 
   @marks.filter(mark => mark.accept != true).map(mark => mark.suggestion)
 }
 
 // An undecided ruling settles nothing, and is never refused.
 pub fn Ruling.is_decided(self) -> Bool {
-  claim result == (@wording is not none or @marked(none).is_empty())
+  claim result == (@wording is not none or @suggestions_with(none).is_empty())
 
   @wording is not none or @marks.all(mark => mark.accept is not none)
 }
 
 // True if the ruling has a wording or any mark, though it may still be undecided.
 pub fn Ruling.is_marked(self) -> Bool {
-  claim result == (@wording is not none or @marked(true).size > 0 or @marked(false).size > 0)
+  claim result
+    == (@wording is not none
+      or @suggestions_with(true).size > 0
+      or @suggestions_with(false).size > 0)
 
   @wording is not none or @marks.any(mark => mark.accept is not none)
 }

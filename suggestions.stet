@@ -113,7 +113,7 @@ pub fn Suggestion.flaw(self, base: [Char]) -> Flaw? {
   if @start < 0 or @end > base.size { return :outside_text }
   if @start == @end and @text.is_empty() { return :empty }
   if @was is some(was) and base[@start..@end] != was.char_list() { return :wrong_words }
-  if @follows is some(lead) and not base[..@start].ends_with(lead.char_list()) {
+  if @follows is some(follows) and not base[..@start].ends_with(follows.char_list()) {
     return :wrong_words
   }
 

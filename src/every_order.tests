@@ -229,8 +229,8 @@ test "random edits, some of them invalid, merge as the model says" (drawn: FewDr
 
 // What an editor quotes: nothing, or the words that are `shift` places from the right ones.
 type Shift = Int where -1 <= it <= 1
-type Lead = Int where 0 <= it <= 3
-data Quoting { drawn: Drawn, was_shift: Shift?, follows_shift: Shift?, follows_length: Lead }
+type ShortLength = Int where 0 <= it <= 3
+data Quoting { drawn: Drawn, was_shift: Shift?, follows_shift: Shift?, follows_length: ShortLength }
 type FewQuoting = List<Quoting> where it.size <= 4
 
 fn words_near(base: Str, start: Int, end: Int) -> Text {
@@ -241,11 +241,11 @@ test "random edits that quote the base, rightly or not, merge as the model says"
   base = "\u{feff}aa🐺aé🐺"
   expect_as_the_model(base, all.map(it => {
     (start, end) = (it.drawn.start, it.drawn.start + it.drawn.length)
-    lead = start - it.follows_length
+    from = start - it.follows_length
     Suggestion {
       ..Suggestion.replace(it.drawn.editor.name, start, end, it.drawn.wording.text),
       was: it.was_shift.map(shift => words_near(base, start + shift, end + shift)),
-      follows: it.follows_shift.map(shift => words_near(base, lead + shift, start + shift)),
+      follows: it.follows_shift.map(shift => words_near(base, from + shift, start + shift)),
     }
   }))
 }
@@ -271,7 +271,12 @@ fn ways_to_get(base: Str, wanted: Str) -> List<Suggestion> {
   ways
 }
 
-test "editors who each want the same text get it" (word: Word, at: Start, cut: Lead, added: Word) {
+test "editors who each want the same text get it" (
+  word: Word,
+  at: Start,
+  cut: ShortLength,
+  added: Word,
+) {
   base = spelled(word)
   start = at.clamp(0, base.size)
   wanted = "{base[..start]}{spelled(added.first_items(2))}{base[min(start + cut, base.size)..]}"

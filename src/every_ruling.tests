@@ -53,18 +53,18 @@ fn within(base: Str, span: Span, text: Str) -> Text {
 data Rewrite { span: Span, wording: Text }
 
 fn expect_as_the_model(base: Str, listed: [Suggestion], entries: [Entry], lead: Str? = none) {
-  today = outcome_of(base, listed)
-  valid = listed.filter(it => not today.invalid.has(it))
-  var rewrites = today.applied.map(chain => {
+  unsettled = outcome_of(base, listed)
+  valid = listed.filter(it => not unsettled.invalid.has(it))
+  var rewrites = unsettled.applied.map(chain => {
     span = span_of(chain)
     Rewrite { span, wording: within(base, span, text_of_order(base, valid, chain)) }
   })
 
-  var open = copy today.conflicts, refused = List<RefusedRuling>()
+  var open = copy unsettled.conflicts, refused = List<RefusedRuling>()
   var settled = List<(Span, List<Suggestion>, Text)>()
   for entry in entries.filter(it => it.is_decided()) {
     span = span_of(entry.listed())
-    if flaw_in(base, today.conflicts, entries, entry) is some(flaw) {
+    if flaw_in(base, unsettled.conflicts, entries, entry) is some(flaw) {
       refused.push(RefusedRuling { in_base: span, flaw })
       continue
     }
@@ -99,22 +99,22 @@ fn expect_as_the_model(base: Str, listed: [Suggestion], entries: [Entry], lead: 
   rulings = entries.map(ruling_of)
   merged = merger.merge(base, listed, rulings, lead)
   expect merged.text == text
-  expect merged.applied().map(it => it.suggestions) == today.applied
+  expect merged.applied().map(it => it.suggestions) == unsettled.applied
   expect merged.conflicts().map(it => it.suggestions) == open
-  expect merged.invalid.map(it => it.suggestion) == today.invalid
+  expect merged.invalid.map(it => it.suggestion) == unsettled.invalid
   expect merged.refused_rulings
     == refused.sorted_by(it => (it.in_base.start, it.in_base.end, Int(it.flaw)))
   expect merged.settled.map(
     it => (it.in_base, it.accepted, Text(text[it.in_merged.start..it.in_merged.end]))
   ) == settled.sorted_by(it => (it.0.start, it.0.end))
   expect merged.settled.all(
-    it => today.conflicts.has((it.accepted + it.rejected).sorted_by(one => one.sort_key()))
+    it => unsettled.conflicts.has((it.accepted + it.rejected).sorted_by(one => one.sort_key()))
   )
-  expect merged.is_clean() == (open.size + today.invalid.size + refused.size == 0)
+  expect merged.is_clean() == (open.size + unsettled.invalid.size + refused.size == 0)
 
   next_round = merged.worksheet(rulings).map(it => it.ruling)
   kept = entries.filter(it => it.is_marked())
-  blank = today.conflicts
+  blank = unsettled.conflicts
     .filter(chain => not kept.any(it => it.belongs_to(chain)))
     .filter(chain => not won.has(chain) or entries.any(it => it.belongs_to(chain)))
     .map(chain => Entry { marks: chain.map(suggestion => Mark { suggestion }), wording: none })
@@ -124,7 +124,7 @@ fn expect_as_the_model(base: Str, listed: [Suggestion], entries: [Entry], lead: 
   }
 
   expect next_round.map(it => it.suggestions()).is_sorted_by(chain => {
-    (span_of(chain).start, span_of(chain).end, today.conflicts.has(chain))
+    (span_of(chain).start, span_of(chain).end, unsettled.conflicts.has(chain))
   })
 
   // Giving the worksheet back loses no decision. It only gains one if a blank entry, now dropped,
@@ -143,7 +143,7 @@ fn expect_as_the_model(base: Str, listed: [Suggestion], entries: [Entry], lead: 
 fn ruling_of(entry: Entry) -> Ruling { Ruling.new(entry.marks, entry.wording) }
 
 // Accepts the suggestions whose bits are set, and rejects the rest.
-fn marked(chain: [Suggestion], bits: Int) -> List<Mark> {
+fn marks_from_bits(chain: [Suggestion], bits: Int) -> List<Mark> {
   List.filled_by(chain.size, i => Mark { suggestion: chain[i], accept: (bits >> i) % 2 == 1 })
 }
 
@@ -170,7 +170,9 @@ test "every way to mark a conflict that covers a short text is as the model says
       ]
       for chain in outcome_of(base, listed).conflicts {
         for bits in 0..1 << chain.size {
-          expect_as_the_model(base, listed, [Entry { marks: marked(chain, bits), wording: none }])
+          expect_as_the_model(base, listed, [
+            Entry { marks: marks_from_bits(chain, bits), wording: none },
+          ])
         }
       }
     }
@@ -198,11 +200,14 @@ data Drawn { which: Which, bits: Bits, twist: Twist }
 type FewDrawn = List<Drawn> where it.size <= 3
 
 fn Drawn.entry(self, chain: [Suggestion]) -> Entry {
-  var entry = Entry { marks: marked(chain, @bits), wording: none }
+  var entry = Entry { marks: marks_from_bits(chain, @bits), wording: none }
   match @twist {
     :plain => {}
     :one_unmarked => entry.marks[0].accept = none
-    :worded => entry = Entry { marks: marked(chain, @bits % 2), wording: "w".repeat(@bits % 3) }
+    :worded => entry = Entry {
+      marks: marks_from_bits(chain, @bits % 2),
+      wording: "w".repeat(@bits % 3),
+    }
     :one_dropped => if chain.size > 1 { entry.marks.remove(0) }
     :one_doubled => entry.marks.push(entry.marks[0])
     :one_quoted => entry.marks[0].suggestion.follows = ""
@@ -212,8 +217,8 @@ fn Drawn.entry(self, chain: [Suggestion]) -> Entry {
 }
 
 fn expect_with_any_lead(base: Str, listed: [Suggestion], drawn: [Drawn]) {
-  today = outcome_of(base, listed)
-  chains = today.conflicts + today.applied
+  unsettled = outcome_of(base, listed)
+  chains = unsettled.conflicts + unsettled.applied
   entries = drawn.filter_map(it => it.entry(try chains.get(it.which % max(chains.size, 1))))
   expect_as_the_model(base, listed, entries)
   for lead in Set.of(listed.map(it => it.editor)) {

@@ -52,7 +52,7 @@ pub fn award(base: [Char], take ruled: List<Group>, docket: Docket, lead: Str?) 
   name = lead else return ruled
   for edit group in ruled {
     if group.outcome is :conflict
-        and not docket.has_marked_about(group.members)
+        and not docket.bars_the_lead_from(group.members)
         and wording_of(base, group.span, group.members, name) is some(wording) {
       group.outcome = :won(wording, name)
     }

@@ -44,13 +44,13 @@ pub fn Repeats.match_length(edit self, one: Int, other: Int) -> Int {
   claim @text == old @text
   claim is_match_length(@text[one..], @text[other..], result)
 
-  // This brings `one` to an offset below `stride`, and `other` to a multiple of `stride`. So there
-  // are never more than twice that many rows, wherever the matches are.
-  lead = ((one - other).floor_mod(stride) - one).floor_mod(block_size)
-  near = shared_length(@text[one..].first_items(lead + chunk_size), @text[other..])
-  if near < lead + chunk_size { return near }
+  // Going on this far brings `one` to an offset below `stride`, and `other` to a multiple of
+  // `stride`. So there are never more than twice that many rows, wherever the matches are.
+  to_alignment = ((one - other).floor_mod(stride) - one).floor_mod(block_size)
+  near = shared_length(@text[one..].first_items(to_alignment + chunk_size), @text[other..])
+  if near < to_alignment + chunk_size { return near }
 
-  far = lead + block_size * @matching_blocks(one + lead, other + lead)
+  far = to_alignment + block_size * @matching_blocks(one + to_alignment, other + to_alignment)
   far + shared_length(@text[one + far..], @text[other + far..])
 }
 

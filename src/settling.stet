@@ -11,7 +11,7 @@ import ../suggestions { Span, Suggestion, chars_of, with_wording }
 // The rulings, looked up by the suggestions that they list.
 pub type Docket {
   by_suggestions: Map<List<Suggestion>, List<Ruling>>,
-  marked: Set<Suggestion>,  // Every suggestion that a marked ruling lists.
+  in_marked_rulings: Set<Suggestion>,
   pub readonly rulings: ProofOnly<List<Ruling>>,
 }
   claim every ruling in @rulings {
@@ -20,14 +20,17 @@ pub type Docket {
   claim every listed, found in @by_suggestions {
     found.size > 0 and found == @rulings.filter(ruling => ruling.belongs_to(listed))
   }
-  claim every it: Suggestion { @marked.has(it) == has_marked_ruling_about([it], @rulings) }
+  claim every it: Suggestion {
+    @in_marked_rulings.has(it) == has_marked_ruling_about([it], @rulings)
+  }
 
 pub fn Docket.new(rulings: [Ruling]) -> Docket {
   claim result.rulings == rulings
 
+  listed = rulings.flat_map(it => if it.is_marked() { it.suggestions() } else { [] })
   Docket {
     by_suggestions: rulings.group_by(ruling => ruling.suggestions()),
-    marked: Set.of(rulings.flat_map(it => if it.is_marked() { it.suggestions() } else { [] })),
+    in_marked_rulings: Set.of(listed),
     rulings: proof_only(rulings),
   }
 }
@@ -41,24 +44,25 @@ pub fn Docket.only_on(self, members: [Suggestion]) -> read Ruling? {
 }
 
 // True if any ruling belongs to the conflict with these members.
-pub fn Docket.has_any_on(self, members: [Suggestion]) -> Bool {
+pub fn Docket.has_own_ruling(self, members: [Suggestion]) -> Bool {
   claim result == any ruling in @rulings { ruling.belongs_to(members) }
 
   @by_suggestions.has(members)
 }
 
 // True if a marked ruling belongs to the conflict with these members.
-pub fn Docket.has_marked_on(self, members: [Suggestion]) -> Bool {
+pub fn Docket.has_own_marked_ruling(self, members: [Suggestion]) -> Bool {
   claim result == any ruling in @rulings { ruling.belongs_to(members) and ruling.is_marked() }
 
   @by_suggestions.get(members) is some(found) and found.any(ruling => ruling.is_marked())
 }
 
-// True if a marked ruling lists any of these members, though it may not belong to their conflict.
-pub fn Docket.has_marked_about(self, members: [Suggestion]) -> Bool {
+// True if a marked ruling lists any of these members, even one that doesn't belong to their
+// conflict. The lead can't win that conflict, since the managing editor has begun to rule on it.
+pub fn Docket.bars_the_lead_from(self, members: [Suggestion]) -> Bool {
   claim result == has_marked_ruling_about(members, @rulings)
 
-  members.any(it => @marked.has(it))
+  members.any(it => @in_marked_rulings.has(it))
 }
 
 pub spec fn lie_within(base: [Char], span: Span, members: [Suggestion]) -> Bool {
@@ -176,7 +180,7 @@ spec fn has_passage(passages: [Passage], verdict: Verdict, listed: [Suggestion])
 pub spec fn flaw_among(passages: [Passage], rulings: [Ruling], ruling: Ruling) -> RulingFlaw? {
   listed = ruling.marks.map(mark => mark.suggestion)
   has_settled = has_passage(passages, :settled, listed)
-  if ruling.wording is none and ruling.marked(none).size > 0 { return none }
+  if ruling.wording is none and ruling.suggestions_with(none).size > 0 { return none }
   if not (has_settled or has_passage(passages, :conflict, listed)) { return :stale }
   if rulings.count(other => other.belongs_to(listed)) > 1 { return :repeated }
   if has_settled { none } else { :clash }

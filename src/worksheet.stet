@@ -84,8 +84,8 @@ fn blank_entries(passages: [Passage], docket: Docket) -> List<WorksheetEntry> {
 
   listed = passages.filter(it => {
     it.verdict != :applied
-      and (it.won_by is none or docket.has_any_on(it.suggestions))
-      and not docket.has_marked_on(it.suggestions)
+      and (it.won_by is none or docket.has_own_ruling(it.suggestions))
+      and not docket.has_own_marked_ruling(it.suggestions)
   })
 
   listed.map(conflict => WorksheetEntry { conflict, ruling: blank_ruling(conflict.suggestions) })

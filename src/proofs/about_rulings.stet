@@ -185,7 +185,8 @@ pub proof fn only_its_own_ruling_settles(
   spec only = only_ruling_on(conflict.suggestions, rulings)
   claim if is_settled { only is some(ruling) and ruling.is_decided() }
   claim if only is some(ruling) and ruling.wording is some(wording) {
-    is_settled == ruling.marked(true).is_empty() and if is_settled { written == chars_of(wording) }
+    is_settled == ruling.suggestions_with(true).is_empty()
+      and if is_settled { written == chars_of(wording) }
   }
 
   prove conflict.is_as_ruled(chars_of(base), rulings, chars_of(merged.text))
@@ -205,7 +206,9 @@ pub proof fn marks_are_followed(
 
   require merged.passages.has(conflict) and conflict.verdict != :applied
   require only_ruling_on(conflict.suggestions, rulings) == ruling
-  require ruling.wording is none and ruling.is_decided() and accepted == ruling.marked(true)
+  require ruling.wording is none
+    and ruling.is_decided()
+    and accepted == ruling.suggestions_with(true)
   require merge(base, accepted) returns _  // It could run out of memory.
 
   spec alone = merge(base, accepted)

@@ -103,7 +103,7 @@ pub spec fn Settled.reports(self, passage: Passage, rulings: [Ruling]) -> Bool {
       and @rejected == passage.suggestions.filter(it => it.editor != lead)
   } else {
     only_ruling_on(passage.suggestions, rulings) is some(ruling)
-      and @accepted == ruling.marked(true)
+      and @accepted == ruling.suggestions_with(true)
       and @rejected == ruling.marks.filter(mark => mark.accept != true).map(mark => mark.suggestion)
   }
 
