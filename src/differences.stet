@@ -25,6 +25,8 @@ pub spec fn is_difference_of(base: [Char], suggestion: Suggestion, found: Differ
 }
 
 pub fn find(base: [Char], valid: [Suggestion]) -> List<Difference?> {
+  // The `proved require` makes each caller prove this, but it never runs. A thorough test run
+  // passes a damaged base, and needs the plain one to tell that from a bug in this function.
   require every it in valid { 0 <= it.start <= it.end <= base.size }
   proved require every it in valid { 0 <= it.start <= it.end <= base.size }
 

@@ -47,6 +47,8 @@ pub spec fn are_fixes_of(base: [Char], valid: [Suggestion], fix_of: [Int?]) -> B
 // suggestion.
 // allow(slow-guard): it goes through the suggestions anyway
 pub fn find(base: [Char], valid: [Suggestion]) -> List<Int?> {
+  // The `proved require` makes each caller prove this, but it never runs. A thorough test run
+  // passes a damaged base, and needs the plain one to tell that from a bug in this function.
   require every it in valid { 0 <= it.start <= it.end <= base.size }
   proved require every it in valid { 0 <= it.start <= it.end <= base.size }
 

@@ -49,6 +49,8 @@ pub fn as_json(merged: Merge, can_settle: Bool) -> Text {
 // line of the report.
 // allow(slow-guard): it goes through the passages anyway
 pub fn refusals(base: Str, merged: Merge) -> List<Text> {
+  // The `proved require` makes each caller prove this, but it never runs. A thorough test run
+  // passes a damaged base, and needs the plain one to tell that from a bug in this function.
   require lies_within(merged.passages, base.char_count())
   proved require lies_within(merged.passages, base.char_count())
 
@@ -91,6 +93,7 @@ pub fn refusals(base: Str, merged: Merge) -> List<Text> {
 // Returns a rulings file for a person to fill in, with each suggestion on its own line.
 // allow(slow-guard): it goes through the passages anyway
 pub fn worksheet(base: Str, merged: Merge, rulings: [Ruling]) -> Text {
+  // This is required twice for the same reason as in `refusals`.
   require lies_within(merged.passages, base.char_count())
   proved require lies_within(merged.passages, base.char_count())
   proved require every passage in merged.passages { passage.suggestions.size > 0 }
