@@ -1,10 +1,6 @@
-const fox = "The quick brown fox"
+import ./src/testing/helpers { expect_clean, ruling_with }
 
-fn expect_clean(base: Str, suggestions: [Suggestion], expected: Str) {
-  merged = merge(base, suggestions)
-  expect merged.text == expected
-  expect merged.is_clean()
-}
+const fox = "The quick brown fox"
 
 test "no suggestions leave the text alone" {
   base = each("", fox)
@@ -24,18 +20,21 @@ test "separate edits are shifted into place" {
 }
 
 test "overlapping deletions merge" {
-  expect_clean(fox, [Suggestion.delete("Ann", 4, 12), Suggestion.delete("Bob", 10, 16)], "The fox")
+  expect_clean(
+    merge(fox, [Suggestion.delete("Ann", 4, 12), Suggestion.delete("Bob", 10, 16)]),
+    "The fox",
+  )
 }
 
 test "the same insertion from two editors is written once" {
   both = [Suggestion.insert("Ann", 9, ","), Suggestion.insert("Bob", 9, ",")]
-  expect_clean(fox, both, "The quick, brown fox")
+  expect_clean(merge(fox, both), "The quick, brown fox")
   expect merge(fox, both).applied().map(passage => passage.suggestions.size) == [2]
 }
 
 test "replacements with the same wording merge only if they have the same span" {
   wide = Suggestion.replace("Ann", 4, 15, "red")
-  expect_clean(fox, [wide, Suggestion.replace("Bob", 4, 15, "red")], "The red fox")
+  expect_clean(merge(fox, [wide, Suggestion.replace("Bob", 4, 15, "red")]), "The red fox")
 
   both = [wide, Suggestion.replace("Bob", 10, 15, "red")]
   expect merge(fox, both).text == fox
@@ -93,18 +92,18 @@ test "edits that merely touch are applied in the order of the base text" {
     Suggestion.insert("Di", 1, "<"),
   ]
 
-  expect_clean("abcd", touching, "a<>Cd")
+  expect_clean(merge("abcd", touching), "a<>Cd")
 }
 
 test "positions count code points" {
   edits = [Suggestion.replace("Ann", 2, 3, "🐺"), Suggestion.insert("Bob", 4, "é")]
-  expect_clean("é 🦊 x", edits, "é 🐺 éx")
+  expect_clean(merge("é 🦊 x", edits), "é 🐺 éx")
   expect merge("é", [Suggestion.delete("Ann", 0, 2)]).invalid[0].flaw == :outside_text
 }
 
 test "a byte-order mark and a combining accent are one position each, and CR LF is two" {
   edits = [Suggestion.replace("Ann", 1, 2, "a"), Suggestion.replace("Bob", 5, 6, "y")]
-  expect_clean("\u{feff}e\u{301}\r\nx", edits, "\u{feff}a\u{301}\r\ny")
+  expect_clean(merge("\u{feff}e\u{301}\r\nx", edits), "\u{feff}a\u{301}\r\ny")
 }
 
 test "wordings that only look alike are different" {
@@ -122,9 +121,9 @@ test "one editor's suggestions can conflict with each other" {
 
 test "replacing a passage with its own words lets it stand" {
   stand = Suggestion.replace("Ann", 4, 9, "quick")
-  expect_clean(fox, [stand], fox)
-  expect_clean(fox, [stand, Suggestion.replace("Bob", 4, 9, "quick")], fox)
-  expect_clean(fox, [stand, Suggestion.insert("Bob", 9, "er")], "The quicker brown fox")
+  expect_clean(merge(fox, [stand]), fox)
+  expect_clean(merge(fox, [stand, Suggestion.replace("Bob", 4, 9, "quick")]), fox)
+  expect_clean(merge(fox, [stand, Suggestion.insert("Bob", 9, "er")]), "The quicker brown fox")
 }
 
 test "letting a passage stand conflicts with any overlapping change" {
@@ -153,7 +152,7 @@ test "two editors who let overlapping passages stand don't change the text" {
 test "overlapping passages that are all let stand are applied, until one is changed" {
   base = "the big dog"
   stands = [Suggestion.replace("Ann", 4, 7, "big"), Suggestion.replace("Bob", 0, 11, base)]
-  expect_clean(base, stands, base)
+  expect_clean(merge(base, stands), base)
   expect outline(merge(base, stands)) == ["applied 0..11 at 0..11: Ann, Bob"]
 
   contested = merge(base, stands + [Suggestion.replace("Cy", 8, 11, "cat")])
@@ -172,7 +171,7 @@ test "an invalid suggestion is refused alone" {
 test "suggestions that differ only in their quotes agree, and are listed in one order" {
   plain = Suggestion.insert("Ann", 9, ",")
   quoting = [plain, Suggestion { ..plain, follows: "" }, Suggestion { ..plain, was: "" }]
-  expect_clean(fox, quoting, "The quick, brown fox")
+  expect_clean(merge(fox, quoting), "The quick, brown fox")
   expect merge(fox, quoting.reversed()) == merge(fox, quoting)
 }
 
@@ -205,7 +204,7 @@ test "a word that two editors each delete once, in different places, is deleted 
     Suggestion.replace("Cy", 11, 14, "rug"),
   ]
 
-  expect_clean(mat, edits, "on the rug")
+  expect_clean(merge(mat, edits), "on the rug")
   expect outline(merge(mat, edits))
     == ["applied {passage}: Ann, Bob", "applied 11..14 at 7..10: Cy"]
 }
@@ -213,17 +212,17 @@ test "a word that two editors each delete once, in different places, is deleted 
 test "a missing letter is added once, however each editor goes about it" {
   base = "a commitee"
   letters = [Suggestion.insert("Ann", 7, "t"), Suggestion.insert("Bob", 8, "t")]
-  expect_clean(base, letters, "a committee")
+  expect_clean(merge(base, letters), "a committee")
   expect outline(merge(base, letters)) == ["applied 7..8 at 7..9: Ann, Bob"]
 
   with_word = letters[..] + [Suggestion.replace("Cy", 2, 10, "committee")]
-  expect_clean(base, with_word, "a committee")
+  expect_clean(merge(base, with_word), "a committee")
   expect outline(merge(base, with_word)) == ["applied 2..10 at 2..11: Ann, Bob, Cy"]
 }
 
 test "overlapping replacements that give the same text are made once" {
   both = [Suggestion.replace("Ann", 0, 9, "very"), Suggestion.replace("Bob", 5, 14, "very")]
-  expect_clean("very very very good", both, "very very good")
+  expect_clean(merge("very very very good", both), "very very good")
 }
 
 test "an edit inside the passage of a fix conflicts with all of it" {
@@ -244,7 +243,7 @@ test "an editor who makes the same change in two places means both" {
     Suggestion.delete("Ann", 5, 10),
     Suggestion.delete("Bob", 5, 10),
   ]
-  expect_clean(base, edits, "good")
+  expect_clean(merge(base, edits), "good")
   expect outline(merge(base, edits))
     == ["applied 0..5 at 0..0: Ann", "applied 5..10 at 0..0: Ann, Bob"]
 }
@@ -263,7 +262,7 @@ test "an insertion at the edge of a fix conflicts only if the fix inserts there 
     Suggestion.insert("Cy", 11, ">"),
   ]
 
-  expect_clean(mat, edges, "on <the >mat")
+  expect_clean(merge(mat, edges), "on <the >mat")
 }
 
 test "a deletion in the passage of a fix conflicts with it, and so does another fix" {
@@ -285,7 +284,7 @@ test "a misquoted suggestion neither joins a fix nor undoes one" {
 
 test "a fix that's bundled with another change isn't recognized, as the README says" {
   bundled = Suggestion.replace("Bob", 7, 14, "rug")
-  expect_clean(mat, [Suggestion.delete("Ann", 3, 7), bundled], "on rug")
+  expect_clean(merge(mat, [Suggestion.delete("Ann", 3, 7), bundled]), "on rug")
 }
 
 const very = "The very quick brown fox"
@@ -310,20 +309,20 @@ test "deletions that would join two words are settled like any other conflict" {
   led = merge(very, both, lead: "Bob")
   expect (led.text, led.is_clean()) == ("The brown fox", true)
 
-  ruled = merge(very, both, [Ruling.new(both.map(it => Mark { suggestion: it, accept: true }))])
+  ruled = merge(very, both, [ruling_with(accepted: both)])
   expect (ruled.text, ruled.refused_rulings.map(it => it.flaw.name)) == (very, ["clash"])
 }
 
 test "deletions still merge if a space is left, if one covers the rest, or if they're one fix" {
-  expect_clean(very, cuts((4, 15), (9, 21)), "The fox")
-  expect_clean(very, cuts((3, 15), (4, 15)), "Thebrown fox")
-  expect_clean(mat, cuts((2, 6), (3, 7)), "on the mat")
+  expect_clean(merge(very, cuts((4, 15), (9, 21))), "The fox")
+  expect_clean(merge(very, cuts((3, 15), (4, 15))), "Thebrown fox")
+  expect_clean(merge(mat, cuts((2, 6), (3, 7))), "on the mat")
 }
 
 test "spacing isn't otherwise checked" {
-  expect_clean(very, cuts((0, 8), (4, 15)), "brown fox")
-  expect_clean("The very quick ", cuts((3, 8), (4, 15)), "The")
-  expect_clean(very, cuts((3, 8), (4, 12)), "Theck brown fox")
-  expect_clean("The very quick  fox", cuts((3, 8), (4, 15)), "The fox")
-  expect_clean("The very quick{each("\u{a0}", "\u{c}")}fox", cuts((3, 8), (4, 15)), "Thefox")
+  expect_clean(merge(very, cuts((0, 8), (4, 15))), "brown fox")
+  expect_clean(merge("The very quick ", cuts((3, 8), (4, 15))), "The")
+  expect_clean(merge(very, cuts((3, 8), (4, 12))), "Theck brown fox")
+  expect_clean(merge("The very quick  fox", cuts((3, 8), (4, 15))), "The fox")
+  expect_clean(merge("The very quick{each("\u{a0}", "\u{c}")}fox", cuts((3, 8), (4, 15))), "Thefox")
 }

@@ -1,13 +1,6 @@
 import ../merger { Merge, Settled, merge }
-import ../rulings { Mark, RefusedRuling, Ruling }
+import ./testing/helpers { aged, expect_clean, fox, next_round, ruling_with, sly }
 
-fn expect_clean(merged: Merge, text: Str) {
-  expect (merged.text, merged.is_clean()) == (text, true)
-}
-
-const fox = "The quick fox"
-const sly = Suggestion.insert("Ann", 10, "sly ")
-const aged = Suggestion.insert("Bob", 10, "old ")
 const a_fox = Suggestion.replace("Cy", 0, 3, "A")
 
 test "a conflict is settled the lead's way, and applied passages stay" {
@@ -100,18 +93,13 @@ test "another editor's way of making the lead's fix is rejected, and the fix is 
   expect merged.settled.map(it => (it.accepted, it.rejected)) == [([first_the], others)]
 }
 
-fn on_the_insertions(for_ann: Bool?, for_bob: Bool?, wording: Text? = none) -> Ruling {
-  marks = [Mark { suggestion: sly, accept: for_ann }, Mark { suggestion: aged, accept: for_bob }]
-  Ruling.new(marks.list(), wording)
-}
-
 fn led_by_ann(rulings: [Ruling]) -> Merge { merge(fox, [sly, aged, a_fox], rulings, "Ann") }
 
 test "a ruling that settles a conflict comes before the lead" {
   (ruling, text) = each(
-    (on_the_insertions(false, true), "A quick old fox"),
-    (on_the_insertions(false, false), "A quick fox"),
-    (on_the_insertions(none, none, "red "), "A quick red fox"),
+    (ruling_with(accepted: [aged], rejected: [sly]), "A quick old fox"),
+    (ruling_with(rejected: [sly, aged]), "A quick fox"),
+    (ruling_with(unmarked: [sly, aged], wording: "red "), "A quick red fox"),
   )
 
   expect_clean(led_by_ann([ruling]), text)
@@ -119,23 +107,27 @@ test "a ruling that settles a conflict comes before the lead" {
 }
 
 test "a blank ruling leaves its conflict to the lead" {
-  expect led_by_ann([on_the_insertions(none, none)]) == led_by_ann([])
+  expect led_by_ann([ruling_with(unmarked: [sly, aged])]) == led_by_ann([])
 }
 
 test "a half-marked ruling keeps the lead out, and isn't refused" {
-  mark = some(each(true, false))
-  merged = led_by_ann([each(on_the_insertions(mark, none), on_the_insertions(none, mark))])
+  (one, other) = each((sly, aged), (aged, sly))
+  half = each(
+    ruling_with(accepted: [one], unmarked: [other]),
+    ruling_with(rejected: [one], unmarked: [other]),
+  )
+  merged = led_by_ann([half])
   expect (merged.text, merged.conflicts().size) == ("A quick fox", 1)
   expect merged == merge(fox, [sly, aged, a_fox])
 }
 
 test "a refused ruling keeps the lead out, and is refused all the same" {
-  for_bob = on_the_insertions(false, true)
+  for_bob = ruling_with(accepted: [aged], rejected: [sly])
   (rulings, flaw) = each(
-    ([on_the_insertions(true, true)].list(), "clash"),
-    ([for_bob, on_the_insertions(none, none)].list(), "repeated"),
-    ([Ruling.new(for_bob.marks[1..].list())].list(), "stale"),
-    ([Ruling.new([Mark { suggestion: aged }], "")].list(), "stale"),
+    ([ruling_with(accepted: [sly, aged])].list(), "clash"),
+    ([for_bob, ruling_with(unmarked: [sly, aged])].list(), "repeated"),
+    ([ruling_with(accepted: [aged])].list(), "stale"),
+    ([ruling_with(unmarked: [aged], wording: "")].list(), "stale"),
   )
 
   merged = led_by_ann(rulings)
@@ -146,37 +138,32 @@ test "a refused ruling keeps the lead out, and is refused all the same" {
 
 test "a mark on a suggestion with other quotes doesn't keep the lead out" {
   quoted = Suggestion { ..sly, follows: "quick " }
-  expect led_by_ann([Ruling.new([Mark { suggestion: quoted, accept: false }])]).text
-    == "A quick sly fox"
+  expect led_by_ann([ruling_with(rejected: [quoted])]).text == "A quick sly fox"
 }
 
 test "a marked ruling keeps the lead out of just the conflicts that it lists a suggestion of" {
   listed = rivals[..3] + [sly]
-  against_bob = Mark { suggestion: aged, accept: false }
-  expect merge(fox, listed, [Ruling.new([against_bob])], "Ann").text == "A quick fox"
+  expect merge(fox, listed, [ruling_with(rejected: [aged])], "Ann").text == "A quick fox"
 
-  on_both = Ruling.new([Mark { suggestion: rivals[1] }, against_bob])
+  on_both = ruling_with(rejected: [aged], unmarked: [rivals[1]])
   expect merge(fox, listed, [on_both], "Ann").text == fox
 }
 
 test "a worksheet leaves out what the lead won, and fills in no marks" {
   expect merge(fox, rivals, lead: "Ann").worksheet().map(it => it.ruling)
-    == [Ruling.new(rivals[2..].map(suggestion => Mark { suggestion }))]
-}
-
-fn next_round(rulings: [Ruling]) -> List<Ruling> {
-  led_by_ann(rulings).worksheet(rulings).map(entry => entry.ruling)
+    == [ruling_with(unmarked: rivals[2..])]
 }
 
 test "a worksheet has a conflict that the lead won only if a ruling belongs to it" {
-  blank = on_the_insertions(none, none)
-  only = each(blank, on_the_insertions(none, true), on_the_insertions(true, true))
-  expect next_round([only]) == [only]
-  expect next_round([blank, only]) == [only]
-  expect next_round([Ruling.new(blank.marks[1..].list())]).is_empty()
+  blank = ruling_with(unmarked: [sly, aged])
+  half = ruling_with(accepted: [aged], unmarked: [sly])
+  only = each(blank, half, ruling_with(accepted: [sly, aged]))
+  expect next_round([sly, aged, a_fox], [only], "Ann") == [only]
+  expect next_round([sly, aged, a_fox], [blank, only], "Ann") == [only]
+  expect next_round([sly, aged, a_fox], [ruling_with(unmarked: [aged])], "Ann").is_empty()
 }
 
 test "a worksheet has a conflict that a ruling settled, even if it isn't given that ruling" {
-  merged = led_by_ann([on_the_insertions(true, false)])
-  expect merged.worksheet().map(it => it.ruling) == [on_the_insertions(none, none)]
+  merged = led_by_ann([ruling_with(accepted: [sly], rejected: [aged])])
+  expect merged.worksheet().map(it => it.ruling) == [ruling_with(unmarked: [sly, aged])]
 }

@@ -1,11 +1,6 @@
-import ../merger { Merge, merge }
-import ../rulings { Mark, Ruling }
+import ../merger { merge }
+import ./testing/helpers { expect_clean, fox, ruling_with }
 
-fn expect_clean(merged: Merge, text: Str) {
-  expect (merged.text, merged.is_clean()) == (text, true)
-}
-
-const fox = "The quick fox"
 const quick = Span { start: 4, end: 9 }
 const big = Suggestion.replace("Bob", 4, 9, "big")
 
@@ -76,7 +71,7 @@ test "a ruling settles a run like any other conflict" {
     (listed, fox, "clash"),
   )
 
-  ruling = Ruling.new(listed.map(it => Mark { suggestion: it, accept: accepted.has(it) }))
+  ruling = ruling_with(accepted, rejected: listed.filter(it => not accepted.has(it)))
   merged = merge(fox, listed, [ruling])
   expect (merged.text, merged.refused_rulings.map(it => it.flaw.name).join("")) == (text, flaws)
 }
