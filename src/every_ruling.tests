@@ -1,7 +1,8 @@
 // Compares the library with a slow model of rulings and the lead, which is built on the model in
-// every_order. It merges what's accepted over the whole base, and calls none of the library's
+// merge_model. It merges what's accepted over the whole base, and calls none of the library's
 // logic.
-import ./every_order { FewTracked, FewTweaks, outcome_of, text_of_order }
+import ./testing/drawn_edits { FewTracked, FewTweaks }
+import ./testing/merge_model { outcome_of, text_of_order }
 import ../merger
 import ../rulings { Mark, RefusedRuling, Ruling, RulingFlaw }
 import ../suggestions { Span, Suggestion }

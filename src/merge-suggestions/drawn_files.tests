@@ -2,7 +2,7 @@
 import json { Json }
 import merger/suggestions { Suggestion }
 import server/scenarios { CommandResult, run_command }
-import ../every_order { Outcome }
+import ../testing/merge_model { Outcome }
 import ./main
 
 // It's shorter than the context that a conflict shows, so each heading quotes all of it.
@@ -103,7 +103,7 @@ fn outcome_in(output: Str) -> Outcome {
 }
 
 test "both reports and the exit code are as the model says" (drawn: FewDrawn) with scenarios {
-  expected = every_order.outcome_of(base, drawn.map(it => it.suggestion()))
+  expected = merge_model.outcome_of(base, drawn.map(it => it.suggestion()))
   exit_code = if expected.conflicts.is_empty() and expected.invalid.is_empty() { 0 } else { 1 }
   scenarios.run(main.main, autostart: false, files: [("base", base.bytes)], () => {
     for file in File.all { scenarios.write_file(file.name, contents_of(file, drawn)) }

@@ -1,5 +1,6 @@
 // The proofs in any_order.stet are only as good as `text_after`, so these tests check what it says.
-import ../every_order { FewTweaks }
+import ../testing/drawn_edits { FewTweaks }
+import ../testing/merge_model
 
 spec fn in_order(base: Str, edits: [Suggestion]) -> [Char] {
   text_after(chars_of(base), edits, edits)
@@ -22,11 +23,11 @@ test "any edits in any order give the same text as the tests' own model" (spans:
     Suggestion.replace("Ann", start, start + length, "<{i}>")
   })
 
-  claim in_order("abcdefgh", edits) == chars_of(every_order.apply_in_turn("abcdefgh", edits))
+  claim in_order("abcdefgh", edits) == chars_of(merge_model.apply_in_turn("abcdefgh", edits))
 }
 
 test "so do edits that repeat a fix, or let a passage stand" (tweaks: FewTweaks) {
   base = "aaababaa"
   edits = tweaks.map(it => it.suggestion())
-  claim in_order(base, edits) == chars_of(every_order.text_of_order(base, edits, edits))
+  claim in_order(base, edits) == chars_of(merge_model.text_of_order(base, edits, edits))
 }
