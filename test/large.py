@@ -1,21 +1,16 @@
 #!/usr/bin/env python3
 # Runs the built program, $PROGRAM, on far more than a book's worth of text and suggestions.
-import json
-import os
-import subprocess
-import tempfile
+from program import Program
 
 SENTENCE = "Thé quick brown 🦊 jumps over the lazy dog.\n"
 COUNT = 100_000
 
+program = Program(time_limit=60)
+
 
 def merge(edits_by_editor):
-    for editor, edits in edits_by_editor.items():
-        suggestions = [{"start": start, "end": end, "text": text} for start, end, text in edits]
-        with open(editor, "w", encoding="utf-8") as file:
-            json.dump({"editor": editor, "suggestions": suggestions}, file)
-    command = [os.environ["PROGRAM"], "base", *edits_by_editor]
-    return subprocess.run(command, capture_output=True, encoding="utf-8", timeout=60)
+    program.write_edits(edits_by_editor)
+    return program.run(edits_by_editor)
 
 
 def in_each_sentence(start, end, text):
@@ -23,11 +18,7 @@ def in_each_sentence(start, end, text):
     return [(offset + start, offset + end, text) for offset in offsets]
 
 
-scratch = tempfile.TemporaryDirectory()
-os.chdir(scratch.name)
-
-with open("base", "w", encoding="utf-8") as file:
-    file.write(SENTENCE * COUNT)
+program.write("base", SENTENCE * COUNT)
 
 # Each sentence has two overlapping deletions, a replacement and a conflict.
 run = merge({
@@ -52,8 +43,7 @@ assert len(run.stderr.splitlines()) == 1 + COUNT
 
 # In a text of one letter, every edit could be made anywhere, whatever its length.
 SIZE = 4_000_000
-with open("base", "w", encoding="utf-8") as file:
-    file.write("a" * SIZE)
+program.write("base", "a" * SIZE)
 
 # One editor means every one of these.
 run = merge({"Ann": [(at, at + 1, "") for at in range(0, SIZE, 16)]

@@ -2,32 +2,21 @@
 # Runs the built program, $PROGRAM, on rounds of fifty thousand rulings on four million characters,
 # and on as many conflicts that a lead wins.
 import json
-import os
-import subprocess
-import tempfile
+
+from program import Program
 
 COUNT = 50_000
 WIDTH = 80
 SIZE = COUNT * WIDTH
 
-
-def write(name, text):
-    with open(name, "w", encoding="utf-8") as file:
-        file.write(text)
-
-
-def run(editors, *options):
-    command = [os.environ["PROGRAM"], *options, "base", *editors]
-    return subprocess.run(command, capture_output=True, encoding="utf-8", timeout=20)
+program = Program(time_limit=20)
 
 
 # Writes the files, and returns the entries of their worksheet with all but Cy's accepted.
 def overrule_cy(base, edits_by_editor):
-    write("base", base)
-    for editor, edits in edits_by_editor.items():
-        suggestions = [{"start": start, "end": end, "text": text} for start, end, text in edits]
-        write(editor, json.dumps({"editor": editor, "suggestions": suggestions}))
-    entries = json.loads(run(edits_by_editor, "--worksheet").stdout)["rulings"]
+    program.write("base", base)
+    program.write_edits(edits_by_editor)
+    entries = json.loads(program.run(edits_by_editor, "--worksheet").stdout)["rulings"]
     for entry in entries:
         for suggestion in entry["suggestions"]:
             suggestion["accept"] = suggestion["editor"] != "Cy"
@@ -35,12 +24,12 @@ def overrule_cy(base, edits_by_editor):
 
 
 def rule(entries, *options):
-    write("rulings", json.dumps({"rulings": entries}))
-    return run(["Ann", "Bob", "Cy"], "--rulings", "rulings", *options)
+    program.write("rulings", json.dumps({"rulings": entries}))
+    return program.run(["Ann", "Bob", "Cy"], "--rulings", "rulings", *options)
 
 
 def led_by(lead):
-    done = run(["Ann", "Bob", "Cy"], "--lead", lead)
+    done = program.run(["Ann", "Bob", "Cy"], "--lead", lead)
     assert (done.returncode, done.stderr) == (0, "")
     return done.stdout
 
@@ -48,9 +37,6 @@ def led_by(lead):
 def in_each_line(start, end, text):
     return [(offset + start, offset + end, text) for offset in range(0, SIZE, WIDTH)]
 
-
-scratch = tempfile.TemporaryDirectory()
-os.chdir(scratch.name)
 
 # Each line has a conflict between a fix and an insertion.
 LINE = "Thé 🦊 sat on the the mat".ljust(WIDTH - 1, ".") + "\n"
@@ -76,7 +62,8 @@ assert (len(report["conflicts"]), len(report["refused_rulings"])) == (COUNT, 2 *
 assert len(json.loads(rule(half, "--lead", "Cy", "--json").stdout)["settled"]) == COUNT
 
 # Without Bob's file those last rulings are stale, and are all kept.
-kept = json.loads(run(["Ann", "Cy"], "--rulings", "rulings", "--worksheet").stdout)["rulings"]
+done = program.run(["Ann", "Cy"], "--rulings", "rulings", "--worksheet")
+kept = json.loads(done.stdout)["rulings"]
 assert [it["suggestions"] for it in kept] == [it["suggestions"] for it in half]
 assert all(it["line"] is None for it in kept)
 
