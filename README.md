@@ -1,67 +1,82 @@
 # Suggestion merger
 
-A Stet library, with a small command, that merges several editors' suggestions into the base text
-that they all marked up. Compatible edits are shifted into place, and the same fix from several
-editors is made once. Edits that conflict are refused, and the base wording stays there until the
-managing editor settles it with a ruling, or names a lead editor who wins it.
+Several editors mark up their own copies of one manuscript, and someone has to put their suggestions
+together. This program does that. It makes the edits that fit together, and makes a fix only once if
+several editors suggest it. Where edits conflict, it keeps the original words and tells you who
+wanted what. You can then settle each conflict with a ruling, or name a lead editor who wins it.
 
-## The command
+It's a command, and also a library for programs that are written in Stet.
 
-    $ stet release
+## Merging suggestions
+
+Build the command from the top of this folder.
+
+    stet build src/merge-suggestions -o out/merge-suggestions
+
+Give it the *base*, which is the text that all the editors marked up, and then each editor's file of
+suggestions. The folder demo/ has a small example.
+
+    $ cat demo/base.txt
+    The very very quick brown fox jumps over teh lazy dog.
     $ out/merge-suggestions demo/base.txt demo/ann.json demo/bob.json
     The brown fox jumps over the lazy dog!
     conflict at 26: "ry very quick brown []fox jumps over teh l"
       "Ann" inserts "sly " at 26
       "Bob" inserts "old " at 26
 
-The merged text goes to standard output, and what was refused to standard error. With `--json`,
-standard output gets one object instead, with the `text` and the lists `applied`, `conflicts` and
-`invalid`, whose fields are the library's.
+The first line is the merged text, which goes to standard output. It has both editors' overlapping
+deletions, Ann's spelling fix and Bob's exclamation mark. The other lines go to standard error, and
+say what was refused. Ann and Bob want different words before "fox", so neither is put in. The exit
+code is 1 here, and is 0 when nothing is refused.
 
 The base is UTF-8 text. Each editor's file is JSON, and all these fields are required:
 
     {"editor": "Ann", "suggestions": [{"start": 41, "end": 44, "text": "the"}]}
 
-A suggestion puts `text` in place of the base text from `start` up to, but not including, `end`. An
-insertion has `start` equal to `end`, and a deletion has an empty `text`.
+A suggestion puts `text` in place of the base text from `start` up to, but not including, `end`.
+Positions count Unicode code points from 0, and always refer to the base. An insertion has `start`
+equal to `end`, and a deletion has an empty `text`.
 
 A suggestion may also quote the base, so that it's refused if its positions were miscounted. `was`
 is exactly the base text from `start` to `end`. `follows` is text that ends exactly at `start`, so
-an insertion can be checked too. Quotes don't affect how edits combine, and `--json` shows only
-those given.
+an insertion can be checked too. Quotes don't affect how edits combine.
 
     {"start": 41, "end": 44, "text": "the", "was": "teh", "follows": "over "}
 
-The exit code is 0 if there's no open conflict, invalid suggestion or refused ruling, and
-otherwise 1. It's 2 for a wrong command line or a file that can't be read or parsed, and 3 if the
-output or the list of refusals couldn't be written. If the reader of standard output goes away, as
-with `| head`, it's 141.
+A suggestion is *invalid* if it ends before it starts, reaches outside the text, inserts nothing or
+misquotes the base. It's refused alone, for the first of these flaws that it has.
 
-## A round of rulings
+## Settling conflicts with rulings
 
 A *ruling* is the managing editor's decision on a conflict. Rulings are kept in a file, and replayed
 each time that the merge is run.
 
-**Get the worksheet.** `--worksheet` prints an entry for each conflict, in place of the text.
-Standard error and the exit code are as without it, and it can't be used with `--json`.
+**Get the worksheet.** `--worksheet` prints an entry for each conflict, in place of the text. The
+conflicts are still reported on standard error.
 
-    $ out/merge-suggestions --worksheet demo/base.txt demo/ann.json demo/bob.json > rulings.json
-    $ cat rulings.json
+    $ out/merge-suggestions --worksheet demo/base.txt demo/ann.json demo/bob.json > sheet.json
+    conflict at 26: "ry very quick brown []fox jumps over teh l"
+      "Ann" inserts "sly " at 26
+      "Bob" inserts "old " at 26
+    $ cat sheet.json
     {"rulings": [
       {"line": 1, "context": "ry very quick brown []fox jumps over teh l", "wording": null, "suggestions": [
         {"start": 26, "end": 26, "editor": "Ann", "text": "sly ", "accept": null},
         {"start": 26, "end": 26, "editor": "Bob", "text": "old ", "accept": null}]}]}
 
-**Fill it in.** `line` and `context` only help you find the passage in the base. For each entry:
+**Fill it in.** `line` and `context` only help you find the passage in the base. You have three
+choices for each entry.
 - Set every `accept` to `true` or `false`. The passage then reads as it would if the accepted
   suggestions were the only ones in the merge, so rejecting them all keeps the base wording.
-- Or give a `wording`, even an empty one. It replaces the whole passage, which is in brackets in
+- Give a `wording`, even an empty one. It replaces the whole passage, which is in brackets in
   `context`, and rejects all its suggestions.
-- Or leave it *undecided*, with no wording and some `accept` null or missing. It settles nothing,
-  and is never refused.
+- Leave it *undecided*, with no wording and some `accept` null or missing. It settles nothing, and
+  is never refused.
 
-**Merge with it.** Here Ann's is accepted and Bob's rejected, and the exit code is 0.
+**Merge with it.** Here `sed` stands in for your text editor, and accepts Ann's suggestion and
+rejects Bob's. The exit code is now 0.
 
+    $ sed -e '/Ann/s/null/true/' -e '/Bob/s/null/false/' sheet.json > rulings.json
     $ out/merge-suggestions --rulings rulings.json demo/base.txt demo/ann.json demo/bob.json
     The brown sly fox jumps over the lazy dog!
 
@@ -77,36 +92,13 @@ times each. So Dee reopens the conflict that she joins, and rulings on any other
       "Dee" inserts "red " at 26
     refused ruling at 26: no conflict has just these suggestions
 
-**Start the next round** with both options. Write it to a new file, since the shell would empty the
-old one before it's read.
+**Start the next round** with both options. The new worksheet keeps your rulings, and has a blank
+entry for each conflict that needs one. Write it to a new file, since the shell would empty the old
+one before it's read.
 
-    $ out/merge-suggestions --worksheet --rulings rulings.json demo/base.txt demo/*.json > next.json
+    out/merge-suggestions --worksheet --rulings rulings.json demo/base.txt demo/*.json > next.json
 
-An entry is *marked* if it has a wording, or any `accept` that isn't null.
-- Every marked entry is kept, with its marks and wording, even a stale or repeated one. So a refused
-  ruling is reported until you mend or remove it.
-- A kept entry that belongs to no conflict has a null `line`, and the `context` "no conflict has
-  just these suggestions".
-- A conflict that no marked entry belongs to gets one blank entry, though one that the lead won may
-  be left out, as below. Other entries are dropped. So a ruling that was repeated only by a blank
-  entry counts in the next round.
-- Entries are sorted by span. Within one span, those of no conflict come first.
-
-A decided entry is refused for the first of these flaws. It then settles nothing, and holds up no
-other ruling.
-
-| Flaw | When |
-|-|-|
-| `stale` | No conflict has just its suggestions. |
-| `repeated` | Another entry is on the same conflict, even one that agrees or is undecided. |
-| `clash` | What it accepts still conflicts, or it accepts a suggestion and gives a wording too. |
-
-With `--rulings`, `--json` has only the open conflicts in `conflicts`, and two more lists. `settled`
-has passages with `accepted` and `rejected` in place of `suggestions`, and `refused_rulings` has
-each one's `in_base` and `flaw`. A rulings file that has an unknown field, or an entry without
-suggestions, counts as one that can't be parsed.
-
-## A lead editor
+## Settling conflicts with a lead editor
 
 With `--lead NAME`, each conflict that the lead has a suggestion in is settled their way. All their
 suggestions in it are accepted and made. Everyone else's are rejected, even one that's the same as
@@ -115,25 +107,52 @@ the lead's, or could have been made beside it.
     $ out/merge-suggestions --lead Ann demo/base.txt demo/*.json
     The brown sly fox jumps over the lazy dog!
 
-- **The name has to match exactly.** One that's in no conflict settles nothing, and is no error.
-  Giving `--lead` twice is a wrong command line.
-- **Rulings come first,** and are refused just as without a lead. The lead gets only the conflicts
-  that they leave open. Applied passages and invalid suggestions stay as they are.
-- **The lead doesn't win a conflict if a marked entry lists any of its suggestions,** quotes
-  included, even an entry that's undecided or refused. It stays open until a ruling settles it.
-- **A conflict stays open if the lead's own suggestions in it conflict,** as two different
-  insertions at one spot do, since they can't all be made. It needs a ruling.
-- **What the lead won is reported like what a ruling settled.** It isn't on standard error, and
-  doesn't spoil exit 0. `--json` has `settled` and `refused_rulings`, even without `--rulings`.
-- **The worksheet leaves out a conflict that the lead won,** unless an entry of the rulings belongs
-  to it. The lead fills in no marks. To overrule them, take that conflict's entry from a worksheet
-  made without `--lead`.
+## How far you can trust it
 
-## The library
+Stet's compiler proves the main rules for every input. The order in which editors are listed never
+matters, no suggestion goes missing, and an open conflict keeps the base wording. Without rulings or
+a lead, making the applied edits one at a time, in any order, gives the merged text. It's also
+proved that the command can't panic. The command line, most of the layout of what's printed, and the
+speed are only tested. The last section has the whole list, and says where the proofs stop.
 
-It's merger.stet, suggestions.stet and rulings.stet, and does no input or output. Add it to your own
-project with `stet add DIR press/merger`, where DIR is this folder and `press` is a scope of your
-choice.
+## Limits
+
+The merger compares positions and characters, and doesn't know what the text means. So read the
+merged text, even when nothing was refused.
+
+- **A move is two unrelated suggestions, so a sentence can vanish or be doubled.** If Ann moves a
+  sentence, and her insertion conflicts with Bob's, her deletion is still made. With `--lead Bob`,
+  the sentence is gone and the exit code is 0. If it's her deletion that loses, it's there twice.
+- **Different editors' edits that touch are both made,** unless they're the same fix. If Ann deletes
+  " quick" from "The quick fox", and Bob adds "est" to that word, the text is "Theest fox", even if
+  he quotes the word. If she replaces "fox" with "fox,", and he inserts ";" after it, the text ends
+  with "fox,;".
+- **Spacing isn't checked,** apart from one rule for overlapping deletions, which is under "How
+  edits combine". A single edit, or edits that only touch, can join two words or leave two spaces.
+- **An edit can part a letter from its combining accent,** even if it quotes the base. If "café" is
+  written as "cafe" and U+0301, replacing "cafe" with "the" gives "thé".
+- **Editors who each make one fix twice can together make it more often.** If Ann deletes the first
+  two words of "very very very good", one at a time, and Bob deletes the second and the third, each
+  wants "very good". The merged text is "good".
+- **A fix that's bundled with another change in one suggestion isn't recognized.** If Ann deletes
+  the first "the" of "on the the mat", and Bob replaces "the mat" with "rug", both go: "on rug".
+- **A suggestion without quotes isn't checked.** If its positions were counted in another draft, or
+  without the byte-order mark, it lands on the wrong words and the merge is still called clean.
+- **A ruling knows its conflict only by its suggestions.** If the base itself is changed, and the
+  same suggestions without quotes still conflict there, the ruling is replayed on the new words.
+- **A rejected suggestion is applied once its rival's file is left out,** since it's then in no
+  conflict. Only the stale ruling warns of it.
+- **A forgotten name after `--lead` isn't noticed.** The base file's name is taken for the lead's,
+  and the first editor's file is taken for the base.
+- **A program that calls the library can't have `must not panic` in its file.** It's proved that
+  `merge` can't panic, but that caller still fails `stet release`. The toolchain's advice is to
+  write `must only panic explicitly`.
+
+## Using the library
+
+The library is merger.stet, suggestions.stet and rulings.stet, and does no input or output. Add it
+to your own project with `stet add DIR press/merger`, where DIR is this folder and `press` is a
+scope of your choice.
 
     import press/merger
     import press/merger/suggestions { Suggestion }
@@ -151,9 +170,8 @@ choice.
     }
 
 `applied()` and `conflicts()` return passages. Each has its `suggestions`, its `base_wording`, its
-place `in_base`, and its rebased place `in_merged`. `invalid` lists the suggestions that end before
-they start, reach outside the text, insert nothing or misquote the base. Those are refused alone,
-for the first of these flaws that they have. To quote the base, write
+place `in_base`, and its rebased place `in_merged`. `invalid` lists each invalid suggestion with its
+flaw. To quote the base, write
 `Suggestion { ..Suggestion.delete("Ann", 4, 10), was: "quick ", follows: "The " }`.
 
 `merge` takes rulings as a third argument. A ruling has at least one mark, and may have a wording.
@@ -189,9 +207,10 @@ too, and has their name in `won_by`.
       expect merged.passages[0].won_by == "Bob"
     }
 
-## How edits combine
+## The fine points
 
-- **Positions count Unicode code points from 0,** and always refer to the base text.
+### How edits combine
+
 - **Two edits overlap** if they share a character, if one inserts strictly inside the other, or if
   both insert at the same spot.
 - **The same fix is made once.** Suggestions that would each, alone, change the base into the same
@@ -217,20 +236,70 @@ too, and has their name in `won_by`.
   judged as above, two that hold the halves of a pair are *linked*. A run of linked passages is
   applied if none is a conflict and all have the same editors. Otherwise it's all one conflict.
 
-## Limits
+### Worksheets and refused rulings
 
-- **A fix that's bundled with another change in one suggestion isn't recognized.** If Ann deletes
-  the first "the" of "on the the mat", and Bob replaces "the mat" with "rug", both go: "on rug".
-- **Spacing isn't checked,** apart from that one rule for overlapping deletions. A single edit, or
-  edits that only touch, can still join two words or leave two spaces.
-- **A suggestion without quotes isn't checked.** If its positions were counted in another draft, or
-  without the byte-order mark, it lands on the wrong words and the merge is still called clean.
-- **A ruling knows its conflict only by its suggestions.** If the base itself is changed, and the
-  same suggestions without quotes still conflict there, the ruling is replayed on the new words.
+An entry is *marked* if it has a wording, or any `accept` that isn't null. The next worksheet is made
+as follows.
+- Every marked entry is kept, with its marks and wording, even a stale or repeated one. So a refused
+  ruling is reported until you mend or remove it.
+- A kept entry that belongs to no conflict has a null `line`, and the `context` "no conflict has
+  just these suggestions".
+- A conflict that no marked entry belongs to gets one blank entry, though one that the lead won may
+  be left out, as below. Other entries are dropped. So a ruling that was repeated only by a blank
+  entry counts in the next round.
+- Entries are sorted by span. Within one span, those of no conflict come first.
+
+A decided entry is refused for the first of these flaws. It then settles nothing, and holds up no
+other ruling.
+
+| Flaw | When |
+|-|-|
+| `stale` | No conflict has just its suggestions. |
+| `repeated` | Another entry is on the same conflict, even one that agrees or is undecided. |
+| `clash` | What it accepts still conflicts, or it accepts a suggestion and gives a wording too. |
+
+A rulings file that has an unknown field, or an entry without suggestions, counts as one that can't
+be parsed.
+
+### The lead
+
+- **The name has to match exactly.** One that's in no conflict settles nothing, and is no error.
+  Giving `--lead` twice is a wrong command line.
+- **Rulings come first,** and are refused just as without a lead. The lead gets only the conflicts
+  that they leave open. Applied passages and invalid suggestions stay as they are.
+- **The lead doesn't win a conflict if a marked entry lists any of its suggestions,** quotes
+  included, even an entry that's undecided or refused. It stays open until a ruling settles it.
+- **A conflict stays open if the lead's own suggestions in it conflict,** as two different
+  insertions at one spot do, since they can't all be made. It needs a ruling.
+- **What the lead won is reported like what a ruling settled.** It isn't on standard error, and
+  doesn't spoil exit 0.
+- **The worksheet leaves out a conflict that the lead won,** unless an entry of the rulings belongs
+  to it. The lead fills in no marks. To overrule them, take that conflict's entry from a worksheet
+  made without `--lead`.
+
+### Output and exit codes
+
+With `--json`, standard output gets one object in place of the text and the report on standard
+error. The object has the `text` and the lists `applied`, `conflicts` and `invalid`, whose fields
+are the library's. It shows only the quotes that were given.
+
+With `--rulings` or `--lead`, `conflicts` has only the open ones, and there are two more lists.
+`settled` has passages with `accepted` and `rejected` in place of `suggestions`, and
+`refused_rulings` has each one's `in_base` and `flaw`.
+
+`--worksheet` leaves standard error and the exit code as they'd be without it. It can't be used with
+`--json`.
+
+The exit code is 0 if there's no open conflict, invalid suggestion or refused ruling, and
+otherwise 1. It's 2 for a wrong command line or a file that can't be read or parsed, and 3 if the
+output or the list of refusals couldn't be written. If the reader of standard output goes away, as
+with `| head`, it's 141.
 
 ## What's proved, and what's only tested
 
-Proved of `merge` without rulings or a lead, for every base text and list of suggestions:
+`stet prove --thorough` checks the proofs, and `stet test --thorough --scripts` runs the tests.
+
+These are proved of `merge` without rulings or a lead, for every base text and list of suggestions:
 - Making the applied suggestions one at a time, in any order, gives exactly the merged text.
 - A conflict's suggestions can be made in two orders that give different texts. Five kinds of
   conflict are refused even if the order doesn't matter: one with a fix in it, one where a passage
@@ -240,7 +309,7 @@ Proved of `merge` without rulings or a lead, for every base text and list of sug
   merge is clean and gives that text.
 - `is_clean()` is true exactly if every suggestion was applied.
 
-Proved of every `merge`, with or without rulings and a lead:
+These are proved of every `merge`, with or without rulings and a lead:
 - It can't panic or loop forever.
 - Listing the suggestions, the rulings or a ruling's marks in another order gives the very same
   result.
@@ -259,7 +328,7 @@ Proved of every `merge`, with or without rulings and a lead:
 - Each passage is at the places reported, and the text outside the passages is unchanged.
 - `editors()` names everyone with a suggestion in the passage and nobody else, sorted, once each.
 
-Proved of rulings and the lead:
+These are proved of rulings and the lead:
 - A ruling settles a conflict exactly if it's the only one that belongs to it, is decided, and isn't
   a clash. The passage then reads as the ruling's wording, or as if the accepted suggestions were
   the only ones. Each suggestion is reported as accepted or rejected, as the ruling says.
@@ -277,7 +346,7 @@ Proved of rulings and the lead:
   each conflict that no marked ruling belongs to, unless the lead won it and no ruling belongs to
   it. They're sorted by span, and within one span, those of no conflict come first.
 
-Proved of the command:
+These are proved of the command:
 - It can't panic.
 - It merges the base file's text with every suggestion of every file, as the file gives it, with
   every entry of the rulings file, and with the lead that was named. If a file can't be read or
@@ -289,32 +358,33 @@ Proved of the command:
 - After a finished run without `--json`, standard error has a line for each refused ruling, and one
   that names the editor of each suggestion that's invalid or in an open conflict.
 
-Where the proofs stop:
+The proofs stop here:
 - Passages that no pair links are judged apart, so a clean merge can still be a text that no editor
-  wanted. If one editor replaces "quick" with "big", and another inserts "est" after it, the text
-  has "bigest". "Limits" has other cases.
-- "One at a time" means what src/proofs/in_turn.stet says: an edit overwrites its own passage, and the
-  whole of each earlier edit that it overlaps. But a fix that's already made isn't made again, and
-  letting a passage stand writes nothing unless there's an earlier change there to undo.
+  wanted. "Limits" has such cases.
+- "One at a time" means what src/proofs/in_turn.stet says: an edit overwrites its own passage, and
+  the whole of each earlier edit that it overlaps. But a fix that's already made isn't made again,
+  and letting a passage stand writes nothing unless there's an earlier change there to undo.
 - The proofs assume that memory doesn't run out. They trust the operating system, and the claims of
   Stet's standard library, including its JSON.
 
-Only tested:
-- That src/proofs/in_turn.stet and the library each agree with a second model, which tries every order.
-  The library gets every three edits of some three-letter texts with three wordings, and random sets
-  of up to five, on repetitive texts and with quotes too. The command's two reports and its exit
-  code are compared with that model on random files without quotes.
-- That rulings and the lead agree with a slow model too, on random edits with up to three rulings.
-- That the order of a worksheet's other ties doesn't depend on the order of the rulings.
-- All that `--worksheet` prints: that it has every entry and reads back as the same rulings, and its
-  layout, `line` and `context`.
-- `Suggestion.insert`, `delete` and `replace`, and which reason is given for an invalid suggestion
-  that isn't refused as a misquote.
-- The command line, which files count as malformed, and that a run with good files finishes.
-- The rest of the report on standard error: the positions, excerpts and wordings that it shows, its
-  order, and how control characters are escaped.
-- The JSON field names, that a quote is only shown if it was given, and which failure exits with 2
-  or 3.
-- Size. Half a million suggestions on four million characters take a second or two and up to about
-  500 MB, even if the text is one letter repeated, or a lead wins a quarter of a million conflicts.
-  Fifty thousand rulings take about a second. These figures were measured by hand.
+The rest is only tested:
+- The library and src/proofs/in_turn.stet are each compared with a second model, which tries every
+  order. The library gets every three edits of some three-letter texts with three wordings, and
+  random sets of up to five, on repetitive texts and with quotes too. The command's two reports and
+  its exit code are compared with that model on random files without quotes.
+- Rulings and the lead are compared with a slow model too, on random edits with up to three rulings.
+- Tests check that the order of a worksheet's other ties doesn't depend on the order of the rulings.
+- Tests check all that `--worksheet` prints: that it has every entry and reads back as the same
+  rulings, and its layout, `line` and `context`.
+- Tests check `Suggestion.insert`, `delete` and `replace`, and which reason is given for an invalid
+  suggestion that isn't refused as a misquote.
+- Tests check the command line, which files count as malformed, and that a run with good files
+  finishes.
+- Tests check the rest of the report on standard error: the positions, excerpts and wordings that it
+  shows, its order, and how control characters are escaped.
+- Tests check the JSON field names, that a quote is only shown if it was given, and which failure
+  exits with 2 or 3.
+- Scripts run the command on large inputs. Half a million suggestions on four million characters
+  take a second or two and up to about 500 MB, even if the text is one letter repeated, or a lead
+  wins a quarter of a million conflicts. Fifty thousand rulings take about a second. These figures
+  were measured by hand.
