@@ -32,6 +32,8 @@ proof fn entries_stay_apart(
   prove is_permutation(unmarked, blank)
 
   marked_rulings_of(entries)
+
+  // Each half keeps its items under the map that the claims apply to it.
   permutation_map(marked, kept, entry => entry.ruling)
   permutation_map(unmarked, blank, entry => entry.conflict)
 }
