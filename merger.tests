@@ -1,4 +1,4 @@
-import ./src/testing/helpers { expect_clean, ruling_with }
+import ./src/helpers { expect_clean, ruling_with }
 
 const fox = "The quick brown fox"
 

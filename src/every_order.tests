@@ -1,8 +1,8 @@
 // Compares the library with the slow model that tries every order.
 import ../merger
 import ../suggestions { Suggestion }
-import ./testing/drawn_edits { Editor, FewTracked, FewTweaks, Letter, spelled }
-import ./testing/merge_model { orders, outcome_of }
+import ./drawn_edits { Editor, FewTracked, FewTweaks, Letter, spelled }
+import ./merge_model { orders, outcome_of }
 
 fn expect_as_the_model(base: Str, listed: [Suggestion]) {
   expected = outcome_of(base, listed)

@@ -1,7 +1,7 @@
 // Compares the library with the slow model of rulings, the lead and the worksheet.
-import ./testing/drawn_edits { FewTracked, FewTweaks }
-import ./testing/merge_model { outcome_of }
-import ./testing/ruling_model { Decision, Entry, Round, round_of, span_of }
+import ./drawn_edits { FewTracked, FewTweaks }
+import ./merge_model { outcome_of }
+import ./ruling_model { Decision, Entry, Round, round_of, span_of }
 import ../merger { Merge }
 import ../rulings { Mark, Ruling }
 import ../suggestions { Suggestion }

@@ -1,5 +1,5 @@
 import ../merger { Merge, Settled, merge }
-import ./testing/helpers { aged, expect_clean, fox, next_round, ruling_with, sly }
+import ./helpers { aged, expect_clean, fox, next_round, ruling_with, sly }
 
 const a_fox = Suggestion.replace("Cy", 0, 3, "A")
 

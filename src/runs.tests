@@ -1,5 +1,5 @@
 import ../merger { merge }
-import ./testing/helpers { expect_clean, fox, ruling_with }
+import ./helpers { expect_clean, fox, ruling_with }
 
 const quick = Span { start: 4, end: 9 }
 const big = Suggestion.replace("Bob", 4, 9, "big")

@@ -1,5 +1,5 @@
 import ../merger { Merge, Settled, merge }
-import ./testing/helpers { aged, expect_clean, fox, next_round, ruling_with, sly }
+import ./helpers { aged, expect_clean, fox, next_round, ruling_with, sly }
 
 const dog = "the big red dog ran"
 const pronoun = Suggestion.replace("Ann", 0, 15, "it")

@@ -2,7 +2,7 @@
 import json { Json }
 import merger/suggestions { Suggestion }
 import server/scenarios { CommandResult, run_command }
-import ../testing/merge_model { Outcome }
+import ../merge_model { Outcome }
 import ./main
 
 // It's shorter than the context that a conflict shows, so each heading quotes all of it.

@@ -1,6 +1,6 @@
 // The proofs in any_order.stet are only as good as `text_after`, so these tests check what it says.
-import ../testing/drawn_edits { FewTweaks }
-import ../testing/merge_model
+import ../drawn_edits { FewTweaks }
+import ../merge_model
 
 spec fn in_order(base: Str, edits: [Suggestion]) -> [Char] {
   text_after(chars_of(base), edits, edits)

@@ -1,6 +1,6 @@
 // A slow model of a merge without rulings or a lead. It takes the rules at their word, and gets its
 // text by applying suggestions one at a time, in every order. It calls none of the library's logic.
-import ../../suggestions { Suggestion }
+import ../suggestions { Suggestion }
 
 // The model numbers the base text's gaps and characters alike. The gap at position p is slot 2p,
 // and the character after it is slot 2p + 1. A cell is what now stands in a run of slots.

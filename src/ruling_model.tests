@@ -1,8 +1,8 @@
 // A slow model of rulings, the lead and the worksheet, which is built on the one in merge_model. It
 // merges what's accepted over the whole base, and calls none of the library's logic.
 import ./merge_model { Outcome, outcome_of, text_of_order }
-import ../../rulings { Mark, RefusedRuling, RulingFlaw }
-import ../../suggestions { Span, Suggestion }
+import ../rulings { Mark, RefusedRuling, RulingFlaw }
+import ../suggestions { Span, Suggestion }
 
 // A ruling as it was written, with its marks in any order.
 pub data Entry { marks: List<Mark>, wording: Text? }

@@ -1,5 +1,5 @@
 // The kinds of random edit that several files of tests draw.
-import ../../suggestions { Suggestion }
+import ../suggestions { Suggestion }
 
 pub type Editor = ann | bob
 

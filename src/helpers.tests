@@ -1,7 +1,7 @@
 // The sample text, and the helpers that the library's tests share.
-import ../../merger { Merge, merge }
-import ../../rulings { Mark, Ruling }
-import ../../suggestions { Suggestion }
+import ../merger { Merge, merge }
+import ../rulings { Mark, Ruling }
+import ../suggestions { Suggestion }
 
 pub const fox = "The quick fox"
 
